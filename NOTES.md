@@ -1,0 +1,27 @@
+# Notes
+
+## Open questions about the spec
+- **When does the return window start, and how long is it?** Each row has a date, which should be the
+  day of delivery. The window is 14 days for every category, unless `--window` says otherwise.
+- **How unusual is unusual?** A seller is flagged if luck alone would give that many returns less
+  than 1 time in 1,000, unless `--one-in` says otherwise. The limits allow for luck and product mix,
+  and for nothing else. So a very large seller can be flagged for being a few percent over, and a
+  category that's too broad (gowns with socks) is unfair to those who sell its riskier goods.
+- **Should a seller's own orders count toward the rate that they're held to?** They do, as is usual in
+  a funnel plot. That is lenient to a seller who has most of a category, and a category's only seller
+  is always as expected in it.
+- **What if a seller's own name, or a category that they sell in, has another seller's name in it?**
+  It's shown as it is in their own rows, since it tells them nothing about the other seller.
+- **Should the pictures be in Turkish?** They're in English, like the spec. Names keep their letters.
+
+## Rules that must always hold
+1. I'm flagged only if my whole number of returns is above the limit for my own volume and product
+   mix. Being exactly on the limit isn't passing it.
+2. I'm not blamed for what I sell, or for being small: I'm never flagged for a count that luck could
+   easily give, or for having no more returns than expected.
+3. Orders that can still be returned count for nothing, for me or for anyone I'm compared with, and
+   nor do their returns. Every other order counts once.
+4. My name and identifier are never in another seller's private copy.
+5. My private copy, the overview and the table give the same verdict on me.
+6. Nobody is judged on a file that was only partly understood, and a report is saved whole or not at
+   all.
