@@ -1,0 +1,73 @@
+// Reads the CSV file of orders and returns. One bad row refuses the whole file, since a missing row
+// would change the rates that every seller is compared with.
+import csv
+import time
+import unicode
+import ./ledger { Count, Counts, Ledger, Row, Window }
+
+pub data BadLine { line: Int, message: Text }
+
+const required_columns: List<Text> = ["seller_id", "category", "date", "orders", "returns"]
+
+pub fn read_ledger(text: Str, window: Window) -> Ledger {
+  read_rows(text, window) catch csv.ParseError(e) {
+    fail BadLine { line: e.line, message: "{e.kind.message()}" }
+  }
+}
+
+fn read_rows(text: Str, window: Window) -> Ledger {
+  // Turkish spreadsheets separate their cells with semicolons.
+  var reader = csv.named_reader(text, csv.guess_separator(text))
+  reader.rename_columns(name => name.trim().lower_ascii())
+  for column in required_columns {
+    if not reader.names.has(column) {
+      fail BadLine { line: 1, message: "there's no column named {column}" }
+    }
+  }
+
+  var ledger = Ledger.new(window)
+  while reader.next() {
+    row = read_row(reader)
+    ledger.add(row) catch refusal { fail bad_line(reader, refusal.message) }
+  }
+
+  ledger
+}
+
+fn read_row(reader: csv.Reader) -> Row {
+  date = time.Date.read(cell(reader, "date"))
+    else fail bad_line(reader, "date has to be a day such as 2026-11-30")
+  orders = read_count(reader, "orders")
+  returns = read_count(reader, "returns")
+  if returns > orders { fail bad_line(reader, "there are more returns than orders") }
+
+  Row {
+    seller_id: read_label(reader, "seller_id"),
+    seller_name: cell(reader, "seller_name"),
+    category: read_label(reader, "category"),
+    date,
+    counts: Counts { orders, returns },
+  }
+}
+
+// A letter such as ş can be stored as one character or two, and both have to match.
+fn cell(reader: csv.Reader, column: Str) -> Text {
+  text = reader.get(column) else return ""
+  unicode.nfc(unicode.trim(text))
+}
+
+fn read_label(reader: csv.Reader, column: Str) -> Text {
+  label = cell(reader, column)
+  if label == "" { fail bad_line(reader, "{column} is blank") }
+  label
+}
+
+fn read_count(reader: csv.Reader, column: Str) -> Count {
+  if cell(reader, column).parse_digits(10) is some(number) and Count.of(number) is some(count) {
+    return count
+  }
+
+  fail bad_line(reader, "{column} has to be a whole number from 0 to a trillion, in digits alone")
+}
+
+fn bad_line(reader: csv.Reader, message: Str) -> BadLine { BadLine { line: reader.line, message } }
