@@ -1,0 +1,113 @@
+// How many returns luck alone could give a seller, if each order came back with its category's
+// rate.
+//
+// That count is a sum of binomials, one for each category. A bell curve fits it badly for a small
+// shop, and multiplying it out is slow for a large one. So this inverts its Fourier transform,
+// which is exact apart from rounding, and takes a few dozen terms whatever the number of orders.
+import math { tau }
+import ./ledger { Counts }
+
+// Some orders that each come back as often as those in `category` did.
+pub data Batch { orders: Size, category: Counts } where category.orders > 0
+
+// A count is rare if luck goes that far, in that direction, less than once in this many times.
+pub type Odds = Int where 10 <= it <= 1_000_000
+
+// The fewest and the most returns that aren't rare.
+pub data Limits { low: Int, high: Int }
+
+// One term of the Fourier series.
+type Wave { frequency: F64, amplitude: F64, phase: F64 }
+
+pub type Luck {
+  first: Int,  // All the counts outside first..=last have a chance below 1e-18 between them.
+  last: Int,
+  origin: Int,  // The count that the waves' phases are measured from.
+  waves: List<Wave>,
+  rounding: F64,  // A generous allowance for the error in a chance.
+}
+
+pub fn Batch.rate(self) -> F64 { F64(@category.returns) / F64(@category.orders) }
+
+pub fn Batch.expected(self) -> F64 { F64(@orders) * @rate() }
+
+fn Batch.keep_rate(self) -> F64 {
+  F64(@category.orders - @category.returns) / F64(@category.orders)
+}
+
+fn Batch.is_mostly_returned(self) -> Bool { 2 * @category.returns > @category.orders }
+
+// The logarithm of the transform's size, which only falls as the frequency rises to pi.
+fn Batch.log_size(self, frequency: F64) -> F64 {
+  F64(@orders) / 2.0 * (-4.0 * @rate() * @keep_rate() * (frequency / 2.0).sin().powi(2)).log1p()
+}
+
+// The transform's angle. If most orders come back, this counts down from all of them by those that
+// are kept, since a smaller angle loses less to rounding.
+fn Batch.phase(self, frequency: F64) -> F64 {
+  (direction, rate) = if @is_mostly_returned() { (-1.0, @keep_rate()) } else { (1.0, @rate()) }
+  direction * F64(@orders) * (rate * frequency.sin()).atan2(1.0 - rate + rate * frequency.cos())
+}
+
+pub fn Luck.new(batches: [Batch]) -> Luck {
+  mean = batches.sum(batch => batch.expected())
+  deviation = batches.sum(batch => batch.expected() * batch.keep_rate()).sqrt()
+  reach = 10.0 * deviation + 30.0  // This is far enough by Bernstein's inequality.
+  orders = batches.sum(batch => batch.orders)
+  first = (mean - reach).to_int_clamped(0, orders)
+  last = (mean + reach).ceil().to_int_clamped(0, orders)
+
+  // With an odd period, the terms all come in mirrored pairs.
+  period = (last - first + 1) | 1
+  var waves = List<Wave>()
+  for step in 1..=period / 2 {
+    frequency = tau * F64(step) / F64(period)
+    size = batches.sum(batch => batch.log_size(frequency)).exp()
+    if size < 1e-18 { break }
+    waves.push(Wave {
+      frequency,
+      amplitude: 2.0 * size / (F64(period) * (frequency / 2.0).sin()),
+      phase: batches.sum(batch => batch.phase(frequency)),
+    })
+  }
+
+  origin = batches.filter(batch => batch.is_mostly_returned()).sum(batch => batch.orders)
+  Luck { first, last: first + period - 1, origin, waves, rounding: 1e-14 * (10.0 + deviation) }
+}
+
+// The chance of a count in from..=to, which is within first..=last.
+fn Luck.chance_between(self, from: Int, to: Int) -> F64 {
+  width = F64(to - from + 1)
+  middle = F64(from + to - 2 * @origin) / 2.0
+  ripple = @waves.sum(wave => {
+    wave.amplitude * (wave.phase - wave.frequency * middle).cos()
+      * (wave.frequency * width / 2.0).sin()
+  })
+
+  width / F64(@last - @first + 1) + ripple
+}
+
+fn Luck.chance_above(self, count: Int) -> F64 { @chance_between(count + 1, @last) }
+
+fn Luck.chance_below(self, count: Int) -> F64 { @chance_between(@first, count - 1) }
+
+// A tie, or a call that's too close for floats, isn't rare, so rounding never flags anyone.
+fn Luck.is_rare(self, chance: F64, odds: Odds) -> Bool { chance + @rounding < 1.0 / F64(odds) }
+
+pub fn Luck.limits(self, odds: Odds) -> Limits {
+  Limits {
+    low: first_where(@first, @last, count => not @is_rare(@chance_below(count + 1), odds)),
+    high: first_where(@first, @last, count => @is_rare(@chance_above(count), odds)),
+  }
+}
+
+// Finds the first number in from..=to that passes a test, which `to` and all between them pass too.
+fn first_where(from: Int, to: Int, passes: fn(Int) -> Bool) -> Int {
+  var low = from, high = to
+  while low < high {
+    middle = low + (high - low) / 2
+    if passes(middle) { high = middle } else { low = middle + 1 }
+  }
+
+  low
+}
