@@ -1,6 +1,7 @@
 // Shorthand for building the inputs of tests.
 import time
-import ./ledger { Count, Counts, Row, Window }
+import ./ledger { Count, Counts, Ledger, Row, Window }
+import ./standings { Report, Seller }
 
 pub fn day(text: Str) -> time.Date { time.Date.read(text) else panic("not a date") }
 
@@ -22,4 +23,24 @@ pub fn row(
     date: day(date),
     counts: Counts { orders, returns },
   }
+}
+
+pub fn report_on(rows: [Row]) -> Report {
+  var ledger = Ledger.new(year_end())
+  for one in rows { ledger.add(one) }
+  standings.compare(ledger, 1000)
+}
+
+pub fn find(report: Report, id: Str) -> Seller {
+  report.sellers.first_where(seller => seller.id == id) else panic("no such seller")
+}
+
+// A generated row. It has few sellers and categories to choose from, so that they overlap.
+pub data Sale { seller: Shop, category: Aisle, kept: u8, returned: u8, is_open: Bool }
+pub type Shop = ada | bora | cem | deniz
+pub type Aisle = books | clothing | toys
+
+pub fn Sale.row(self) -> Row {
+  date = if @is_open { "2026-12-17" } else { "2026-12-16" }
+  row(@seller.name, @category.name, Int(@kept) + @returned, @returned, date)
 }

@@ -1,0 +1,101 @@
+// Compares each seller's returns with what their own orders would give at the marketplace's rates.
+import ./ledger { Account, Count, Counts, Ledger, Window }
+import ./luck { Batch, Limits, Luck, Odds }
+
+// A seller's settled orders in one category, beside everyone's, which include them.
+pub data Line { category: Text, own: Counts, marketplace: Counts } where marketplace.orders > 0
+
+pub table Verdict | words: Str {
+  flagged         | "flagged"
+  within_limits   | "within limits"
+  below_limits    | "below limits"
+  too_early       | "no settled orders"
+}
+
+pub type Standing {
+  pub readonly lines: List<Line>,
+  pub readonly orders: Int,
+  pub readonly returns: Int,
+  pub readonly expected: F64,
+  pub readonly limits: Limits,
+  pub readonly verdict: Verdict,
+}
+  claim @returns == @lines.sum(line => line.own.returns)
+  claim (@verdict == :flagged) == (@orders > 0 and @returns > @limits.high)
+
+pub data Seller { id: Text, name: Text, open_orders: Count, standing: Standing }
+
+// How the sellers were judged. This is the same for all of them.
+pub data Terms { window: Window, odds: Odds }
+
+// The flagged sellers come first, and those with the most returns beyond expected first among them.
+pub data Report { terms: Terms, sellers: List<Seller> }
+
+pub fn Line.batch(self) -> Batch { Batch { orders: @own.orders, category: @marketplace } }
+
+pub fn Standing.new(take lines: List<Line>, odds: Odds) -> Standing {
+  claim result.lines == old lines
+  claim result.orders == (old lines).sum(line => line.own.orders)
+  claim result.limits == Luck((old lines).map(line => line.batch())).limits(odds)
+
+  orders = lines.sum(line => line.own.orders)
+  returns = lines.sum(line => line.own.returns)
+  expected = lines.sum(line => line.batch().expected())
+  limits = Luck(lines.map(line => line.batch())).limits(odds)
+  Standing { lines, orders, returns, expected, limits, verdict: verdict(orders, returns, limits) }
+}
+
+fn verdict(orders: Int, returns: Int, limits: Limits) -> Verdict {
+  if orders == 0 { return :too_early }
+  if returns > limits.high { return :flagged }
+  if returns < limits.low { :below_limits } else { :within_limits }
+}
+
+// Actual over expected. There's none for a seller who is expected to have no returns at all.
+pub fn Standing.ratio(self) -> F64? {
+  if @expected > 0.0 { F64(@returns) / @expected } else { none }
+}
+
+pub fn Seller.title(self) -> Str {
+  if @name == "" { @id } else { @name }
+}
+
+pub fn Report.count(self, wanted: Verdict) -> Int {
+  @sellers.count(seller => seller.standing.verdict == wanted)
+}
+
+pub fn compare(ledger: Ledger, odds: Odds) -> Report {
+  totals = category_totals(ledger)
+  var sellers = ledger.accounts.map((id, account) => Seller {
+    id,
+    name: account.name,
+    open_orders: account.open_orders,
+    standing: Standing(lines_of(account, totals), odds),
+  })
+
+  sellers.sort_by(seller => {
+    standing = seller.standing
+    (standing.verdict != :flagged, standing.expected - F64(standing.returns), seller.id[..])
+  })
+
+  Report { terms: Terms { window: ledger.window, odds }, sellers }
+}
+
+fn category_totals(ledger: Ledger) -> Map<Text, Counts> {
+  var totals = Map<Text, Counts>()
+  for _, account in ledger.accounts {
+    for category, counts in account.settled {
+      edit total = totals.get_or_insert(category, Counts {})
+      total = total.plus(counts)
+    }
+  }
+
+  totals
+}
+
+// These are sorted, largest first, so that the order of the file's rows changes nothing.
+fn lines_of(account: Account, totals: Map<Text, Counts>) -> List<Line> {
+  account.settled
+    .map((category, own) => Line { category, own, marketplace: totals[category] })
+    .sorted_by(line => (-line.own.orders, line.category[..]))
+}

@@ -1,0 +1,99 @@
+import random
+import ./helpers { Aisle, Sale, find, report_on, row }
+
+test "the same return rate is fine for clothing, and flagged for books" {
+  report = report_on([
+    row("boutique", "clothing", 200, 60),
+    row("bookshop", "books", 200, 60),
+    row("giant", "clothing", 9800, 2940),
+    row("giant", "books", 9800, 340),
+  ])
+
+  expect find(report, "boutique").standing.verdict == :within_limits
+  expect find(report, "boutique").standing.expected == 60.0
+  expect find(report, "bookshop").standing.ratio() == 7.5
+  expect report.sellers[0].id == "bookshop" and report.count(:flagged) == 1
+}
+
+test "three times the expected returns is fine for a small shop, and flagged for a larger one" {
+  report = report_on([
+    row("small", "toys", 10, 3),
+    row("large", "toys", 100, 30),
+    row("rest", "toys", 9890, 967),
+  ])
+  expect find(report, "small").standing.verdict == :within_limits
+  expect find(report, "large").standing.verdict == :flagged
+}
+
+// At a rate of 10%, more than 20 of 100 has a chance of 0.0008, and fewer than 2 has one of 0.0003.
+test "being on a limit isn't passing it" {
+  cases: List<(Int, Verdict)> = [
+    (1, :below_limits),
+    (2, :within_limits),
+    (20, :within_limits),
+    (21, :flagged),
+  ]
+  for (returns, wanted) in cases {
+    report = report_on([row("a", "toys", 100, returns), row("b", "toys", 9900, 1000 - returns)])
+    expect find(report, "a").standing.limits == Limits { low: 2, high: 20 }
+    expect find(report, "a").standing.verdict == wanted
+  }
+}
+
+test "sellers with nothing to be compared with aren't flagged" {
+  report = report_on([
+    row("new", "toys", 50, 50, date: "2026-12-20"),
+    row("alone", "pianos", 50, 49),
+    row("spotless", "bread", 50, 0),
+  ])
+
+  expect find(report, "new").standing.verdict == :too_early
+  expect find(report, "alone").standing.verdict == :within_limits
+  expect find(report, "spotless").standing.verdict == :within_limits
+  expect find(report, "spotless").standing.ratio() is none
+}
+
+test "expected returns match a plain model, and a flagged seller has more" (sales: List<Sale>) {
+  for seller in report_on(sales.map(sale => sale.row())).sellers {
+    var expected = 0.0, returns = 0
+    for aisle in Aisle.all {
+      settled = sales.filter(sale => sale.category == aisle and not sale.is_open)
+      all_returns = settled.sum(sale => Int(sale.returned))
+      all_orders = all_returns + settled.sum(sale => Int(sale.kept))
+      for sale in settled {
+        if sale.seller.name != seller.id or all_orders == 0 { continue }
+        expected += F64((Int(sale.kept) + sale.returned) * all_returns) / F64(all_orders)
+        returns += sale.returned
+      }
+    }
+
+    expect seller.standing.returns == returns
+    expect seller.standing.expected.is_near(expected, 1e-9)
+    if seller.standing.verdict == :flagged { expect F64(returns) > expected }
+  }
+}
+
+test "neither open orders nor the order of the rows changes a standing" (sales: List<Sale>) {
+  full = report_on(sales.map(sale => sale.row()))
+  settled = sales.filter(sale => not sale.is_open).reversed()
+  for seller in report_on(settled.map(sale => sale.row())).sellers {
+    expect seller.standing == find(full, seller.id).standing
+  }
+}
+
+test "of 3,000 sellers who differ only by luck and mix, no more than 3 are flagged" {
+  var rng = random.new(1), rows = List<ledger.Row>()
+  for id in 0..3000 {
+    for (category, rate) in [("books", 0.04), ("clothing", 0.3)] {
+      orders = rng.below(1 << rng.below(8))
+      var returns = 0
+      for _ in 0..orders {
+        if rng.float() < rate { returns += 1 }
+      }
+
+      rows.push(row("{id}", category, orders, returns))
+    }
+  }
+
+  expect report_on(rows).count(:flagged) <= 3
+}
