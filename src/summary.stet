@@ -1,0 +1,80 @@
+// The report in words and as a table, for the marketplace's own staff.
+import csv
+import printf
+import ./standings { Report, Seller }
+
+const columns: List<Text> = [
+  "seller_id", "seller_name", "verdict", "orders", "returns", "expected", "ratio", "lower_limit",
+  "upper_limit", "orders_left_out",
+]
+
+pub fn to_csv(report: Report) -> Text {
+  var writer = csv.Writer.for_people(',', line_ending: :lf)
+  writer.write_row(columns)
+  for seller in report.sellers { writer.write_row(cells(seller)) }
+
+  // Without the byte-order mark, Excel garbles Turkish letters.
+  "\u{feff}{writer.take_text()}"
+}
+
+fn cells(seller: Seller) -> List<Text> {
+  standing = seller.standing
+  [
+    seller.id,
+    seller.name,
+    standing.verdict.words,
+    "{standing.orders}",
+    "{standing.returns}",
+    standing.expected.to_fixed(2),
+    standing.ratio().map(ratio => ratio.to_fixed(2)) else "",
+    "{standing.limits.low}",
+    "{standing.limits.high}",
+    "{seller.open_orders}",
+  ]
+}
+
+pub fn headline(report: Report) -> Text {
+  judged = report.sellers.size - report.count(:too_early)
+  "{report.count(:flagged).with_commas()} of {counted(judged, "seller")} flagged for coaching"
+}
+
+pub fn coverage(report: Report) -> Text {
+  settled = report.sellers.sum(seller => seller.standing.orders)
+  open = report.sellers.sum(seller => seller.open_orders)
+  window = report.terms.window
+  "{counted(settled, "settled order")} as of {window.as_of}, leaving out {open.with_commas()}"
+    + " still within the {window.days}-day return window"
+}
+
+pub fn counted(count: Int, noun: Str) -> Text {
+  "{count.with_commas()} {noun}{if count == 1 { "" } else { "s" }}"
+}
+
+pub fn to_lines(report: Report) -> List<Text> {
+  var lines: List<Text> = ["{coverage(report)}.", "{headline(report)}."]
+  for seller in report.sellers {
+    standing = seller.standing
+    if standing.verdict != :flagged { continue }
+    label = if seller.name == "" { seller.id } else { "{seller.id} {seller.name}" }
+    lines.push(
+      "  {label}: {counted(standing.returns, "return")}, expected {standing.expected.to_fixed(1)},"
+        + " limit {standing.limits.high.with_commas()}"
+    )
+  }
+
+  // A misspelled category shows up here too.
+  for category in lone_categories(report) {
+    lines.push(
+      "Only one seller has settled orders in \"{category}\", so nothing is compared there."
+    )
+  }
+
+  lines.map(line => printf.replace_control_chars(line))
+}
+
+fn lone_categories(report: Report) -> List<Text> {
+  report.sellers
+    .flat_map(seller => seller.standing.lines.filter(line => line.own == line.marketplace))
+    .map(line => line.category)
+    .sorted()
+}
