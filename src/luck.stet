@@ -101,6 +101,22 @@ pub fn Luck.limits(self, odds: Odds) -> Limits {
   }
 }
 
+// The limits as fractions, low and high, so that a curve through them has no sawtooth. Each is less
+// than 1 outside its whole-number limit, so the same counts pass it. These are only for drawing.
+pub fn Luck.edges(self, odds: Odds) -> (F64, F64) {
+  Limits { low, high } = @limits(odds)
+  (
+    F64(low) - @overhang(@chance_below(low + 1), @chance_below(low), odds),
+    F64(high) + @overhang(@chance_above(high - 1), @chance_above(high), odds),
+  )
+}
+
+// Where the odds fall between the chance of reaching a limit and that of passing it, from 0 to 1.
+fn Luck.overhang(self, reaching: F64, passing: F64, odds: Odds) -> F64 {
+  if passing <= @rounding { return 0.0 }
+  ((reaching * F64(odds)).ln() / (reaching / passing).ln()).clamp(0.0, 0.999)
+}
+
 // Finds the first number in from..=to that passes a test, which `to` and all between them pass too.
 fn first_where(from: Int, to: Int, passes: fn(Int) -> Bool) -> Int {
   var low = from, high = to

@@ -92,3 +92,9 @@ test "the expected count is never rare, however it's rounded" (
   expect F64(limits.low) <= expected.ceil() and expected.floor() <= F64(limits.high)
   expect 0 <= limits.low <= limits.high <= batches.sum(one => one.orders)
 }
+
+test "the same counts pass the drawn edges as pass the limits" (mix: Mix, odds: Odds) {
+  luck = Luck(mix.map(((orders, percent)) => batch(orders, percent, 100)))
+  (low, high) = luck.edges(odds)
+  expect low.ceil() == F64(luck.limits(odds).low) and high.floor() == F64(luck.limits(odds).high)
+}

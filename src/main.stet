@@ -9,6 +9,7 @@ import time
 import ./input
 import ./ledger { Window }
 import ./luck { Odds }
+import ./overview
 import ./standings { Report }
 import ./summary
 
@@ -57,6 +58,7 @@ fn save(report: Report, folder: Path) {
   }
 
   file_trees.save_tree_with(folder, options, (edit tree) => {
+    tree.add_file("overview.svg", add => add(overview.draw(report)))
     tree.add_file("sellers.csv", add => add(summary.to_csv(report)))
   })
 }

@@ -1,6 +1,7 @@
 // Compares each seller's returns with what their own orders would give at the marketplace's rates.
 import ./ledger { Account, Count, Counts, Ledger, Window }
 import ./luck { Batch, Limits, Luck, Odds }
+import ./plot { Point }
 
 // A seller's settled orders in one category, beside everyone's, which include them.
 pub data Line { category: Text, own: Counts, marketplace: Counts } where marketplace.orders > 0
@@ -56,9 +57,19 @@ pub fn Standing.ratio(self) -> F64? {
   if @expected > 0.0 { F64(@returns) / @expected } else { none }
 }
 
-pub fn Seller.title(self) -> Str {
-  if @name == "" { @id } else { @name }
+// The one return rate that would give the same spread as this mix, for as many expected returns.
+pub fn Standing.mix_rate(self) -> F64? {
+  if @expected == 0.0 { return none }
+  @lines.sum(line => line.batch().expected() * line.batch().rate()) / @expected
 }
+
+pub fn Standing.point(self) -> Point? { Point { expected: @expected, ratio: try @ratio() } }
+
+pub fn Seller.label(self) -> Text {
+  if @name == "" { @id } else { "{@id} {@name}" }
+}
+
+pub fn Report.points(self) -> List<Point> { @sellers.filter_map(seller => seller.standing.point()) }
 
 pub fn Report.count(self, wanted: Verdict) -> Int {
   @sellers.count(seller => seller.standing.verdict == wanted)

@@ -50,14 +50,20 @@ pub fn counted(count: Int, noun: Str) -> Text {
   "{count.with_commas()} {noun}{if count == 1 { "" } else { "s" }}"
 }
 
+// A number of expected returns, with more places if it's small.
+pub fn estimate(expected: F64) -> Text {
+  if expected < 1.0 { return expected.to_fixed(2) }
+  tenths = (expected * 10.0).round().to_int() else panic("expected returns are finite")
+  "{(tenths / 10).with_commas()}.{tenths % 10}"
+}
+
 pub fn to_lines(report: Report) -> List<Text> {
   var lines: List<Text> = ["{coverage(report)}.", "{headline(report)}."]
   for seller in report.sellers {
     standing = seller.standing
     if standing.verdict != :flagged { continue }
-    label = if seller.name == "" { seller.id } else { "{seller.id} {seller.name}" }
     lines.push(
-      "  {label}: {counted(standing.returns, "return")}, expected {standing.expected.to_fixed(1)},"
+      "  {seller.label()}: {counted(standing.returns, "return")}, expected {estimate(standing.expected)},"
         + " limit {standing.limits.high.with_commas()}"
     )
   }

@@ -1,0 +1,102 @@
+// The picture of all the sellers, for the marketplace's own staff. It names those who are flagged.
+import markup
+import ./page { KeyEntry, Page }
+import ./plot { Axes, Point, px }
+import ./standings { Report, Seller, Verdict }
+import ./summary
+
+// More than this would bury the plot. The rest have plain dots, and are in sellers.csv.
+const most_named = 20
+
+pub fn draw(report: Report) -> Text {
+  flagged = report.sellers[..report.count(:flagged)]
+  named = flagged.first_items(most_named)
+  var notes: List<Text> = [
+    "Expected returns are a seller's orders in each category at that category's rate across the marketplace.",
+    "Luck alone takes a seller past their upper limit less than 1 time in {report.terms.odds.with_commas()}."
+      + " The bands are a guide: each seller is judged by their own whole-number limit.",
+  ]
+
+  if flagged.size > named.size {
+    notes.insert(
+      0,
+      "See sellers.csv for {summary.counted(flagged.size - named.size, "more flagged seller")}.",
+    )
+  }
+
+  Page {
+    title: "Seller returns, allowing for volume and product mix",
+    lead: "{summary.headline(report)}.",
+    subtitle: "{summary.coverage(report)}. For staff only.",
+    plot: draw_plot(report, named),
+    key: [
+      KeyEntry { symbol: page.dot_symbol("high"), meaning: "Flagged" },
+      KeyEntry { symbol: page.limit_symbol(), meaning: "Their own limit" },
+      KeyEntry { symbol: page.dot_symbol("usual"), meaning: "Within limits" },
+      KeyEntry { symbol: page.dot_symbol("low"), meaning: "Below limits" },
+      KeyEntry { symbol: page.band_symbol("band"), meaning: "Usual for any mix" },
+      KeyEntry { symbol: page.band_symbol("wide"), meaning: "Depends on the mix" },
+    ],
+    table: table_of(named),
+    notes,
+  }.svg()
+}
+
+fn draw_plot(report: Report, named: [Seller]) -> Html {
+  axes = Axes(report.points())
+
+  // Each mix has a funnel of its own, so this draws the widest and the narrowest.
+  rates = report.sellers.filter_map(seller => seller.standing.mix_rate())
+  var funnels: Html = ""
+  if rates.min() is some(lowest) and rates.max() is some(highest) {
+    funnels.add(axes.funnel(lowest, report.terms.odds, "wide"))
+    funnels.add(axes.funnel(highest, report.terms.odds, "band"))
+  }
+
+  var picture = axes.frame(funnels)
+  picture.add(axes.dots(points_with(report, :within_limits), 1, "usual"))
+  picture.add(axes.dots(points_with(report, :below_limits), 1, "low"))
+  picture.add(axes.dots(points_with(report, :flagged), 1, "high"))
+  for seller in named {
+    picture.add(axes.limit_bar(flagged_point(seller), seller.standing.limits.high))
+  }
+
+  for index, seller in reverse named { picture.add(badge(axes, seller, index + 1)) }
+  picture
+}
+
+fn points_with(report: Report, verdict: Verdict) -> List<Point> {
+  report.sellers.filter_map(seller => {
+    if seller.standing.verdict == verdict { seller.standing.point() } else { none }
+  })
+}
+
+fn flagged_point(seller: Seller) -> Point {
+  seller.standing.point() else panic("a seller with a return is expected to have some")
+}
+
+fn badge(axes: Axes, seller: Seller, rank: Int) -> Html {
+  point = flagged_point(seller)
+  (x, y) = (px(axes.x(point.expected)), px(plot.y(point.ratio)))
+  "<circle class='flag' cx='{x}' cy='{y}' r='9'/><text class='rank' x='{x}' y='{px(y + 4.0)}'>{rank}</text>\n"
+}
+
+fn table_of(named: [Seller]) -> List<List<Text>> {
+  if named.is_empty() { return [] }
+  var table: List<List<Text>> = [
+    ["Flagged seller", "Orders", "Expected", "Own limit", "Returns", "÷ expected"],
+  ]
+  for index, seller in named {
+    standing = seller.standing
+    table.push([
+      "{index + 1}. {seller.label()}",
+      standing.orders.with_commas(),
+      summary.estimate(standing.expected),
+      standing.limits.high.with_commas(),
+      standing.returns.with_commas(),
+      "{flagged_point(seller).ratio.to_fixed(2)}×",
+    ])
+  }
+
+  table
+}

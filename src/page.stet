@@ -1,0 +1,81 @@
+// What goes around a plot: the heading, the key, a table and the small print.
+import markup
+import unicode
+
+const style: Html = embed "style.html"
+
+const table_top = 690
+const row_height = 24
+
+// An entry in the key. Its symbol is drawn around the origin.
+pub data KeyEntry { symbol: Html, meaning: Text }
+
+pub data Page {
+  title: Text,
+  lead: Text,
+  subtitle: Text,
+  plot: Html,
+  key: List<KeyEntry>,
+  // The first row is the header, and all columns but the first are numbers.
+  table: List<List<Text>>,
+  notes: List<Text>,
+}
+
+pub fn Page.svg(self) -> Text {
+  notes_top = table_top + @table.size * row_height + 12
+  height = notes_top + @notes.size * 18 + 16
+  var notes = List<Html>()
+  for index, note in @notes {
+    notes.push("<text class='note' x='30' y='{notes_top + index * 18}'>{note}</text>\n")
+  }
+
+  svg: Html = """
+    <svg xmlns='http://www.w3.org/2000/svg' width='960' height='{height}' viewBox='0 0 960 {height}' role='img'>
+    <title>{@title}</title>
+    <desc>{@lead}</desc>
+    {style}<rect width='960' height='{height}' fill='#fff'/>
+    <text class='title' x='30' y='52'>{unicode.truncate(@title, 60)}</text>
+    <text class='lead' x='30' y='82'>{@lead}</text>
+    <text class='note' x='30' y='106'>{@subtitle}</text>
+    {@plot}{draw_key(@key)}{draw_table(@table)}{notes}</svg>
+
+    """
+  svg.xml()
+}
+
+fn draw_key(key: [KeyEntry]) -> List<Html> {
+  var entries = List<Html>(), x = 42
+  for entry in key {
+    entries.push("""
+      <g transform='translate({x} 640)'>{entry.symbol}<text class='note' x='18' y='4'>{entry.meaning}</text></g>
+
+      """)
+    x += 58 + entry.meaning.char_count() * 11 / 2
+  }
+
+  entries
+}
+
+fn draw_table(table: [List<Text>]) -> List<Html> {
+  var parts = List<Html>()
+  for index, row in table {
+    y = table_top + index * row_height
+    weight = if index == 0 { "bold" } else { "" }
+    parts.push("<line class='grid' x1='30' x2='920' y1='{y + 7}' y2='{y + 7}'/>")
+    parts.push("<text class='{weight}' x='30' y='{y}'>{unicode.truncate(row[0], 44)}</text>")
+    for column in 1..row.size {
+      x = 920 - (row.size - 1 - column) * 115
+      parts.push("<text class='end {weight}' x='{x}' y='{y}'>{row[column]}</text>\n")
+    }
+  }
+
+  parts
+}
+
+pub fn dot_symbol(class: Literal) -> Html { "<path class='dots {class}' d='M0 0h0'/>" }
+
+pub fn band_symbol(class: Literal) -> Html {
+  "<rect class='{class}' x='-11' y='-7' width='22' height='14'/>"
+}
+
+pub fn limit_symbol() -> Html { "<path class='limit' d='M-11 0h22'/>" }

@@ -1,0 +1,159 @@
+// The axes and the funnel, which every picture shares. This module is given numbers, and no seller.
+import markup
+import ./ledger { Counts }
+import ./luck { Batch, Luck, Odds }
+
+const left = 90.0
+const right = 920.0
+const top = 170.0
+const bottom = 560.0
+
+// A shop with two orders can be at 20 times expected, which would flatten everyone else. So those
+// beyond this ratio go in a strip above the plot.
+const top_ratio = 3.0
+const strip = top - 20.0
+
+const curve_steps = 48
+
+pub data Point { expected: F64, ratio: F64 }
+
+// The range of expected returns, which is drawn on a logarithmic scale.
+pub type Axes { low: F64, high: F64 }
+
+pub fn Axes.new(points: [Point]) -> Axes {
+  var low = 1.0, high = 10.0
+  for point in points {
+    (low, high) = (min(low, point.expected), max(high, point.expected))
+  }
+
+  Axes { low: low / 1.3, high: high * 1.5 }
+}
+
+pub fn Axes.x(self, expected: F64) -> F64 {
+  left + (right - left) * (expected / @low).ln() / (@high / @low).ln()
+}
+
+pub fn y(ratio: F64) -> F64 {
+  if ratio > top_ratio { strip } else { y_in_plot(ratio) }
+}
+
+fn y_in_plot(ratio: F64) -> F64 { bottom - (bottom - top) * ratio / top_ratio }
+
+pub fn px(position: F64) -> F64 { position.round_to(1) }
+
+// The limits at one volume, as ratios.
+data Section { expected: F64, low: F64, high: F64 }
+
+fn Axes.sections(self, rate: F64, odds: Odds) -> List<Section> {
+  category = Counts { orders: 10_000, returns: (rate * 10_000.0).round().to_int_clamped(1, 10_000) }
+  per_order = Batch { orders: 1, category }.expected()
+  var volumes = List.filled_by(curve_steps + 1, step => {
+    expected = @low * (@high / @low).pow(F64(step) / F64(curve_steps))
+    orders = if step == 0 { (expected / per_order).floor() } else { (expected / per_order).ceil() }
+    max(orders.to_int() else panic("expected returns are finite"), 1)
+  })
+
+  volumes.dedup()
+  volumes.map(orders => {
+    batch = Batch { orders, category }
+    (low, high) = Luck([batch]).edges(odds)
+    expected = batch.expected()
+    Section { expected, low: low / expected, high: high / expected }
+  })
+}
+
+// The band that sellers stay within, if their mix has this rate (see `Standing.mix_rate`).
+pub fn Axes.funnel(self, rate: F64, odds: Odds, class: Literal) -> Html {
+  var sections = @sections(rate, odds)
+
+  // One order of this mix may already be to the right of the axis.
+  sections.insert(0, Section { ..sections[0], expected: min(@low, sections[0].expected) })
+
+  upper = sections.map(section => @corner(section.expected, section.high))
+  lower = sections.reversed().map(section => @corner(section.expected, section.low))
+  "<polygon class='{class}' clip-path='url(#plot)' points='{(upper + lower).join(" ")}'/>\n"
+}
+
+fn Axes.corner(self, expected: F64, ratio: F64) -> Text {
+  "{px(@x(expected))},{px(y_in_plot(ratio))}"
+}
+
+// The grid and its labels, with the funnels beneath them.
+pub fn Axes.frame(self, funnels: Html) -> Html {
+  """
+    <clipPath id='plot'><rect x='{left}' y='{top}' width='{right - left}' height='{bottom - top}'/></clipPath>
+    {funnels}<rect class='strip' x='{left}' y='{strip - 12.0}' width='{right - left}' height='24' rx='3'/>
+    <text class='note end' x='{left - 8.0}' y='{strip + 4.0}'>over {top_ratio}×</text>
+    {ratio_grid()}{@volume_grid()}<line class='even' x1='{left}' x2='{right}' y1='{y(1.0)}' y2='{y(1.0)}'/>
+    <text class='middle' x='{(left + right) / 2.0}' y='{bottom + 42.0}'>Expected returns, which grow with the number of orders</text>
+    <text class='middle' transform='rotate(-90)' x='{-(top + bottom) / 2.0}' y='42'>Actual returns ÷ expected returns</text>
+
+    """
+}
+
+fn ratio_grid() -> List<Html> {
+  var lines = List<Html>()
+  for halves in 0..=6 {
+    ratio = F64(halves) / 2.0
+    lines.push("""
+      <line class='grid' x1='{left}' x2='{right}' y1='{y(ratio)}' y2='{y(ratio)}'/>
+      <text class='note end' x='{left - 8.0}' y='{y(ratio) + 4.0}'>{ratio}×</text>
+
+      """)
+  }
+
+  lines
+}
+
+fn Axes.volume_grid(self) -> List<Html> {
+  multiples: List<Int> = if @high / @low < 1e5 { [1, 2, 5] } else { [1] }
+  var lines = List<Html>()
+  for power in -12..=12 {
+    for multiple in multiples {
+      expected = F64.from_decimal(multiple, power)
+      if expected < @low or expected > @high { continue }
+      label = if 0 <= power <= 6 {
+        (multiple * 10.pow(power)).with_commas()
+      } else if -3 <= power < 0 {
+        "{expected}"
+      } else {
+        "{multiple}e{power}"
+      }
+
+      x = px(@x(expected))
+      lines.push("""
+        <line class='grid' x1='{x}' x2='{x}' y1='{top}' y2='{bottom}'/>
+        <text class='note middle' x='{x}' y='{bottom + 20.0}'>{label}</text>
+
+        """)
+    }
+  }
+
+  lines
+}
+
+// A dot for each point, snapped to a grid that many pixels wide. The dots are sorted by position
+// and repeats are dropped, so their order says nothing, and the picture's size has a limit.
+pub fn Axes.dots(self, points: [Point], grid: Int, class: Literal) -> Html {
+  var cells = points.map(point => (snap(@x(point.expected), grid), snap(y(point.ratio), grid)))
+  cells.sort()
+  cells.dedup()
+  "<path class='dots {class}' d='{cells.map(((x, y)) => "M{x} {y}h0").join("")}'/>\n"
+}
+
+fn snap(position: F64, grid: Int) -> Int {
+  grid * ((position / F64(grid)).round().to_int() else panic("a point is on the page"))
+}
+
+// A short bar at one seller's own limit, joined to their point. It's left out if it's above the
+// plot.
+pub fn Axes.limit_bar(self, point: Point, limit: Int) -> Html {
+  ratio = F64(limit) / point.expected
+  if ratio > top_ratio { return "" }
+  x = @x(point.expected)
+  """
+    <path class='stem' d='M{px(x)} {px(y(ratio))}V{px(y(point.ratio))}'/>
+    <path class='limit' d='M{px(x - 12.0)} {px(y(ratio))}h24'/>
+
+    """
+}

@@ -1,0 +1,46 @@
+import ./standings { Line, Standing }
+
+test "the funnel narrows as volume grows" {
+  axes = Axes([Point { expected: 0.05, ratio: 0.0 }, Point { expected: 1e6, ratio: 1.0 }])
+  sections = axes.sections(each(0.01, 0.3, 0.9), 1000)
+  for i in 1..sections.size {
+    (before, after) = (sections[i - 1], sections[i])
+    expect before.expected < after.expected
+    expect after.high - after.low <= before.high - before.low + 1e-9
+    expect after.low <= 1.0 <= after.high
+  }
+
+  expect sections[sections.size - 1].expected >= axes.high
+}
+
+fn line(orders: Int, percent: Int) -> Line {
+  Line {
+    category: "",
+    own: Counts { orders },
+    marketplace: Counts { orders: 100, returns: percent },
+  }
+}
+
+test "a mix's funnel passes within a pixel of the counts on either side of its own limit" {
+  scale = each(1, 10, 1000)
+  standing = Standing([line(30 * scale, each(20, 45)), line(100 * scale, 3)], 1000)
+  rate = standing.mix_rate() else panic("returns are expected")
+  sections = Axes { low: standing.expected, high: standing.expected }.sections(rate, 1000)
+  (on_limit, past_limit) = (F64(standing.limits.high), F64(standing.limits.high + 1))
+  expect y_in_plot(sections[sections.size - 1].high)
+    <= y_in_plot(on_limit / standing.expected) + 1.0
+  expect y_in_plot(sections[0].high) >= y_in_plot(past_limit / standing.expected) - 1.0
+}
+
+test "dots that share a cell are drawn once, and those over 3× are in the strip" {
+  axes = Axes { low: 1.0, high: 100.0 }
+  points = [
+    Point { expected: 100.0, ratio: 25.0 },
+    Point { expected: 10.0, ratio: 1.0 },
+    Point { expected: 10.01, ratio: 1.0 },
+    Point { expected: 1.0, ratio: 0.0 },
+  ]
+
+  expect axes.dots(points, 5, "usual").text()
+    == "<path class='dots usual' d='M90 560h0M505 430h0M920 150h0'/>\n"
+}
