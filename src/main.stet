@@ -6,10 +6,12 @@ import file_trees
 import io
 import system
 import time
+import ./file_names
 import ./input
 import ./ledger { Window }
 import ./luck { Odds }
 import ./overview
+import ./private_copy { Crowd }
 import ./standings { Report }
 import ./summary
 
@@ -57,9 +59,16 @@ fn save(report: Report, folder: Path) {
     allow_empty_target: true,
   }
 
+  crowd = Crowd(report.points())
+  names = file_names.for_ids(report.sellers.map(seller => seller.id))
   file_trees.save_tree_with(folder, options, (edit tree) => {
     tree.add_file("overview.svg", add => add(overview.draw(report)))
     tree.add_file("sellers.csv", add => add(summary.to_csv(report)))
+    tree.add_folder("private")
+    for index, seller in report.sellers {
+      svg = private_copy.draw(seller, report.terms, crowd)
+      tree.add_file("private/{names[index]}", add => add(svg))
+    }
   })
 }
 

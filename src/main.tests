@@ -40,6 +40,23 @@ test "prints who is flagged, and saves the table" with scenarios {
   })
 }
 
+test "each seller's file has their name and identifier, and nobody else's" with scenarios {
+  with_tool(() => {
+    expect run_command(command).exit_code == 0
+    sellers = [("S-17", "Işık Moda"), ("S-23", "İpek Butik"), ("S-31", "Yeni Kitap")]
+    for (owner, _) in sellers {
+      svg = read_file("report/private/{owner}.svg") else panic("every seller has a copy")
+      for (id, name) in sellers {
+        expect svg.contains(id) == (id == owner) and svg.contains(name) == (id == owner)
+      }
+
+      expect svg.contains("Flagged for coaching") == (owner == "S-17")
+    }
+
+    expect read_file("report/overview.svg") is some(svg) and svg.contains(">1. S-17 Işık Moda<")
+  })
+}
+
 test "the window and the odds can be chosen" with scenarios {
   with_tool(() => {
     stdout = """

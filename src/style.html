@@ -13,10 +13,13 @@ text { font: 14px Helvetica, Arial, 'Liberation Sans', sans-serif; fill: #22303c
 .band { fill: #d3e6f3; stroke: #6f9fc0 }
 .dots { fill: none; stroke-width: 7; stroke-linecap: round }
 .usual { stroke: #4f6b80; stroke-opacity: .8 }
+.crowd { stroke: #7d92a3; stroke-opacity: .7; stroke-width: 6 }
 .low { stroke: #0f9d76 }
 .high { stroke: #cf3b1d }
 .limit { stroke: #22303c; stroke-width: 2 }
 .stem { stroke: #22303c; stroke-opacity: .45 }
 .flag { fill: #cf3b1d; stroke: #fff }
+.own { fill: #134f85; stroke: #fff }
+.halo { stroke: #fff; stroke-width: 4; stroke-linejoin: round; paint-order: stroke }
 .rank { font-size: 11px; font-weight: bold; fill: #fff; text-anchor: middle }
 </style>

@@ -1,0 +1,30 @@
+// Names each private copy after its seller's identifier, whatever characters that has.
+
+// Returns a name for each identifier. Many disks ignore case, and one seller's copy would replace
+// another's there, so identifiers that differ only in case have their capitals escaped too.
+pub fn for_ids(ids: [Text]) -> List<Text> {
+  var spellings = Map<Text, Int>()
+  for id in ids { spellings.increment(id.lower_ascii()) }
+  ids.map(id => "{escape(id, keeps_capitals: spellings[id.lower_ascii()] == 1)}.svg")
+}
+
+fn escape(id: Str, keeps_capitals: Bool) -> Text {
+  var name = ""
+  for byte in id.bytes {
+    if byte is 'a'..='z' | '0'..='9' | '-' | '_' or (keeps_capitals and byte is 'A'..='Z') {
+      name.push_char(Char(byte))
+    } else {
+      name.add("%{Int(byte).hex(2)}")
+    }
+  }
+
+  name
+}
+
+expect for_ids(["S-17", "../x", "ş"]) == ["S-17.svg", "%2e%2e%2fx.svg", "%c5%9f.svg"]
+expect for_ids(["Ab", "ab", "%41b"]) == ["%41b.svg", "ab.svg", "%2541b.svg"]
+
+test "no two sellers share a file, even on a disk that ignores case" (words: List<Text>) {
+  ids = Set.of(words + words.map(word => word.upper_ascii())).keys()
+  expect Set.of(for_ids(ids).map(name => name.lower_ascii())).size == ids.size
+}

@@ -1,0 +1,110 @@
+// The picture that's sent to one seller. All that it's given about the others is a Crowd.
+import markup
+import ./page { KeyEntry, Page }
+import ./plot { Axes, Point, px }
+import ./standings { Seller, Standing, Terms }
+import ./summary { counted, estimate }
+
+// Dots are snapped to a grid this coarse, so that a rival's exact counts can't be read from them.
+const crowd_grid = 4
+
+// Every seller as a nameless dot. It's the same in each copy, so it's drawn once.
+pub type Crowd { axes: Axes, dots: Html }
+
+pub fn Crowd.new(points: [Point]) -> Crowd {
+  axes = Axes(points)
+  Crowd { axes, dots: axes.dots(points, crowd_grid, "crowd") }
+}
+
+pub fn draw(seller: Seller, terms: Terms, crowd: Crowd) -> Text {
+  standing = seller.standing
+  window = terms.window
+  var key: List<KeyEntry> = [
+    KeyEntry { symbol: page.dot_symbol("crowd"), meaning: "Other sellers" },
+  ]
+  if standing.point() is not none {
+    key.insert(0, KeyEntry { symbol: own_symbol(standing), meaning: "You" })
+    key.push(KeyEntry { symbol: page.limit_symbol(), meaning: "Your own limit" })
+    key.push(KeyEntry { symbol: page.band_symbol("band"), meaning: "Usual for a mix like yours" })
+  }
+
+  Page {
+    title: seller.label(),
+    lead: finding(standing),
+    subtitle: "Your private copy, as of {window.as_of}. It leaves out"
+      + " {counted(seller.open_orders, "order")} of yours still within the {window.days}-day return window.",
+    plot: draw_plot(standing, terms, crowd),
+    key,
+    table: table_of(standing),
+    notes: [
+      "Your expected returns are your orders in each category at that category's rate across the marketplace.",
+      "Luck alone takes a seller past their limit less than 1 time in {terms.odds.with_commas()}."
+        + " Other sellers have other products, and so other limits.",
+    ],
+  }.svg()
+}
+
+fn finding(standing: Standing) -> Text {
+  had = "You had {counted(standing.returns, "return")}, with {estimate(standing.expected)} expected"
+  limit = standing.limits.high.with_commas()
+  match standing.verdict {
+    :flagged => "Flagged for coaching. {had}, which is over your limit of {limit}."
+    :too_early => "Not flagged. You have no orders whose return window has closed, so it's too early to compare."
+    :below_limits => "Not flagged. {had}, which is unusually few. Your limit is {limit}."
+    :within_limits if standing.point() is none =>
+      "Not flagged. Nobody had a return in your categories, so there's nothing to compare."
+    :within_limits => "Not flagged. {had}, which is within your limit of {limit}."
+  }
+}
+
+fn draw_plot(standing: Standing, terms: Terms, crowd: Crowd) -> Html {
+  axes = crowd.axes
+  (some(point), some(rate)) =
+    (standing.point(), standing.mix_rate()) else return "{axes.frame("")}{crowd.dots}"
+
+  funnel = axes.funnel(rate, terms.odds, "band")
+  bar = axes.limit_bar(point, standing.limits.high)
+  (x, y) = (px(axes.x(point.expected)), px(plot.y(point.ratio)))
+  label = "You: {point.ratio.to_fixed(2)}×"
+
+  // The label goes on the right, unless it would run off the page.
+  (anchor, offset) = if x < 800.0 { ("", 18) } else { ("end", -18) }
+  """
+    {axes.frame(funnel)}{crowd.dots}{bar}<g transform='translate({x} {y})'>{own_symbol(standing)}
+    <text class='bold halo {anchor}' x='{offset}' y='5'>{label}</text></g>
+
+    """
+}
+
+fn own_symbol(standing: Standing) -> Html {
+  class = if standing.verdict == :flagged { "flag" } else { "own" }
+  "<circle class='{class}' r='8'/>"
+}
+
+fn table_of(standing: Standing) -> List<List<Text>> {
+  if standing.lines.is_empty() { return [] }
+  var table: List<List<Text>> = [
+    ["Category", "Your orders", "Market rate", "Expected", "Your returns"],
+  ]
+  for line in standing.lines {
+    table.push([
+      line.category,
+      line.own.orders.with_commas(),
+      percent(line.batch().rate()),
+      estimate(line.batch().expected()),
+      line.own.returns.with_commas(),
+    ])
+  }
+
+  table.push([
+    "In all",
+    standing.orders.with_commas(),
+    percent(standing.expected / F64(standing.orders)),
+    estimate(standing.expected),
+    standing.returns.with_commas(),
+  ])
+
+  table
+}
+
+fn percent(rate: F64) -> Text { "{(rate * 100.0).to_fixed(1)}%" }
