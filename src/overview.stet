@@ -1,5 +1,6 @@
 // The picture of all the sellers, for the marketplace's own staff. It names those who are flagged.
 import markup
+import ./labels { Spot }
 import ./page { KeyEntry, Page }
 import ./plot { Axes, Point, px }
 import ./standings { Report, Seller, Verdict }
@@ -61,7 +62,7 @@ fn draw_plot(report: Report, named: [Seller]) -> Html {
     picture.add(axes.limit_bar(flagged_point(seller), seller.standing.limits.high))
   }
 
-  for index, seller in reverse named { picture.add(badge(axes, seller, index + 1)) }
+  picture.add(badges(axes, named))
   picture
 }
 
@@ -75,10 +76,23 @@ fn flagged_point(seller: Seller) -> Point {
   seller.standing.point() else panic("a seller with a return is expected to have some")
 }
 
-fn badge(axes: Axes, seller: Seller, rank: Int) -> Html {
-  point = flagged_point(seller)
-  (x, y) = (px(axes.x(point.expected)), px(plot.y(point.ratio)))
-  "<circle class='flag' cx='{x}' cy='{y}' r='9'/><text class='rank' x='{x}' y='{px(y + 4.0)}'>{rank}</text>\n"
+// Numbers the named sellers' dots as the table does.
+fn badges(axes: Axes, named: [Seller]) -> Html {
+  dots = named
+    .map(flagged_point)
+    .map(point => Spot { x: px(axes.x(point.expected)), y: px(plot.y(point.ratio)) })
+  var leaders: Html = "", numbers: Html = ""
+  for index, spot in labels.place(dots) {
+    (dot, x, y) = (dots[index], px(spot.x), px(spot.y))
+    leaders.add("<path class='leader' d='M{dot.x} {dot.y}L{x} {y}'/>\n")
+    numbers.add("""
+      <circle class='flag' cx='{dot.x}' cy='{dot.y}' r='5'/><circle class='badge' cx='{x}' cy='{y}' r='8.5'/>
+      <text class='rank' x='{x}' y='{px(y + 4.0)}'>{index + 1}</text>
+
+      """)
+  }
+
+  "{leaders}{numbers}"
 }
 
 fn table_of(named: [Seller]) -> List<List<Text>> {

@@ -138,7 +138,8 @@ pub fn Axes.dots(self, points: [Point], grid: Int, class: Literal) -> Html {
   var cells = points.map(point => (snap(@x(point.expected), grid), snap(y(point.ratio), grid)))
   cells.sort()
   cells.dedup()
-  "<path class='dots {class}' d='{cells.map(((x, y)) => "M{x} {y}h0").join("")}'/>\n"
+  size = if cells.size > 300 { " dense" } else { "" }
+  "<path class='dots {class}{size}' d='{cells.map(((x, y)) => "M{x} {y}h0").join("")}'/>\n"
 }
 
 fn snap(position: F64, grid: Int) -> Int {

@@ -14,6 +14,7 @@ text { font: 14px Helvetica, Arial, 'Liberation Sans', sans-serif; fill: #22303c
 .dots { fill: none; stroke-width: 7; stroke-linecap: round }
 .usual { stroke: #4f6b80; stroke-opacity: .8 }
 .crowd { stroke: #7d92a3; stroke-opacity: .7; stroke-width: 6 }
+.dense { stroke-width: 4 }
 .low { stroke: #0f9d76 }
 .high { stroke: #cf3b1d }
 .limit { stroke: #22303c; stroke-width: 2 }
@@ -21,5 +22,7 @@ text { font: 14px Helvetica, Arial, 'Liberation Sans', sans-serif; fill: #22303c
 .flag { fill: #cf3b1d; stroke: #fff }
 .own { fill: #134f85; stroke: #fff }
 .halo { stroke: #fff; stroke-width: 4; stroke-linejoin: round; paint-order: stroke }
-.rank { font-size: 11px; font-weight: bold; fill: #fff; text-anchor: middle }
+.leader { stroke: #cf3b1d; stroke-opacity: .6 }
+.badge { fill: #fff; stroke: #cf3b1d }
+.rank { font-size: 11px; font-weight: bold; fill: #b32f14; text-anchor: middle }
 </style>
