@@ -42,6 +42,7 @@ test "twenty labels don't overlap, even if their dots are bunched in a corner" {
   dots = List.filled_by(20, i => Spot { x: 920.0 - gap * F64(i % 5), y: 150.0 + gap * F64(i / 5) })
   spots = place(dots)
   for i, spot in spots {
-    expect spot.is_on_plot() and (dots + spots[..i]).all(other => spot.distance(other) >= 18.0)
+    expect spot.is_on_plot() and dots.all(dot => spot.distance(dot) >= 18.0)
+    expect spots[..i].all(other => spot.distance(other) >= 18.0)
   }
 }

@@ -10,7 +10,7 @@ const bottom = 560.0
 
 // A shop with two orders can be at 20 times expected, which would flatten everyone else. So those
 // beyond this ratio go in a strip above the plot.
-const top_ratio = 3.0
+pub const top_ratio = 3.0
 const strip = top - 20.0
 
 const curve_steps = 48

@@ -45,15 +45,16 @@ pub fn draw(seller: Seller, terms: Terms, crowd: Crowd) -> Text {
 }
 
 fn finding(standing: Standing) -> Text {
-  had = "You had {counted(standing.returns, "return")}, with {estimate(standing.expected)} expected"
-  limit = standing.limits.high.with_commas()
+  had = "You had {counted(standing.returns, "return")}"
+  limit = "your limit of {standing.limits.high.with_commas()}"
+  expected = "We expected {estimate(standing.expected)}."
   match standing.verdict {
-    :flagged => "Flagged for coaching. {had}, which is over your limit of {limit}."
+    :flagged => "Flagged for coaching. {had}, over {limit}. {expected}"
     :too_early => "Not flagged. You have no orders whose return window has closed, so it's too early to compare."
-    :below_limits => "Not flagged. {had}, which is unusually few. Your limit is {limit}."
+    :below_limits => "Not flagged. {had}, which is unusually few. {expected}"
     :within_limits if standing.point() is none =>
       "Not flagged. Nobody had a return in your categories, so there's nothing to compare."
-    :within_limits => "Not flagged. {had}, which is within your limit of {limit}."
+    :within_limits => "Not flagged. {had}, within {limit}. {expected}"
   }
 }
 
@@ -65,10 +66,15 @@ fn draw_plot(standing: Standing, terms: Terms, crowd: Crowd) -> Html {
   funnel = axes.funnel(rate, terms.odds, "band")
   bar = axes.limit_bar(point, standing.limits.high)
   (x, y) = (px(axes.x(point.expected)), px(plot.y(point.ratio)))
-  label = "You: {point.ratio.to_fixed(2)}×"
+  var label = "You: {point.ratio.to_fixed(2)}×"
+
+  // The funnel isn't drawn that high, so the dot would look as if it were outside.
+  if point.ratio > plot.top_ratio and standing.verdict != :flagged {
+    label += ", within your limit"
+  }
 
   // The label goes on the right, unless it would run off the page.
-  (anchor, offset) = if x < 800.0 { ("", 18) } else { ("end", -18) }
+  (anchor, offset) = if x < 740.0 { ("", 18) } else { ("end", -18) }
   """
     {axes.frame(funnel)}{crowd.dots}{bar}<g transform='translate({x} {y})'>{own_symbol(standing)}
     <text class='bold halo {anchor}' x='{offset}' y='5'>{label}</text></g>

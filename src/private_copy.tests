@@ -20,17 +20,16 @@ test "a copy says how its seller did, and why" {
   flagged = copy_for("S-17", rows)
   expect flagged.contains("<title>S-17 Işık &amp; Co</title>")
   expect flagged.contains(
-    "Flagged for coaching. You had 21 returns, with 10.0 expected, which is over your limit of 20."
+    "Flagged for coaching. You had 21 returns, over your limit of 20. We expected 10.0."
   )
   expect flagged.contains("leaves out 1 order of yours") and flagged.contains(">You: 2.10×<")
   expect flagged.contains(">toys<")
     and flagged.contains(">10.0%<")
     and not flagged.contains("bread")
-  expect copy_for("S-18", rows).contains(
-    "Not flagged. You had 20 returns, with 10.0 expected, which is within your limit of 20."
-  )
+  expect copy_for("S-18", rows)
+    .contains("Not flagged. You had 20 returns, within your limit of 20. We expected 10.0.")
   expect copy_for("S-19", rows)
-    .contains("Not flagged. You had 1 return, with 10.0 expected, which is unusually few.")
+    .contains("Not flagged. You had 1 return, which is unusually few. We expected 10.0.")
   expect copy_for("S-21", rows).contains("too early to compare")
   expect copy_for("S-22", rows).contains("nothing to compare")
 }
@@ -57,4 +56,9 @@ test "a copy gives its seller's verdict" (sales: List<Sale>, own: Sale) {
     and svg.contains("Not flagged") != is_flagged
   expect svg.contains("class='flag'") == is_flagged
   expect not svg.contains("NaN") and not svg.lower_ascii().contains("inf")
+}
+
+test "a tiny shop that's above the plot is told that it's within its limit" {
+  svg = copy_for("tiny", [row("tiny", "toys", 2, 1), row("rest", "toys", 998, 99)])
+  expect svg.contains(">You: 5.00×, within your limit<")
 }

@@ -54,8 +54,11 @@ pub fn counted(count: Int, noun: Str) -> Text {
 pub fn estimate(expected: F64) -> Text {
   if expected < 1.0 { return expected.to_fixed(2) }
   tenths = (expected * 10.0).round().to_int() else panic("expected returns are finite")
+  if tenths >= 1_000_000 { return ((tenths + 5) / 10).with_commas() }
   "{(tenths / 10).with_commas()}.{tenths % 10}"
 }
+
+expect [0.034, 9.96, 1530.44, 250_000.7].map(estimate) == ["0.03", "10.0", "1,530.4", "250,001"]
 
 pub fn to_lines(report: Report) -> List<Text> {
   var lines: List<Text> = ["{coverage(report)}.", "{headline(report)}."]
