@@ -25,3 +25,23 @@
 5. My private copy, the overview and the table give the same verdict on me.
 6. Nobody is judged on a file that was only partly understood, and a report is saved whole or not at
    all.
+
+## Other rules
+- A chance of exactly 1 in 1,000, or one that's too close for floats to call, doesn't flag a seller.
+- Identifiers and categories match if they're the same text, apart from spaces around them and how an
+  accent is encoded. Case counts. The command names each category that has only one seller, which is
+  where a misspelling shows up.
+- A file is refused for one bad row, even one that would be left out, for two names under one
+  identifier, or for more than a trillion orders in all.
+- A row dated after `--as-of` is left out like any other that's still within its window.
+- A seller with no settled orders, or whose categories had no returns at all, has no dot, and gets a
+  copy that says why.
+- Flagged sellers are listed by how many returns they had beyond expected. The overview names the
+  first 20.
+- The drawn funnels are close guides, and only a seller's own limit decides. The overview has those of
+  the widest and the narrowest mix. Ratios over 3 are drawn in a strip above the plot.
+- A private copy rounds the other dots' positions, and doesn't say who is flagged. It does give its
+  categories' rates, so in a category of two sellers, each can estimate the other's.
+- In a copy's file name, any character but an ASCII letter, a digit, `-` or `_` is percent-encoded. So
+  are capitals, if two identifiers differ only in case.
+- Only the user who ran the command can read the saved files.
