@@ -32,7 +32,12 @@ pub data Terms { window: Window, odds: Odds }
 // The flagged sellers come first, and those with the most returns beyond expected first among them.
 pub data Report { terms: Terms, sellers: List<Seller> }
 
-pub fn Line.batch(self) -> Batch { Batch { orders: @own.orders, category: @marketplace } }
+pub fn Line.batch(self) -> Batch {
+  // Luck is worked out for the seller's own volume, at everyone's rate.
+  claim result.orders == @own.orders and result.category == @marketplace
+
+  Batch { orders: @own.orders, category: @marketplace }
+}
 
 pub fn Standing.new(take lines: List<Line>, odds: Odds) -> Standing {
   claim result.lines == old lines
