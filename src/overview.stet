@@ -10,7 +10,7 @@ import ./summary
 const most_named = 20
 
 pub fn draw(report: Report) -> Text {
-  flagged = report.sellers[..report.count(:flagged)]
+  flagged = report.flagged()
   named = flagged.first_items(most_named)
   var notes: List<Text> = [
     "Expected returns are a seller's orders in each category at that category's rate across the marketplace.",

@@ -29,8 +29,12 @@ pub data Seller { id: Text, name: Text, open_orders: Count, standing: Standing }
 // How the sellers were judged. This is the same for all of them.
 pub data Terms { window: Window, odds: Odds }
 
-// The flagged sellers come first, and those with the most returns beyond expected first among them.
-pub data Report { terms: Terms, sellers: List<Seller> }
+// Among the flagged sellers, and among the rest, the most returns beyond expected come first.
+pub type Report { pub readonly terms: Terms, pub readonly sellers: List<Seller> }
+  // The flagged sellers come before all the others.
+  claim every j in 0..@sellers.size {
+    every i in 0..j { @sellers[i].is_flagged() or not @sellers[j].is_flagged() }
+  }
 
 pub fn Line.batch(self) -> Batch {
   // Luck is worked out for the seller's own volume, at everyone's rate.
@@ -70,8 +74,22 @@ pub fn Standing.mix_rate(self) -> F64? {
 
 pub fn Standing.point(self) -> Point? { Point { expected: @expected, ratio: try @ratio() } }
 
+fn Seller.is_flagged(self) -> Bool { @standing.verdict == :flagged }
+
 pub fn Seller.label(self) -> Text {
   if @name == "" { @id } else { "{@id} {@name}" }
+}
+
+fn Report.new(terms: Terms, take sellers: List<Seller>) -> Report {
+  claim result.terms == terms and is_permutation(result.sellers, old sellers)
+
+  sellers.sort_by(
+    seller => (seller.standing.expected - F64(seller.standing.returns), seller.id[..])
+  )
+
+  // This is a sort of its own, so that no float has a say in who comes first.
+  sellers.sort_by(seller => not seller.is_flagged())
+  Report { terms, sellers }
 }
 
 pub fn Report.points(self) -> List<Point> { @sellers.filter_map(seller => seller.standing.point()) }
@@ -80,21 +98,22 @@ pub fn Report.count(self, wanted: Verdict) -> Int {
   @sellers.count(seller => seller.standing.verdict == wanted)
 }
 
+pub fn Report.flagged(self) -> [Seller] {
+  claim identical(result, @sellers.filter(seller => seller.standing.verdict == :flagged))
+
+  @sellers[..@count(:flagged)]
+}
+
 pub fn compare(ledger: Ledger, odds: Odds) -> Report {
   totals = category_totals(ledger)
-  var sellers = ledger.accounts.map((id, account) => Seller {
+  sellers = ledger.accounts.map((id, account) => Seller {
     id,
     name: account.name,
     open_orders: account.open_orders,
     standing: Standing(lines_of(account, totals), odds),
   })
 
-  sellers.sort_by(seller => {
-    standing = seller.standing
-    (standing.verdict != :flagged, standing.expected - F64(standing.returns), seller.id[..])
-  })
-
-  Report { terms: Terms { window: ledger.window, odds }, sellers }
+  Report(Terms { window: ledger.window, odds }, sellers)
 }
 
 fn category_totals(ledger: Ledger) -> Map<Text, Counts> {

@@ -97,3 +97,18 @@ test "of 3,000 sellers who differ only by luck and mix, no more than 3 are flagg
 
   expect report_on(rows).count(:flagged) <= 3
 }
+
+test "a flagged shop comes before a giant that has more returns beyond expected" {
+  report = report_on([
+    row("giant", "clothing", 100_000, 30_100),
+    row("rival", "clothing", 100_000, 29_900),
+    row("twin b", "toys", 10, 8),
+    row("twin a", "toys", 10, 8),
+    row("worst", "toys", 10, 10),
+    row("rest", "toys", 9970, 974),
+  ])
+
+  expect report.sellers.map(seller => seller.id)
+    == ["worst", "twin a", "twin b", "giant", "rest", "rival"]
+  expect report.flagged().map(seller => seller.id) == ["worst", "twin a", "twin b"]
+}

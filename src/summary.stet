@@ -62,9 +62,8 @@ expect [0.034, 9.96, 1530.44, 250_000.7].map(estimate) == ["0.03", "10.0", "1,53
 
 pub fn to_lines(report: Report) -> List<Text> {
   var lines: List<Text> = ["{coverage(report)}.", "{headline(report)}."]
-  for seller in report.sellers {
+  for seller in report.flagged() {
     standing = seller.standing
-    if standing.verdict != :flagged { continue }
     lines.push(
       "  {seller.label()}: {counted(standing.returns, "return")}, expected {estimate(standing.expected)},"
         + " limit {standing.limits.high.with_commas()}"
