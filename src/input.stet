@@ -8,6 +8,7 @@ import ./ledger { Count, Counts, Ledger, Row, Window }
 pub data BadLine { line: Int, message: Text }
 
 const required_columns: List<Text> = ["seller_id", "category", "date", "orders", "returns"]
+const stray_quote = "a quote isn't closed until a later row"
 
 pub fn read_ledger(text: Str, window: Window) -> Ledger {
   read_rows(text, window) catch csv.ParseError(e) {
@@ -17,7 +18,9 @@ pub fn read_ledger(text: Str, window: Window) -> Ledger {
 
 fn read_rows(text: Str, window: Window) -> Ledger {
   // Turkish spreadsheets separate their cells with semicolons.
-  var reader = csv.named_reader(text, csv.guess_separator(text))
+  separator = csv.guess_separator(text)
+  var reader = csv.named_reader(text, separator)
+  if hides_rows(reader.names, separator) { fail BadLine { line: 1, message: stray_quote } }
   reader.rename_columns(name => name.trim().lower_ascii())
   for column in required_columns {
     if not reader.names.has(column) {
@@ -27,11 +30,21 @@ fn read_rows(text: Str, window: Window) -> Ledger {
 
   var ledger = Ledger.new(window)
   while reader.next() {
+    if hides_rows(reader.row, separator) { fail bad_line(reader, stray_quote) }
     row = read_row(reader)
     ledger.add(row) catch refusal { fail bad_line(reader, refusal.message) }
   }
 
   ledger
+}
+
+// Two stray quotes in a column are valid CSV, and make one cell of all that's between them. The
+// first seller would get the last one's counts, and their names too. Such a cell has a row's worth
+// of separators.
+fn hides_rows(cells: [Text], separator: csv.Separator) -> Bool {
+  cells.any(
+    text => text.has('\n') and text.bytes.count(byte => byte == separator) >= cells.size - 1
+  )
 }
 
 fn read_row(reader: csv.Reader) -> Row {

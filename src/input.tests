@@ -1,4 +1,5 @@
-import ./helpers { year_end }
+import ./helpers { day, year_end }
+import ./ledger { Account }
 
 const header = "seller_id,seller_name,category,date,orders,returns\n"
 
@@ -42,9 +43,131 @@ test "a bad row is refused with its line, even if its window is open" {
   expect complaint("{good}a,,b,2026-11-01,1").starts_with("3: ")
 }
 
-test "a damaged file is read or refused, without a panic" (position: u16, new_byte: u8?) {
+test "stray quotes don't make one seller out of several rows" {
+  rows =
+    "a,\"Ada,b,2026-11-01,100,1\nb,Bora,b,2026-11-01,100,10\nc,Ekran 27\",b,2026-11-01,100,60\n"
+  expect complaint("{header}{rows}") == "2: a quote isn't closed until a later row"
+}
+
+test "a quoted cell can still have a line break" {
+  text = "seller_id,seller_name,category,date,orders,returns,note\n"
+    + "a,\"Ada,\nLtd\",b,2026-11-01,5,1,\"No. 5, Kat 2,\nKadıköy, İstanbul\"\n"
+  expect complaint(text) == "accepted"
+}
+
+test "wherever two stray quotes fall, the file is refused or means the same" {
+  text = "seller_id,seller_name,category,date,orders,returns,note\n"
+    + "a,A,b,2026-11-01,15,1,\nc,C,b,2026-11-02,9,8,\nd,,e,2026-11-03,4,2,x\n"
+  undamaged = read_ledger(text, year_end()).accounts
+  for close in 0..=text.size {
+    for open in 0..=close {
+      damaged = "{text[..open]}\"{text[open..close]}\"{text[close..]}"
+      ledger = read_ledger(damaged, year_end()) catch _ { continue }
+      expect ledger.accounts == undamaged
+    }
+  }
+}
+
+// Splits a file into cells a character at a time, without the csv package.
+fn plain_table(text: Str) -> List<List<Text>> {
+  var table: List<List<Text>> = [[""]], is_quoted = false, previous: Char = ','
+  for character in text.chars {
+    if character == '\n' and not is_quoted {
+      table.push([""])
+    } else {
+      edit cells = table[table.size - 1]
+      if character == '"' { is_quoted = not is_quoted }
+      if character == ',' and not is_quoted {
+        cells.push("")
+      } else if character != '"' or (is_quoted and previous == '"') {
+        cells[cells.size - 1].push_char(character)
+      }
+    }
+
+    previous = character
+  }
+
+  table.map(cells => cells.map(one => copy unicode.trim(one))).filter(cells => cells != [""])
+}
+
+// What a file says, with each line counted once. It's none if any line makes no sense.
+fn plain_accounts(text: Str) -> Map<Text, Account>? {
+  table = plain_table(text)
+  var accounts = Map<Text, Account>()
+  for cells in table[1..] {
+    if cells.size != table[0].size { return none }
+    var line: Map<Text, Text> = Map.of_pairs([("seller_name", "")])
+    for index, name in table[0] { line[name.lower_ascii()] = cells[index] }
+    (orders, returns) = (try line["orders"].parse_digits(10), try line["returns"].parse_digits(10))
+    date = try time.Date.read(line["date"])
+    if line["seller_id"] == "" or line["category"] == "" or returns > orders { return none }
+
+    edit account = accounts.get_or_insert(line["seller_id"], Account {})
+    if account.name == "" { account.name = line["seller_name"] }
+    if line["seller_name"] != "" and line["seller_name"] != account.name { return none }
+    if date > day("2026-12-16") {
+      account.open_orders += Int(orders)
+    } else if orders > 0 {
+      edit counts = account.settled.get_or_insert(line["category"], Counts {})
+      counts = Counts {
+        orders: counts.orders + Int(orders),
+        returns: counts.returns + Int(returns),
+      }
+    }
+  }
+
+  accounts
+}
+
+fn expect_counted_or_refused(text: Str) {
+  ledger = read_ledger(text, year_end()) catch _ { return }
+  expect plain_accounts(text) == ledger.accounts
+}
+
+// It has a repeated line, an open one, and identifiers that are one slip apart.
+const sample = """
+  seller_id,seller_name,category,date,orders,returns
+  1,"A, ""B"" C",b,2026-11-01,15,1
+  7,,b,2026-12-16,9,7
+  7,,b,2026-12-16,9,7
+  17,D,b7,2026-12-17,20,3
+  1,,b7,2026-11-01,1,0
+
+  """
+
+const slips: List<Text> = ["", "\"", ",", ";", "\n", "\r", " ", "-", "0", "1", "7", "ş"]
+
+// Puts one of `slips` in place of some characters.
+data Damage { position: u16, removed: Removed, slip: u8 }
+type Removed = Int where 0 <= it <= 30
+
+test "after any one slip, a file is refused or has each line counted once, for its own seller" {
+  expect plain_accounts(sample) == read_ledger(sample, year_end()).accounts
+  for index in 0..sample.size {
+    expect_counted_or_refused(sample[..index])
+    for slip in slips {
+      expect_counted_or_refused("{sample[..index]}{slip}{sample[index..]}")
+      expect_counted_or_refused("{sample[..index]}{slip}{sample[index + 1..]}")
+    }
+  }
+}
+
+test "so is a file that's damaged in several places" (damages: List<Damage>) {
+  var characters = sample.char_list().map(character => "{character}")
+  for damage in damages {
+    index = Int(damage.position) % (characters.size + 1)
+    characters.remove_range(index, min(index + damage.removed, characters.size))
+    characters.insert(index, slips[Int(damage.slip) % slips.size])
+    expect_counted_or_refused(characters.join(""))
+  }
+}
+
+test "so is a file that's cut short, or has any byte in place of another" (
+  position: u16,
+  new_byte: u8?,
+) {
   var bytes = copy "{header}a,\"A, B\",b,2026-11-01,15,1\nc,,b,2026-12-30,9,9\n".bytes
   index = Int(position) % bytes.size
   if new_byte is some(byte) { bytes[index] = byte } else { bytes.truncate(index) }
-  _ = complaint(bytes.utf8_lossy())
+  expect_counted_or_refused(bytes.utf8_lossy())
 }
