@@ -24,7 +24,32 @@ pub type Ledger {
   pub readonly window: Window,
   pub readonly accounts: Map<Text, Account> = Map(),  // By seller's identifier.
   orders_read: Count = 0,
+  pub readonly rows: ProofOnly<List<Row>> = proof_only([]),  // All that have been added.
 }
+  // There's an account for each seller who has a row, and for nobody else.
+  claim every id: Text {
+    @accounts.has(id) == any row in @rows { row.seller_id == id }
+  }
+  // A seller's name comes from a row of their own, and none of their rows gives another.
+  claim every id: Text {
+    @name_of(id) == ""
+      or any row in @rows { row.seller_id == id and row.seller_name == @name_of(id) }
+  }
+  claim every row in @rows {
+    row.seller_name == "" or row.seller_name == @name_of(row.seller_id)
+  }
+  // Each settled row counts once for its own seller and category.
+  claim every id: Text, category: Text {
+    @counted(id, category) == own_total(@rows, @window, id, category)
+  }
+  // So it counts once for the marketplace too.
+  claim every category: Text {
+    accounts_total(@accounts, category) == market_total(@rows, @window, category)
+  }
+  claim every id: Text { @open_orders_of(id) == open_total(@rows, @window, id) }
+  claim every _, account in @accounts {
+    every _, counts in account.settled { counts.orders > 0 }
+  }
 
 pub table Refusal | message: Str {
   too_many_orders | "the orders add up to more than a trillion"
@@ -44,11 +69,74 @@ pub fn Counts.plus(self, more: Counts) -> Counts {
 
 pub fn Ledger.new(window: Window) -> Ledger { Ledger { window } }
 
-// What a seller is judged on in a category.
-spec fn Ledger.counted(self, seller_id: Text, category: Text) -> Counts {
-  account = @accounts.get(seller_id) else return Counts {}
-  account.settled.get(category) else Counts {}
+// Counts for claims, with no limit on their size.
+pub spec data Total { orders: Int = 0, returns: Int = 0 }
+
+pub spec fn Counts.exact(self) -> Total { Total { orders: @orders, returns: @returns } }
+
+spec fn Total.plus(self, more: Counts) -> Total {
+  Total { orders: @orders + more.orders, returns: @returns + more.returns }
 }
+
+pub spec fn Row.is_settled(self, window: Window) -> Bool {
+  @date.day_number() + window.days < window.as_of.day_number()
+}
+
+spec fn Row.settled_in(self, window: Window, category: Text) -> Counts {
+  if @is_settled(window) and @category == category { @counts } else { Counts {} }
+}
+
+pub spec fn own_total(rows: [Row], window: Window, id: Text, category: Text) -> Total {
+  Total {
+    orders: rows.sum(row => if row.seller_id == id {
+      row.settled_in(window, category).orders
+    } else {
+      0
+    }),
+    returns: rows.sum(row => if row.seller_id == id {
+      row.settled_in(window, category).returns
+    } else {
+      0
+    }),
+  }
+}
+
+pub spec fn market_total(rows: [Row], window: Window, category: Text) -> Total {
+  Total {
+    orders: rows.sum(row => row.settled_in(window, category).orders),
+    returns: rows.sum(row => row.settled_in(window, category).returns),
+  }
+}
+
+pub spec fn open_total(rows: [Row], window: Window, id: Text) -> Int {
+  rows.sum(row => if row.seller_id == id and not row.is_settled(window) {
+    row.counts.orders
+  } else {
+    0
+  })
+}
+
+pub spec fn counts_in(by_category: Map<Text, Counts>, category: Text) -> Total {
+  counts = by_category.get(category) else return Total {}
+  Total { orders: counts.orders, returns: counts.returns }
+}
+
+pub spec fn accounts_total(accounts: Map<Text, Account>, category: Text) -> Total {
+  Total {
+    orders: accounts.values().sum(account => counts_in(account.settled, category).orders),
+    returns: accounts.values().sum(account => counts_in(account.settled, category).returns),
+  }
+}
+
+// What a seller is judged on in a category.
+spec fn Ledger.counted(self, seller_id: Text, category: Text) -> Total {
+  account = @accounts.get(seller_id) else return Total {}
+  counts_in(account.settled, category)
+}
+
+spec fn Ledger.name_of(self, id: Text) -> Text { @accounts.get(id)?.name else "" }
+
+spec fn Ledger.open_orders_of(self, id: Text) -> Int { @accounts.get(id)?.open_orders else 0 }
 
 pub fn Ledger.add(edit self, row: Row) {
   // A row whose window has closed is added to its own seller and category.
@@ -68,6 +156,7 @@ pub fn Ledger.add(edit self, row: Row) {
   }
 
   claim @window == old @window
+  claim @rows == if succeeds { old @rows + [row] } else { old @rows }
 
   orders_read = Count.of(@orders_read + row.counts.orders) else fail Refusal.too_many_orders
 
@@ -77,12 +166,31 @@ pub fn Ledger.add(edit self, row: Row) {
   }
 
   @orders_read = orders_read
-  edit account = @accounts.get_or_insert(row.seller_id, Account {})
-  if account.name == "" { account.name = row.seller_name }
-  if not @window.has_closed(row.date) {
-    account.open_orders += row.counts.orders
+  @rows = proof_only(@rows + [row])
+  post(edit @accounts, row, @window)
+}
+
+// Adds a row to its seller's account, and so to the sum of them all.
+fn post(edit accounts: Map<Text, Account>, row: Row, window: Window) {
+  claim every category: Text {
+    accounts_total(accounts, category)
+      == accounts_total(old accounts, category).plus(row.settled_in(window, category))
+  }
+
+  accounts.get_or_insert(row.seller_id, Account {}).add(row, window)
+}
+
+fn Account.add(edit self, row: Row, window: Window) {
+  claim every category: Text {
+    counts_in(@settled, category)
+      == counts_in(old @settled, category).plus(row.settled_in(window, category))
+  }
+
+  if @name == "" { @name = row.seller_name }
+  if not window.has_closed(row.date) {
+    @open_orders += row.counts.orders
   } else if row.counts.orders > 0 {
-    edit counts = account.settled.get_or_insert(row.category, Counts {})
+    edit counts = @settled.get_or_insert(row.category, Counts {})
     counts = counts.plus(row.counts)
   }
 }
