@@ -30,14 +30,7 @@ pub type Ledger {
   claim every id: Text {
     @accounts.has(id) == any row in @rows { row.seller_id == id }
   }
-  // A seller's name comes from a row of their own, and none of their rows gives another.
-  claim every id: Text {
-    @name_of(id) == ""
-      or any row in @rows { row.seller_id == id and row.seller_name == @name_of(id) }
-  }
-  claim every row in @rows {
-    row.seller_name == "" or row.seller_name == @name_of(row.seller_id)
-  }
+  claim every id: Text { is_name_of(@name_of(id), id, @rows) }
   // Each settled row counts once for its own seller and category.
   claim every id: Text, category: Text {
     @counted(id, category) == own_total(@rows, @window, id, category)
@@ -74,7 +67,7 @@ pub spec data Total { orders: Int = 0, returns: Int = 0 }
 
 pub spec fn Counts.exact(self) -> Total { Total { orders: @orders, returns: @returns } }
 
-spec fn Total.plus(self, more: Counts) -> Total {
+pub spec fn Total.plus(self, more: Total) -> Total {
   Total { orders: @orders + more.orders, returns: @returns + more.returns }
 }
 
@@ -82,8 +75,16 @@ pub spec fn Row.is_settled(self, window: Window) -> Bool {
   @date.day_number() + window.days < window.as_of.day_number()
 }
 
-spec fn Row.settled_in(self, window: Window, category: Text) -> Counts {
-  if @is_settled(window) and @category == category { @counts } else { Counts {} }
+spec fn Row.settled_in(self, window: Window, category: Text) -> Total {
+  if @is_settled(window) and @category == category { @counts.exact() } else { Total {} }
+}
+
+// A seller's name comes from a row of their own, and none of their rows gives another.
+pub spec fn is_name_of(name: Text, id: Text, rows: [Row]) -> Bool {
+  (name == "" or any row in rows { row.seller_id == id and row.seller_name == name })
+    and every row in rows {
+      row.seller_id != id or row.seller_name == "" or row.seller_name == name
+    }
 }
 
 pub spec fn own_total(rows: [Row], window: Window, id: Text, category: Text) -> Total {

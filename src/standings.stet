@@ -1,5 +1,8 @@
 // Compares each seller's returns with what their own orders would give at the marketplace's rates.
-import ./ledger { Account, Count, Counts, Ledger, Window }
+import ./ledger {
+  Account, Count, Counts, Ledger, Row, Window, accounts_total, counts_in, is_name_of, market_total,
+  open_total, own_total,
+}
 import ./luck { Batch, Limits, Luck, Odds }
 import ./plot { Point }
 
@@ -23,6 +26,7 @@ pub type Standing {
 }
   claim @returns == @lines.sum(line => line.own.returns)
   claim (@verdict == :flagged) == (@orders > 0 and @returns > @limits.high)
+  claim (@verdict == :too_early) == (@orders == 0)
 
 pub data Seller { id: Text, name: Text, open_orders: Count, standing: Standing }
 
@@ -104,32 +108,98 @@ pub fn Report.flagged(self) -> [Seller] {
   @sellers[..@count(:flagged)]
 }
 
-pub fn compare(ledger: Ledger, odds: Odds) -> Report {
-  totals = category_totals(ledger)
-  sellers = ledger.accounts.map((id, account) => Seller {
-    id,
-    name: account.name,
-    open_orders: account.open_orders,
-    standing: Standing(lines_of(account, totals), odds),
-  })
+spec fn Line.is_before(self, other: Line) -> Bool {
+  @own.orders > other.own.orders or (@own.orders == other.own.orders and @category < other.category)
+}
 
-  Report(Terms { window: ledger.window, odds }, sellers)
+// There's one line for each category that the seller has settled orders in, with the sum of their
+// own settled rows and that of everyone's.
+pub spec fn are_lines_of(lines: [Line], id: Text, rows: [Row], window: Window) -> Bool {
+  lines.strictly_sorted((a, b) => a.is_before(b))
+    and every line in lines {
+      line.own.orders > 0
+        and line.own.exact() == own_total(rows, window, id, line.category)
+        and line.marketplace.exact() == market_total(rows, window, line.category)
+    }
+    and every category: Text {
+      own_total(rows, window, id, category).orders == 0
+        or any line in lines { line.category == category }
+    }
+}
+
+pub spec fn Seller.is_from(self, rows: [Row], terms: Terms) -> Bool {
+  is_name_of(@name, @id, rows)
+    and @open_orders == open_total(rows, terms.window, @id)
+    and are_lines_of(@standing.lines, @id, rows, terms.window)
+}
+
+pub fn compare(ledger: Ledger, odds: Odds) -> Report {
+  claim result.terms.window == ledger.window and result.terms.odds == odds
+
+  // Each seller who has a row is in the report once, and nobody else is.
+  claim is_permutation(result.sellers.map(seller => seller.id), ledger.accounts.keys())
+
+  // They have their own name and counts, and are judged on those counts at everyone's rates.
+  claim every seller in result.sellers { seller.is_from(ledger.rows, result.terms) }
+  claim every seller in result.sellers {
+    identical(seller.standing, Standing(seller.standing.lines, odds))
+  }
+
+  terms = Terms { window: ledger.window, odds }
+  totals = category_totals(ledger)
+  var sellers = List<Seller>()
+  for id, account in ledger.accounts {
+    invariant every seller in sellers { seller.is_from(ledger.rows, terms) }
+    invariant every seller in sellers {
+      identical(seller.standing, Standing(seller.standing.lines, odds))
+    }
+
+    standing = Standing(lines_of(account, totals), odds)
+    sellers.push(Seller { id, name: account.name, open_orders: account.open_orders, standing })
+  }
+
+  Report(terms, sellers)
 }
 
 fn category_totals(ledger: Ledger) -> Map<Text, Counts> {
-  var totals = Map<Text, Counts>()
-  for _, account in ledger.accounts {
-    for category, counts in account.settled {
-      edit total = totals.get_or_insert(category, Counts {})
-      total = total.plus(counts)
-    }
+  claim every category: Text {
+    counts_in(result, category) == accounts_total(ledger.accounts, category)
   }
 
+  var totals = Map<Text, Counts>()
+  for _, account in ledger.accounts { add_all(edit totals, account.settled) }
   totals
+}
+
+fn add_all(edit totals: Map<Text, Counts>, more: Map<Text, Counts>) {
+  claim every category: Text {
+    counts_in(totals, category) == counts_in(old totals, category).plus(counts_in(more, category))
+  }
+
+  for category, counts in more {
+    invariant every other: Text {
+      before = counts_in(old totals, other)
+      counts_in(totals, other)
+        == if _rest.has(other) { before } else { before.plus(counts_in(more, other)) }
+    }
+
+    edit total = totals.get_or_insert(category, Counts {})
+    total = total.plus(counts)
+  }
 }
 
 // These are sorted, largest first, so that the order of the file's rows changes nothing.
 fn lines_of(account: Account, totals: Map<Text, Counts>) -> List<Line> {
+  claim every line in result {
+    account.settled.get(line.category) == line.own and totals.get(line.category) == line.marketplace
+  }
+
+  claim every category, _ in account.settled {
+    any line in result { line.category == category }
+  }
+
+  claim result.strictly_sorted((a, b) => a.is_before(b))
+
   account.settled
     .map((category, own) => Line { category, own, marketplace: totals[category] })
     .sorted_by(line => (-line.own.orders, line.category[..]))
