@@ -1,4 +1,6 @@
 // Compares each seller's returns with what their own orders would give at the marketplace's rates.
+part proofs/standings
+
 import ./ledger {
   Account, Count, Counts, Ledger, Row, Window, accounts_total, counts_in, is_name_of, market_total,
   open_total, own_total,
@@ -24,6 +26,7 @@ pub type Standing {
   pub readonly limits: Limits,
   pub readonly verdict: Verdict,
 }
+  claim @orders == @lines.sum(line => line.own.orders)
   claim @returns == @lines.sum(line => line.own.returns)
   claim (@verdict == :flagged) == (@orders > 0 and @returns > @limits.high)
   claim (@verdict == :too_early) == (@orders == 0)
