@@ -1,4 +1,6 @@
 // The axes and the funnel, which every picture shares. This module is given numbers, and no seller.
+part proofs/plot
+
 import markup
 import ./ledger { Counts }
 import ./luck { Batch, Luck, Odds }
@@ -21,12 +23,26 @@ pub data Point { expected: F64, ratio: F64 }
 pub type Axes { low: F64, high: F64 }
 
 pub fn Axes.new(points: [Point]) -> Axes {
+  (low, high) = extremes(points)
+  Axes { low: low / 1.3, high: high * 1.5 }
+}
+
+// The least and the most expected returns to show, which always take in 1 and 10.
+fn extremes(points: [Point]) -> (F64, F64) {
+  claim if every point in points { point.expected > 0.0 } {
+    0.0 < result.0 <= 1.0
+      and result.1 >= 10.0
+      and (every point in points { result.0 <= point.expected <= result.1 })
+      and (result.0 == 1.0 or any point in points { point.expected == result.0 })
+      and (result.1 == 10.0 or any point in points { point.expected == result.1 })
+  }
+
   var low = 1.0, high = 10.0
   for point in points {
     (low, high) = (min(low, point.expected), max(high, point.expected))
   }
 
-  Axes { low: low / 1.3, high: high * 1.5 }
+  (low, high)
 }
 
 pub fn Axes.x(self, expected: F64) -> F64 {
@@ -135,11 +151,29 @@ fn Axes.volume_grid(self) -> List<Html> {
 // A dot for each point, snapped to a grid that many pixels wide. The dots are sorted by position
 // and repeats are dropped, so their order says nothing, and the picture's size has a limit.
 pub fn Axes.dots(self, points: [Point], grid: Int, class: Literal) -> Html {
-  var cells = points.map(point => (snap(@x(point.expected), grid), snap(y(point.ratio), grid)))
-  cells.sort()
-  cells.dedup()
+  cells = @cells(points, grid)
   size = if cells.size > 300 { " dense" } else { "" }
   "<path class='dots {class}{size}' d='{cells.map(((x, y)) => "M{x} {y}h0").join("")}'/>\n"
+}
+
+fn Axes.cells(self, points: [Point], grid: Int) -> List<(Int, Int)> {
+  claim result.strictly_sorted((a, b) => a < b)
+  claim every cell in result {
+    any point in points { cell == @cell(point, grid) }
+  }
+
+  claim every point in points {
+    @cell(point, grid) returns _ and result.has(@cell(point, grid))
+  }
+
+  var cells = points.map(point => @cell(point, grid))
+  cells.sort()
+  cells.dedup()
+  cells
+}
+
+fn Axes.cell(self, point: Point, grid: Int) -> (Int, Int) {
+  (snap(@x(point.expected), grid), snap(y(point.ratio), grid))
 }
 
 fn snap(position: F64, grid: Int) -> Int {

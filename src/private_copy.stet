@@ -1,8 +1,12 @@
 // The picture that's sent to one seller. All that it's given about the others is a Crowd.
+part proofs/private_copy
+
 import markup
+import ./ledger { Ledger }
+import ./luck { Odds }
 import ./page { KeyEntry, Page }
 import ./plot { Axes, Point, px }
-import ./standings { Report, Seller, Standing, Terms }
+import ./standings { Seller, Standing, Terms, compare, is_renaming }
 import ./summary { counted, estimate }
 
 // Dots are snapped to a grid this coarse, so that a rival's exact counts can't be read from them.
@@ -42,16 +46,6 @@ pub fn draw(seller: Seller, terms: Terms, crowd: Crowd) -> Text {
         + " Other sellers have other products, and so other limits.",
     ],
   }.svg()
-}
-
-// Whatever the other sellers in a report are called, a seller's copy is the same to the byte.
-pub proof fn others_are_nameless(a: Report, b: Report, own: Size) {
-  require a.terms == b.terms, own < a.sellers.size, a.sellers.size == b.sellers.size
-  require identical(a.sellers[own], b.sellers[own])
-  require every i in 0..a.sellers.size { identical(a.sellers[i].standing, b.sellers[i].standing) }
-
-  claim draw(a.sellers[own], a.terms, Crowd(a.points()))
-    == draw(b.sellers[own], b.terms, Crowd(b.points()))
 }
 
 fn finding(standing: Standing) -> Text {

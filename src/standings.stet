@@ -1,5 +1,5 @@
 // Compares each seller's returns with what their own orders would give at the marketplace's rates.
-part proofs/standings
+part proofs/renaming, proofs/standings
 
 import ./ledger {
   Account, Count, Counts, Ledger, Row, Window, accounts_total, counts_in, is_name_of, market_total,
@@ -131,7 +131,8 @@ pub spec fn are_lines_of(lines: [Line], id: Text, rows: [Row], window: Window) -
 }
 
 pub spec fn Seller.is_from(self, rows: [Row], terms: Terms) -> Bool {
-  is_name_of(@name, @id, rows)
+  (any row in rows { row.seller_id == @id })
+    and is_name_of(@name, @id, rows)
     and @open_orders == open_total(rows, terms.window, @id)
     and are_lines_of(@standing.lines, @id, rows, terms.window)
 }
@@ -141,6 +142,9 @@ pub fn compare(ledger: Ledger, odds: Odds) -> Report {
 
   // Each seller who has a row is in the report once, and nobody else is.
   claim is_permutation(result.sellers.map(seller => seller.id), ledger.accounts.keys())
+  claim every row in ledger.rows {
+    any seller in result.sellers { seller.id == row.seller_id }
+  }
 
   // They have their own name and counts, and are judged on those counts at everyone's rates.
   claim every seller in result.sellers { seller.is_from(ledger.rows, result.terms) }
@@ -152,6 +156,10 @@ pub fn compare(ledger: Ledger, odds: Odds) -> Report {
   totals = category_totals(ledger)
   var sellers = List<Seller>()
   for id, account in ledger.accounts {
+    invariant every row in ledger.rows {
+      _rest.has(row.seller_id) or any seller in sellers { seller.id == row.seller_id }
+    }
+
     invariant every seller in sellers { seller.is_from(ledger.rows, terms) }
     invariant every seller in sellers {
       identical(seller.standing, Standing(seller.standing.lines, odds))

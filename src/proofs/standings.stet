@@ -17,16 +17,11 @@ pub proof fn only_settled_rows_matter(a: Ledger, b: Ledger, odds: Odds) {
     }
   }
 
-  prove every id: Text { have_same_totals(a.rows, id, b.rows, id, a.window) } by {
-    same_settled_rows(a, b, id)
-  }
-
-  prove every x in compare(a, odds).sellers {
-    every y in compare(b, odds).sellers {
-      if x.id == y.id { identical(x.standing.lines, y.standing.lines) }
-    }
+  prove every id: Text {
+    have_same_standing(compare(a, odds), id, compare(b, odds), id)
   } by {
-    same_lines(x.standing.lines, a.rows, x.id, y.standing.lines, b.rows, y.id, a.window)
+    same_settled_rows(a, b, id)
+    same_standing(a, id, b, id, odds)
   }
 }
 
@@ -56,7 +51,7 @@ proof fn no_lines(lines: [Line], id: Text, rows: [Row], window: Window) {
   }
 }
 
-pub spec fn have_same_totals(a: [Row], a_id: Text, b: [Row], b_id: Text, window: Window) -> Bool {
+spec fn have_same_totals(a: [Row], a_id: Text, b: [Row], b_id: Text, window: Window) -> Bool {
   every category: Text {
     own_total(a, window, a_id, category) == own_total(b, window, b_id, category)
       and market_total(a, window, category) == market_total(b, window, category)
@@ -72,7 +67,30 @@ proof fn same_settled_rows(a: Ledger, b: Ledger, id: Text) {
   prove have_same_totals(settled_rows(a), id, settled_rows(b), id, a.window)
 }
 
-pub proof fn same_lines(
+spec fn have_same_standing(a: Report, a_id: Text, b: Report, b_id: Text) -> Bool {
+  every x in a.sellers {
+    every y in b.sellers {
+      if x.id == a_id and y.id == b_id { identical(x.standing, y.standing) }
+    }
+  }
+}
+
+// A standing depends on nothing but the seller's settled totals and the marketplace's.
+proof fn same_standing(a: Ledger, a_id: Text, b: Ledger, b_id: Text, odds: Odds) {
+  require a.window == b.window, have_same_totals(a.rows, a_id, b.rows, b_id, a.window)
+  require compare(a, odds) returns _, compare(b, odds) returns _
+  claim have_same_standing(compare(a, odds), a_id, compare(b, odds), b_id)
+
+  prove every x in compare(a, odds).sellers {
+    every y in compare(b, odds).sellers {
+      if x.id == a_id and y.id == b_id { identical(x.standing.lines, y.standing.lines) }
+    }
+  } by {
+    same_lines(x.standing.lines, a.rows, a_id, y.standing.lines, b.rows, b_id, a.window)
+  }
+}
+
+proof fn same_lines(
   x: [Line],
   a: [Row],
   a_id: Text,

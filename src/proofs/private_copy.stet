@@ -1,0 +1,40 @@
+// A private copy doesn't depend on what the other sellers are called in the rows that it's made
+// from.
+part of private_copy
+
+// Give the other sellers any names and identifiers, and a seller's copy is the same to the byte,
+// even if that puts the report in another order.
+pub proof fn others_are_nameless(a: Ledger, b: Ledger, odds: Odds, own_id: Text) {
+  spec first = compare(a, odds)
+  spec second = compare(b, odds)
+
+  require a.window == b.window, is_renaming(a.rows, b.rows)
+  require every i in 0..a.rows.size {
+    if a.rows[i].seller_id == own_id { identical(a.rows[i], b.rows[i]) }
+  }
+
+  require compare(a, odds) returns _, compare(b, odds) returns _
+  require Crowd(first.points()) returns _, Crowd(second.points()) returns _
+
+  claim every x in first.sellers {
+    every y in second.sellers {
+      if x.id == own_id and y.id == own_id {
+        draw(x, first.terms, Crowd(first.points())) == draw(y, second.terms, Crowd(second.points()))
+      }
+    }
+  }
+
+  standings.renaming_keeps_points(a, b, odds)
+  standings.renaming_keeps_points(b, a, odds)
+  same_crowd(first.points(), second.points())
+  standings.renaming_keeps_seller(a, b, odds, own_id)
+  prove identical(first.terms, second.terms)
+}
+
+proof fn same_crowd(a: [Point], b: [Point]) {
+  require plot.are_among(a, b), plot.are_among(b, a), Crowd(a) returns _, Crowd(b) returns _
+  claim identical(Crowd(a), Crowd(b))
+
+  plot.same_axes(a, b)
+  plot.same_dots(Axes(a), a, b, crowd_grid, "crowd")
+}

@@ -1,0 +1,96 @@
+// Renaming sellers changes nobody's standing, and so no point of the plot.
+part of standings
+
+// The same orders in the same rows. Sellers may have any new names and identifiers, so long as none
+// is split in two or merged with another.
+pub spec fn is_renaming(a: [Row], b: [Row]) -> Bool {
+  a.size == b.size
+    and (every i in 0..a.size {
+      a[i].category == b[i].category and a[i].date == b[i].date and a[i].counts == b[i].counts
+    })
+    and every i in 0..a.size {
+      every j in 0..a.size {
+        (a[i].seller_id == a[j].seller_id) == (b[i].seller_id == b[j].seller_id)
+      }
+    }
+}
+
+pub proof fn renaming_keeps_points(a: Ledger, b: Ledger, odds: Odds) {
+  spec first = compare(a, odds)
+  spec second = compare(b, odds)
+
+  require a.window == b.window, is_renaming(a.rows, b.rows)
+  require compare(a, odds) returns _, compare(b, odds) returns _
+
+  claim plot.are_among(first.points(), second.points())
+
+  prove every x in first.sellers {
+    any y in second.sellers { identical(x.standing, y.standing) }
+  } by {
+    if a.rows.find_where(row => row.seller_id == x.id) is some(index) {
+      renaming_keeps_standing(a, b, odds, index)
+    }
+  }
+
+  same_points(first, second)
+}
+
+proof fn same_points(a: Report, b: Report) {
+  require every x in a.sellers {
+    any y in b.sellers { identical(x.standing, y.standing) }
+  }
+
+  claim plot.are_among(a.points(), b.points())
+}
+
+// A seller whose own rows aren't renamed is just as they were.
+pub proof fn renaming_keeps_seller(a: Ledger, b: Ledger, odds: Odds, id: Text) {
+  require a.window == b.window, is_renaming(a.rows, b.rows)
+  require every i in 0..a.rows.size {
+    if a.rows[i].seller_id == id { identical(a.rows[i], b.rows[i]) }
+  }
+
+  require compare(a, odds) returns _, compare(b, odds) returns _
+  claim every x in compare(a, odds).sellers {
+    every y in compare(b, odds).sellers {
+      if x.id == id and y.id == id { identical(x, y) }
+    }
+  } by {
+    if a.rows.find_where(row => row.seller_id == id) is some(index) {
+      renaming_keeps_standing(a, b, odds, index)
+      renaming_keeps_totals(a.rows, b.rows, a.window, index)
+      if x.id == id and y.id == id { same_name(x.name, y.name, a.rows, b.rows, index) }
+    }
+  }
+}
+
+proof fn same_name(x: Text, y: Text, a: [Row], b: [Row], index: Int) {
+  require is_renaming(a, b), 0 <= index < a.size
+  require every i in 0..a.size {
+    if a[i].seller_id == a[index].seller_id { identical(a[i], b[i]) }
+  }
+
+  require is_name_of(x, a[index].seller_id, a), is_name_of(y, a[index].seller_id, b)
+  claim x == y
+}
+
+// This and the next are about the seller of the row at `index`.
+proof fn renaming_keeps_standing(a: Ledger, b: Ledger, odds: Odds, index: Int) {
+  require a.window == b.window, is_renaming(a.rows, b.rows), 0 <= index < a.rows.size
+  require compare(a, odds) returns _, compare(b, odds) returns _
+  claim have_same_standing(
+    compare(a, odds),
+    a.rows[index].seller_id,
+    compare(b, odds),
+    b.rows[index].seller_id,
+  )
+
+  renaming_keeps_totals(a.rows, b.rows, a.window, index)
+  same_standing(a, a.rows[index].seller_id, b, b.rows[index].seller_id, odds)
+}
+
+proof fn renaming_keeps_totals(a: [Row], b: [Row], window: Window, index: Int) {
+  require is_renaming(a, b), 0 <= index < a.size
+  claim have_same_totals(a, a[index].seller_id, b, b[index].seller_id, window)
+  claim open_total(a, window, a[index].seller_id) == open_total(b, window, b[index].seller_id)
+}
