@@ -3,9 +3,19 @@
 // Returns a name for each identifier. Many disks ignore case, and one seller's copy would replace
 // another's there, so identifiers that differ only in case have their capitals escaped too.
 pub fn for_ids(ids: [Text]) -> List<Text> {
+  claim result.size == ids.size
+  claim every index, id in ids { is_for(result[index], id) }
+
   var spellings = Map<Text, Int>()
   for id in ids { spellings.increment(id.lower_ascii()) }
   ids.map(id => "{escape(id, keeps_capitals: spellings[id.lower_ascii()] == 1)}.svg")
+}
+
+// The name is made from this identifier alone.
+pub spec fn is_for(name: Text, id: Text) -> Bool {
+  any keeps_capitals: Bool {
+    escape(id, keeps_capitals) returns _ and name == "{escape(id, keeps_capitals)}.svg"
+  }
 }
 
 fn escape(id: Str, keeps_capitals: Bool) -> Text {

@@ -53,6 +53,19 @@ fn read_report(options: Options) -> Report {
 
 // The folder appears whole or not at all, so it never mixes the files of two reports.
 fn save(report: Report, folder: Path) {
+  // Apart from the staff's two files, each is one seller's copy of this report, under their
+  // identifier.
+  claim before add_file(_, name, text) {
+    (name == "overview.svg" and text == overview.draw(report))
+      or (name == "sellers.csv" and text == summary.to_csv(report))
+      or any index, seller in report.sellers {
+        name == "private/{copy_names(report)[index]}"
+          and text == private_copy.draw(seller, report.terms, Crowd(report.points()))
+      }
+  }
+
+  claim never uses file_trees.TreeWriter.add_file except [add_file]
+
   options = system.TreeOptions {
     max_total_bytes: Size.largest(),
     max_entries: Size.largest(),
@@ -60,19 +73,47 @@ fn save(report: Report, folder: Path) {
   }
 
   crowd = Crowd(report.points())
-  names = file_names.for_ids(report.sellers.map(seller => seller.id))
+  names = copy_names(report)
   file_trees.save_tree_with(folder, options, (edit tree) => {
-    tree.add_file("overview.svg", add => add(overview.draw(report)))
-    tree.add_file("sellers.csv", add => add(summary.to_csv(report)))
+    add_file(edit tree, "overview.svg", overview.draw(report))
+    add_file(edit tree, "sellers.csv", summary.to_csv(report))
     tree.add_folder("private")
     for index, seller in report.sellers {
       svg = private_copy.draw(seller, report.terms, crowd)
-      tree.add_file("private/{names[index]}", add => add(svg))
+      add_file(edit tree, "private/{names[index]}", svg)
     }
   })
 }
 
+fn copy_names(report: Report) -> List<Text> {
+  claim result.size == report.sellers.size
+  claim every index, seller in report.sellers { file_names.is_for(result[index], seller.id) }
+
+  file_names.for_ids(report.sellers.map(seller => seller.id))
+}
+
+fn add_file(edit tree: file_trees.TreeWriter, name: Str, text: Str) {
+  tree.add_file(name, add => add(text))
+}
+
 fn run(options: Options) {
+  // What's saved is the report on the whole of the file, on the terms that were asked for.
+  claim before input.read_ledger(text, window) {
+    window == Window { as_of: options.as_of, days: options.window }
+      and last io.read_text returned contents
+      and contents == text
+  }
+
+  claim before standings.compare(ledger, odds) {
+    odds == options.one_in and last input.read_ledger returned whole and identical(whole, ledger)
+  }
+
+  claim before save(saved, _) {
+    last standings.compare returned compared and identical(compared, saved)
+  }
+
+  claim never uses files except [files.read, save]
+
   report = read_report(options)
   save(report, options.out.path()) catch e {
     fail Failure { exit_code: 3, message: "can't save the report in {options.out}: {e}" }
