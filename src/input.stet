@@ -1,5 +1,7 @@
 // Reads the CSV file of orders and returns. One bad row refuses the whole file, since a missing row
 // would change the rates that every seller is compared with.
+part input_meaning
+
 import csv
 import time
 import unicode
@@ -11,27 +13,54 @@ const required_columns: List<Text> = ["seller_id", "category", "date", "orders",
 const stray_quote = "a quote isn't closed until a later row"
 
 pub fn read_ledger(text: Str, window: Window) -> Ledger {
+  claim if succeeds {
+    result.window == window and are_rows_of(result.rows, table_of(text))
+  }
+
   read_rows(text, window) catch csv.ParseError(e) {
     fail BadLine { line: e.line, message: "{e.kind.message()}" }
   }
 }
 
 fn read_rows(text: Str, window: Window) -> Ledger {
+  spec table = table_of(text)
+  claim if succeeds { result.window == window and are_rows_of(result.rows, table) }
+
   // Turkish spreadsheets separate their cells with semicolons.
   separator = csv.guess_separator(text)
   var reader = csv.named_reader(text, separator)
+  proof csv.table_splits_at_first_record(reader.names, csv.without_bom(text, true), separator)
+  spec named = reader
   if hides_rows(reader.names, separator) { fail BadLine { line: 1, message: stray_quote } }
   reader.rename_columns(name => name.trim().lower_ascii())
+  prove reader.remaining() == named.remaining()
+  prove reader.separator_byte() == separator and not reader.is_exact()
+  prove reader.names.size == named.names.size
+  prove every i in 0..reader.names.size { reader.names[i] == named.names[i].trim().lower_ascii() }
   for column in required_columns {
     if not reader.names.has(column) {
       fail BadLine { line: 1, message: "there's no column named {column}" }
     }
   }
 
+  prove reader.names.size > 0
+  prove table.size > 0 and is_header_of(table[0], reader)
   var ledger = Ledger.new(window)
   while reader.next() {
+    invariant reader.separator_byte() == separator and not reader.is_exact()
+    invariant ledger.window == window and ledger.rows.size < table.size
+    invariant is_header_of(table[0], reader) and reader.names.size > 0
+    invariant table[ledger.rows.size + 1..] == csv.table_of(reader.remaining(), separator)
+    invariant every index, one in ledger.rows {
+      Line { header: table[0], cells: table[index + 1] }.has_row(one)
+    }
+
+    prove ledger.rows.size + 1 < table.size
     if hides_rows(reader.row, separator) { fail bad_line(reader, stray_quote) }
     row = read_row(reader)
+    spec line = Line { header: table[0], cells: table[ledger.rows.size + 1] }
+    prove line.is_current(reader)
+    prove line.has_row(row)
     ledger.add(row) catch refusal { fail bad_line(reader, refusal.message) }
   }
 
@@ -48,6 +77,10 @@ fn hides_rows(cells: [Text], separator: csv.Separator) -> Bool {
 }
 
 fn read_row(reader: csv.Reader) -> Row {
+  claim every line: Line {
+    if succeeds and line.is_current(reader) { line.has_row(result) }
+  }
+
   date = time.Date.read(cell(reader, "date"))
     else fail bad_line(reader, "date has to be a day such as 2026-11-30")
   orders = read_count(reader, "orders")
@@ -63,11 +96,17 @@ fn read_row(reader: csv.Reader) -> Row {
   }
 }
 
-// A letter such as ş can be stored as one character or two, and both have to match.
 fn cell(reader: csv.Reader, column: Str) -> Text {
+  claim every line: Line {
+    if line.is_current(reader) { line.has_cell(column, result) }
+  }
+
   text = reader.get(column) else return ""
-  unicode.nfc(unicode.trim(text))
+  tidy(text)
 }
+
+// A letter such as ş can be stored as one character or two, and both have to match.
+fn tidy(text: Str) -> Text { unicode.nfc(unicode.trim(text)) }
 
 fn read_label(reader: csv.Reader, column: Str) -> Text {
   label = cell(reader, column)
@@ -76,6 +115,10 @@ fn read_label(reader: csv.Reader, column: Str) -> Text {
 }
 
 fn read_count(reader: csv.Reader, column: Str) -> Count {
+  claim every line: Line {
+    if succeeds and line.is_current(reader) { line.has_count(column, result) }
+  }
+
   if cell(reader, column).parse_digits(10) is some(number) and Count.of(number) is some(count) {
     return count
   }
