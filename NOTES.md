@@ -42,7 +42,8 @@
 - Flagged sellers are listed by how many returns they had beyond expected. The overview names the
   first 20.
 - The drawn funnels are close guides, and only a seller's own limit decides. The overview has those of
-  the widest and the narrowest mix. Ratios over 3 are drawn in a strip above the plot.
+  the widest and the narrowest mix. Ratios over 3 are drawn in a strip above the plot, and a limit
+  over 3 has no bar.
 - A private copy rounds the other dots' positions, and doesn't say who is flagged. It does give its
   categories' rates, so in a category of two sellers, each can estimate the other's.
 - In a copy's file name, any character but an ASCII letter, a digit, `-` or `_` is percent-encoded. So

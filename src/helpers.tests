@@ -44,3 +44,23 @@ pub fn Sale.row(self) -> Row {
   date = if @is_open { "2026-12-17" } else { "2026-12-16" }
   row(@seller.name, @category.name, Int(@kept) + @returned, @returned, date)
 }
+
+// Sellers of many sizes and mixes, with every verdict, and with dots and limits both in and above
+// the plot.
+pub fn varied_rows() -> List<Row> {
+  [
+    row("just over", "toys", 100, 21),
+    row("on the limit", "toys", 100, 20),
+    row("three times", "toys", 100, 30),
+    row("in the strip", "toys", 100, 31),
+    row("limit above the plot", "toys", 10, 9),
+    row("tiny", "toys", 2, 1),
+    row("careful", "toys", 100, 1),
+    row("giant", "toys", 99_088, 9847),
+    row("mixed", "toys", 400, 40),
+    row("mixed", "gowns", 100, 70),
+    row("boutique", "gowns", 200, 110),
+    row("new", "toys", 5, 0, date: "2026-12-30"),
+    row("spotless", "bread", 5, 0),
+  ]
+}

@@ -1,5 +1,7 @@
-import ./helpers { Sale, find, report_on, row }
+import ./helpers { Sale, find, report_on, row, varied_rows }
 import ./ledger { Row }
+import ./picture { Position, are_near, position_of }
+import ./standings { Report }
 
 fn copy_for(id: Str, rows: [Row]) -> Text {
   report = report_on(rows)
@@ -61,4 +63,83 @@ test "a copy gives its seller's verdict" (sales: List<Sale>, own: Sale) {
 test "a tiny shop that's above the plot is told that it's within its limit" {
   svg = copy_for("tiny", [row("tiny", "toys", 2, 1), row("rest", "toys", 998, 99)])
   expect svg.contains(">You: 5.00×, within your limit<")
+}
+
+// The large dots that have a label beside them, which the key's doesn't.
+fn own_dots(svg: Str) -> List<Position> {
+  svg.split_text("<g").filter(group => group.contains(">You: ")).map(group => {
+    shift = picture.numbers(group, "transform")
+    Position { x: shift[0], y: shift[1] }
+  })
+}
+
+fn expect_all_in_place(report: Report) {
+  crowd = Crowd(report.points())
+  plotted =
+    report.sellers.map(seller => seller.standing).filter(standing => standing.expected > 0.0)
+  for seller in report.sellers {
+    svg = draw(seller, report.terms, crowd)
+    expect_own_marks(svg, seller.standing)
+
+    // The crowd is all there, and rounded to 4 pixels so that exact counts can't be read from it.
+    dots = picture.dots(svg, "crowd")
+    expect are_near(dots, plotted.map(one => position_of(svg, one.returns, one.expected)), 2.2)
+    expect dots.all(dot => dot.x.floor_mod(4.0) == 0.0 and dot.y.floor_mod(4.0) == 0.0)
+  }
+}
+
+fn expect_own_marks(svg: Str, standing: Standing) {
+  (dots, bars) = (own_dots(svg), picture.bars(svg))
+  if standing.expected == 0.0 {
+    expect dots.is_empty() and bars.is_empty()
+    return
+  }
+
+  dot = position_of(svg, standing.returns, standing.expected)
+  expect dots.size == 1 and dots[0].is_near(dot)
+  if F64(standing.limits.high) / standing.expected > 3.0 {
+    expect bars.is_empty()
+    return
+  }
+
+  bar = position_of(svg, standing.limits.high, standing.expected)
+  expect bars.size == 1 and bars[0].is_near(bar)
+  expect are_near(picture.stem_ends(svg), [dot, bar])
+
+  // The dot is never on the wrong side of the bar. A lower y is higher on the page.
+  expect if standing.verdict == :flagged { dots[0].y <= bars[0].y } else { dots[0].y >= bars[0].y }
+}
+
+test "21 returns and a limit of 20, with 10 expected, are drawn at 2.1× and 2× over the 10" {
+  svg = copy_for("just over", varied_rows())
+  ten = picture.tags(svg, "note middle").first_where(label => picture.words(label) == "10")
+    else panic("no 10")
+  x = picture.numbers(ten, "x")[0]
+  expect own_dots(svg) == [Position { x, y: 287.0 }]
+  expect are_near(picture.bars(svg), [Position { x, y: 300.0 }])
+}
+
+test "each kind of seller finds their dot and their limit where the axes say" {
+  expect_all_in_place(report_on(varied_rows()))
+}
+
+test "so does each seller of any report" (sales: List<Sale>) {
+  expect_all_in_place(report_on(sales.map(sale => sale.row())))
+}
+
+test "a copy's funnel is that of its seller's mix, so it passes between their limit and one more" {
+  id = each("just over", "mixed", "boutique")
+  standing = find(report_on(varied_rows()), id).standing
+  svg = copy_for(id, varied_rows())
+  on_limit = position_of(svg, standing.limits.high, standing.expected)
+  past_limit = position_of(svg, standing.limits.high + 1, standing.expected)
+  expect past_limit.y - 1.0 <= picture.funnel_top(svg, "band", on_limit.x) <= on_limit.y + 1.0
+}
+
+test "a copy's table has its seller's own counts, at the marketplace's rates" {
+  expect picture.table(copy_for("mixed", varied_rows())) == [
+    ["toys", "400", "10.0%", "40.0", "40"],
+    ["gowns", "100", "60.0%", "60.0", "70"],
+    ["In all", "500", "20.0%", "100.0", "110"],
+  ]
 }
