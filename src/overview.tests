@@ -1,4 +1,5 @@
-import ./helpers { Sale, report_on, row }
+import ./helpers { Sale, report_on, row, varied_rows }
+import ./picture { Position, are_near, position_of }
 
 test "only flagged sellers are named, and a name can't add markup" {
   svg = draw(report_on([
@@ -17,6 +18,7 @@ test "beyond 20 flagged sellers, the rest are left to the table" {
   svg = draw(report_on(rows))
   expect svg.count("class='flag'") == 20 and svg.contains(">1. S-22<") and svg.contains(">20. S-3<")
   expect svg.contains("See sellers.csv for 3 more flagged sellers.")
+  expect_all_in_place(report_on(rows))
 }
 
 test "any report can be drawn, with a badge for each flagged seller" (sales: List<Sale>) {
@@ -24,4 +26,78 @@ test "any report can be drawn, with a badge for each flagged seller" (sales: Lis
   svg = draw(report)
   expect svg.count("class='flag'") == report.count(:flagged)
   expect not svg.contains("NaN") and not svg.lower_ascii().contains("inf")
+}
+
+fn dot_of(svg: Str, seller: Seller) -> Position {
+  position_of(svg, seller.standing.returns, seller.standing.expected)
+}
+
+fn expect_all_in_place(report: Report) {
+  svg = draw(report)
+  colors: List<(Verdict, Text)> = [
+    (:flagged, "high"),
+    (:within_limits, "usual"),
+    (:below_limits, "low"),
+  ]
+  for (verdict, class) in colors {
+    sellers =
+      report.sellers.filter(one => one.standing.verdict == verdict and one.standing.expected > 0.0)
+
+    // These dots are rounded to a whole pixel.
+    expect are_near(picture.dots(svg, class), sellers.map(seller => dot_of(svg, seller)), 0.7)
+  }
+
+  flagged = report.sellers.filter(seller => seller.standing.verdict == :flagged)
+  expect_badges(svg, flagged.first_items(20))
+  expect_bars(svg, flagged.first_items(20))
+}
+
+// Follows each seller's number from the table to its badge, and along the line to their dot.
+fn expect_badges(svg: Str, named: [Seller]) {
+  (table, leaders) = (picture.table(svg), picture.paths(svg, "leader"))
+  (ranks, flags) = (picture.tags(svg, "rank"), picture.tags(svg, "flag"))
+  expect [table.size, leaders.size, ranks.size, flags.size] == [named.size; 4]
+  for index, seller in named {
+    expect table[index][0] == "{index + 1}. {seller.id}"
+    expect picture.words(ranks[index]) == "{index + 1}"
+    (leader, dot) = (leaders[index], dot_of(svg, seller))
+    expect picture.position(ranks[index], "x", "y")
+      .is_near(Position { x: leader[2], y: leader[3] + 4.0 })
+    expect Position { x: leader[0], y: leader[1] }.is_near(dot)
+    expect picture.position(flags[index], "cx", "cy").is_near(dot)
+  }
+}
+
+fn expect_bars(svg: Str, named: [Seller]) {
+  with_bar = named.filter(one => F64(one.standing.limits.high) / one.standing.expected <= 3.0)
+  bars = with_bar.map(one => position_of(svg, one.standing.limits.high, one.standing.expected))
+  expect picture.bars(svg).size == bars.size and are_near(picture.bars(svg), bars)
+  expect are_near(picture.stem_ends(svg), bars + with_bar.map(seller => dot_of(svg, seller)))
+}
+
+test "each kind of seller has a dot where the axes say, and a flagged one has their own limit" {
+  expect_all_in_place(report_on(varied_rows()))
+}
+
+test "so does each seller of any report" (sales: List<Sale>) {
+  expect_all_in_place(report_on(sales.map(sale => sale.row())))
+}
+
+test "the outer funnel is that of the widest mix, and the inner one that of the narrowest" {
+  report = report_on(varied_rows())
+  svg = draw(report)
+  (id, class) = each(("just over", "wide"), ("boutique", "band"))
+  standing = helpers.find(report, id).standing
+  on_limit = position_of(svg, standing.limits.high, standing.expected)
+  past_limit = position_of(svg, standing.limits.high + 1, standing.expected)
+  expect past_limit.y - 1.0 <= picture.funnel_top(svg, class, on_limit.x) <= on_limit.y + 1.0
+}
+
+test "the table has each flagged seller's own numbers" {
+  expect picture.table(draw(report_on(varied_rows()))) == [
+    ["1. in the strip", "100", "10.0", "20", "31", "3.10×"],
+    ["2. three times", "100", "10.0", "20", "30", "3.00×"],
+    ["3. just over", "100", "10.0", "20", "21", "2.10×"],
+    ["4. limit above the plot", "10", "1.0", "5", "9", "9.00×"],
+  ]
 }
