@@ -1,7 +1,9 @@
 // These tests run the real main on a simulated machine.
+import csv
 import server/scenarios {
   CommandResult, check_all_or_nothing, check_concurrent, read_file, run_command, write_file,
 }
+import ./helpers { Sale, Shop }
 
 const orders = """
   seller_id,seller_name,category,date,orders,returns
@@ -54,6 +56,71 @@ test "each seller's file has their name and identifier, and nobody else's" with 
     }
 
     expect read_file("report/overview.svg") is some(svg) and svg.contains(">1. S-17 Işık Moda<")
+  })
+}
+
+// Identifiers that are easily mixed up, and the files that they're saved as, for each `Shop`.
+const ids: List<Text> = ["Q/1", "Q%2f1", "Q,1", "Qş1"]
+const copies: List<Text> = ["Q%2f1.svg", "Q%252f1.svg", "Q%2c1.svg", "Q%c5%9f1.svg"]
+
+fn file_of(sales: [Sale], id_of: fn(Shop) -> Text) -> Text {
+  var text = "seller_id,seller_name,category,date,orders,returns\n"
+  for sale in sales {
+    (row, id) = (sale.row(), id_of(sale.seller))
+    text += "\"{id}\",\"Shop {id}\",{row.category},{row.date},{row.counts.orders},{row.counts.returns}\n"
+  }
+
+  text
+}
+
+// With these, there's always something to compare, and often someone to flag.
+const first_sales: List<Sale> = [
+  Sale { seller: :ada, category: :toys, kept: 90, returned: 10, is_open: false },
+  Sale { seller: :bora, category: :toys, kept: 40, returned: 60, is_open: false },
+  Sale { seller: :cem, category: :toys, kept: 90, returned: 10, is_open: false },
+  Sale { seller: :deniz, category: :toys, kept: 0, returned: 60, is_open: true },
+]
+
+fn saved(path: Str) -> Text { read_file(path) else panic("it was saved") }
+
+test "a seller's copy, the overview, the table and the printout give one verdict" (
+  sales: List<Sale>,
+) with scenarios {
+  with_tool(() => {
+    write_file("orders.csv", file_of(first_sales + sales, shop => ids[Int(shop)]))
+    ran = run_command(command)
+    expect ran.exit_code == 0
+    table = csv.rows(saved("report/sellers.csv"), ',')
+    expect table.size == 1 + ids.size
+
+    report = helpers.report_on((first_sales + sales).map(sale => sale.row()))
+    for shop in Shop.all {
+      (id, verdict) = (ids[Int(shop)], helpers.find(report, shop.name).standing.verdict)
+      is_flagged = verdict == :flagged
+      svg = saved("report/private/{copies[Int(shop)]}")
+      expect ids.filter(one => svg.contains(one)) == [id]
+      expect svg.contains("Flagged for coaching") == is_flagged
+      expect saved("report/overview.svg").contains(id) == is_flagged
+      expect ran.stdout.contains(id) == is_flagged
+      expect table.any(cells => cells[..3] == [id, "Shop {id}", verdict.words])
+    }
+  })
+}
+
+test "renaming the others in the file leaves a seller's saved copy as it was" (
+  sales: List<Sale>,
+  own: Shop,
+) with scenarios {
+  with_tool(() => {
+    write_file("orders.csv", file_of(first_sales + sales, shop => ids[Int(shop)]))
+    write_file("renamed.csv", file_of(first_sales + sales, shop => {
+      if shop == own { ids[Int(shop)] } else { "{9 - Int(shop)}" }
+    }))
+
+    expect run_command(command).exit_code == 0
+    expect run_command("renamed.csv --as-of 2026-12-31 --out renamed").exit_code == 0
+    name = copies[Int(own)]
+    expect saved("report/private/{name}") == saved("renamed/private/{name}")
   })
 }
 

@@ -24,10 +24,17 @@ S-17,Işık Moda,Giyim,2026-11-01,100,21
 S-23,İpek Butik,Giyim,2026-11-01,9900,979
 END
 
+umask 022
 mkdir report
 expect_exit 0 "$PROGRAM" orders.csv --as-of 2026-12-31 --out report
 expect_text out '1 of 2 sellers flagged'
 expect_text report/sellers.csv 'S-17,Işık Moda,flagged'
+
+# Only the user who ran it can read what it saved.
+for file in report/overview.svg report/sellers.csv report/private/S-17.svg; do
+  ls -l "$file" > mode
+  expect_text mode '-rw-------'
+done
 
 expect_exit 3 "$PROGRAM" orders.csv --as-of 2026-12-31 --out report
 expect_text err 'already exists'
