@@ -30,20 +30,14 @@ fn read_rows(text: Str, window: Window) -> Ledger {
   separator = csv.guess_separator(text)
   var reader = csv.named_reader(text, separator)
   proof csv.table_splits_at_first_record(reader.names, csv.without_bom(text, true), separator)
-  spec named = reader
   if hides_rows(reader.names, separator) { fail BadLine { line: 1, message: stray_quote } }
   reader.rename_columns(name => name.trim().lower_ascii())
-  prove reader.remaining() == named.remaining()
-  prove reader.separator_byte() == separator and not reader.is_exact()
-  prove reader.names.size == named.names.size
-  prove every i in 0..reader.names.size { reader.names[i] == named.names[i].trim().lower_ascii() }
   for column in required_columns {
     if not reader.names.has(column) {
       fail BadLine { line: 1, message: "there's no column named {column}" }
     }
   }
 
-  prove reader.names.size > 0
   prove table.size > 0 and is_header_of(table[0], reader)
   var ledger = Ledger.new(window)
   while reader.next() {
@@ -55,12 +49,8 @@ fn read_rows(text: Str, window: Window) -> Ledger {
       Line { header: table[0], cells: table[index + 1] }.has_row(one)
     }
 
-    prove ledger.rows.size + 1 < table.size
     if hides_rows(reader.row, separator) { fail bad_line(reader, stray_quote) }
     row = read_row(reader)
-    spec line = Line { header: table[0], cells: table[ledger.rows.size + 1] }
-    prove line.is_current(reader)
-    prove line.has_row(row)
     ledger.add(row) catch refusal { fail bad_line(reader, refusal.message) }
   }
 

@@ -10,9 +10,6 @@ pub spec fn are_among(points: [Point], others: [Point]) -> Bool {
 pub proof fn same_axes(a: [Point], b: [Point]) {
   require are_among(a, b), are_among(b, a)
   claim identical(Axes(a), Axes(b))
-
-  prove identical(extremes(a).0, extremes(b).0)
-  prove identical(extremes(a).1, extremes(b).1)
 }
 
 pub proof fn same_dots(axes: Axes, a: [Point], b: [Point], grid: Int, class: Literal) {

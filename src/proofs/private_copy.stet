@@ -28,7 +28,6 @@ pub proof fn others_are_nameless(a: Ledger, b: Ledger, odds: Odds, own_id: Text)
   standings.renaming_keeps_points(b, a, odds)
   same_crowd(first.points(), second.points())
   standings.renaming_keeps_seller(a, b, odds, own_id)
-  prove identical(first.terms, second.terms)
 }
 
 proof fn same_crowd(a: [Point], b: [Point]) {

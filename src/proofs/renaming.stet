@@ -59,19 +59,8 @@ pub proof fn renaming_keeps_seller(a: Ledger, b: Ledger, odds: Odds, id: Text) {
     if a.rows.find_where(row => row.seller_id == id) is some(index) {
       renaming_keeps_standing(a, b, odds, index)
       renaming_keeps_totals(a.rows, b.rows, a.window, index)
-      if x.id == id and y.id == id { same_name(x.name, y.name, a.rows, b.rows, index) }
     }
   }
-}
-
-proof fn same_name(x: Text, y: Text, a: [Row], b: [Row], index: Int) {
-  require is_renaming(a, b), 0 <= index < a.size
-  require every i in 0..a.size {
-    if a[i].seller_id == a[index].seller_id { identical(a[i], b[i]) }
-  }
-
-  require is_name_of(x, a[index].seller_id, a), is_name_of(y, a[index].seller_id, b)
-  claim x == y
 }
 
 // This and the next are about the seller of the row at `index`.

@@ -103,13 +103,5 @@ proof fn same_lines(
   require have_same_totals(a, a_id, b, b_id, window)
   claim identical(x, y)
 
-  prove every line in x {
-    any other in y { other.category == line.category }
-  }
-
-  prove every line in y {
-    any other in x { other.category == line.category }
-  }
-
   same_members_sorted(x, y, (first, second) => first.is_before(second))
 }
