@@ -30,6 +30,7 @@ pub type Ledger {
   claim every id: Text {
     @accounts.has(id) == any row in @rows { row.seller_id == id }
   }
+  // It has the name that its own rows give.
   claim every id: Text { is_name_of(@name_of(id), id, @rows) }
   // Each settled row counts once for its own seller and category.
   claim every id: Text, category: Text {
@@ -39,7 +40,9 @@ pub type Ledger {
   claim every category: Text {
     accounts_total(@accounts, category) == market_total(@rows, @window, category)
   }
+  // The other rows' orders are only counted as left out.
   claim every id: Text { @open_orders_of(id) == open_total(@rows, @window, id) }
+  // An account has no category without settled orders, so each has a rate.
   claim every _, account in @accounts {
     every _, counts in account.settled { counts.orders > 0 }
   }
