@@ -49,6 +49,12 @@ test "stray quotes don't make one seller out of several rows" {
   expect complaint("{header}{rows}") == "2: a quote isn't closed until a later row"
 }
 
+test "nor do they if the first row is short, or ends in a carriage return" {
+  first = each("a,\"Ada,b,2026-11-01,100\n", "a,\"Ada,b,2026-11-01,100,1\r")
+  expect complaint("{header}{first}c,Ekran 27\",b,2026-11-01,100,60\n")
+    == "2: a quote isn't closed until a later row"
+}
+
 test "a quoted cell can still have a line break" {
   text = "seller_id,seller_name,category,date,orders,returns,note\n"
     + "a,\"Ada,\nLtd\",b,2026-11-01,5,1,\"No. 5, Kat 2,\nKadıköy, İstanbul\"\n"
