@@ -13,7 +13,8 @@ const required_columns: List<Text> = ["seller_id", "category", "date", "orders",
 const stray_quote = "a quote isn't closed until a later row"
 
 pub fn read_ledger(text: Str, window: Window) -> Ledger {
-  // Each row of an accepted file is added once. Which files are accepted is only tested.
+  // Each row of an accepted file is added once, from one line. Which files are accepted is only
+  // tested.
   claim if succeeds {
     result.window == window and are_rows_of(result.rows, table_of(text))
   }

@@ -74,6 +74,32 @@ test "wherever two stray quotes fall, the file is refused or means the same" {
   }
 }
 
+// Puts a note among a line's cells.
+fn with_note(line: Str, column: Int, note: Str) -> List<Text> {
+  var cells = line.trim().split(',').map(one => copy one)
+  cells.insert(column, note)
+  cells
+}
+
+// This goes by the lines that were written, since a CSV reader can't tell that two were joined.
+test "stray quotes never give a seller another line's cells, or lose a line that can be counted" {
+  (note, column, line_end) = (each(0..7), each(0..7), each("\n", "\r\n", "\r"))
+  heading = with_note(header, note, "note").join(",")
+  var first = with_note("a,Ada,b,2026-11-01,15,1", note, "x")
+  var second = with_note("c,Cem,d,2026-11-02,9,8", note, "y")
+  whole = read_ledger("{heading}\n{first.join(",")}\n{second.join(",")}", year_end()).accounts
+  first[column] = "\"{first[column]}"
+  second[column] += "\""
+
+  // The first line may have lost any number of cells after its quote.
+  for kept in column + 1..=7 {
+    text = "{heading}\n{first[..kept].join(",")}{line_end}{second.join(",")}"
+    ledger = read_ledger(text, year_end()) catch _ { continue }
+    for id, account in ledger.accounts { expect whole.get(id) == account }
+    if kept >= 6 { expect ledger.accounts == whole }
+  }
+}
+
 // Splits a file into cells a character at a time, without the csv package.
 fn plain_table(text: Str) -> List<List<Text>> {
   var table: List<List<Text>> = [[""]], is_quoted = false, previous: Char = ','

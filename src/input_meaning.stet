@@ -17,12 +17,35 @@ pub spec fn are_rows_of(rows: [Row], table: [List<List<u8>>]) -> Bool {
 }
 
 spec fn Line.has_row(self, row: Row) -> Bool {
-  @has_cell("seller_id", row.seller_id)
+  @is_unbroken()
+    and @has_cell("seller_id", row.seller_id)
     and @has_cell("seller_name", row.seller_name)
     and @has_cell("category", row.category)
     and (any date: Text { @has_cell("date", date) and time.Date.read(date) == row.date })
     and @has_count("orders", row.counts.orders)
     and @has_count("returns", row.counts.returns)
+}
+
+// There's no line break in a cell that's read, or between two of them. So however quotes fall, one
+// line's identifier can't get another's name or counts.
+spec fn Line.is_unbroken(self) -> Bool {
+  every index, text in @cells {
+    if (any left in 0..=index { @is_read(left) })
+        and (any right in index..@cells.size { @is_read(right) }) {
+      not text.has('\n') and not text.has('\r')
+    }
+  }
+}
+
+spec fn Line.is_read(self, index: Int) -> Bool {
+  heading = @header.get(index) else return false
+  name = heading.trim().lower_ascii()
+  name == "seller_id"
+    or name == "seller_name"
+    or name == "category"
+    or name == "date"
+    or name == "orders"
+    or name == "returns"
 }
 
 spec fn Line.has_count(self, column: Str, count: Int) -> Bool {
