@@ -12,9 +12,9 @@
   is always as expected in it.
 - **What if a seller's own name, or a category that they sell in, has another seller's name in it?**
   It's shown as it is in their own rows, since it tells them nothing about the other seller.
-- **Can a quoted cell run over several lines?** Yes, unless it also has as many separators as a whole
-  row. That looks just like two stray quotes with rows lost between them, so the file is refused, even
-  if the cell is in a column that's otherwise ignored.
+- **Can a quoted cell run over several lines?** Only in an ignored column that's before or after all
+  those that are read, and only if none of its lines has four or more separators. Any other such cell
+  looks just like rows that two stray quotes have joined, so the file is refused.
 - **Should the pictures be in Turkish?** They're in English, like the spec. Names keep their letters.
 
 ## Rules that must always hold

@@ -10,6 +10,7 @@ import ./ledger { Count, Counts, Ledger, Row, Window }
 pub data BadLine { line: Int, message: Text }
 
 const required_columns: List<Text> = ["seller_id", "category", "date", "orders", "returns"]
+const line_breaks = ascii_set("\r\n")
 const stray_quote = "a quote isn't closed until a later row"
 
 pub fn read_ledger(text: Str, window: Window) -> Ledger {
@@ -59,20 +60,43 @@ fn read_rows(text: Str, window: Window) -> Ledger {
   ledger
 }
 
-// Two stray quotes in a column are valid CSV, and make one cell of all that's between them. The
-// first seller would get the last one's counts, and their names too. Such a cell has a row's worth
-// of separators.
+// Two stray quotes are valid CSV, and make one cell of all that's between them. A row may be lost
+// in such a cell if one of its lines has enough cells to be counted.
 fn hides_rows(cells: [Text], separator: csv.Separator) -> Bool {
   cells.any(
-    text => text.has('\n') and text.bytes.count(byte => byte == separator) >= cells.size - 1
+    text => has_line_break(text) and text.split_in(line_breaks).any(line => {
+      line.bytes.count(byte => byte == separator) + 1 >= required_columns.size
+    })
   )
 }
+
+// If such a cell is among those that are read, one seller may get another's name and counts.
+fn mixes_lines(reader: csv.Reader) -> Bool {
+  claim every line: Line {
+    if line.is_current(reader) and not result { line.is_unbroken() }
+  }
+
+  for index, text in reader.row {
+    if has_line_break(text)
+        and reader.names[..=index].any(is_read)
+        and reader.names[index..].any(is_read) {
+      return true
+    }
+  }
+
+  false
+}
+
+fn has_line_break(text: Str) -> Bool { text.has('\n') or text.has('\r') }
+
+fn is_read(column: Text) -> Bool { column == "seller_name" or required_columns.has(column) }
 
 fn read_row(reader: csv.Reader) -> Row {
   claim every line: Line {
     if succeeds and line.is_current(reader) { line.has_row(result) }
   }
 
+  if mixes_lines(reader) { fail bad_line(reader, stray_quote) }
   date = time.Date.read(cell(reader, "date"))
     else fail bad_line(reader, "date has to be a day such as 2026-11-30")
   orders = read_count(reader, "orders")

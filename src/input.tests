@@ -55,10 +55,16 @@ test "nor do they if the first row is short, or ends in a carriage return" {
     == "2: a quote isn't closed until a later row"
 }
 
-test "a quoted cell can still have a line break" {
+test "a note before or after the cells that are read can have a line break" {
   text = "seller_id,seller_name,category,date,orders,returns,note\n"
-    + "a,\"Ada,\nLtd\",b,2026-11-01,5,1,\"No. 5, Kat 2,\nKadıköy, İstanbul\"\n"
+    + "a,\"Ada, Ltd\",b,2026-11-01,5,1,\"No. 5, Kat 2, Daire 3,\nModa, Kadıköy, İstanbul, TR\"\n"
   expect complaint(text) == "accepted"
+  expect complaint("note,{header}\"No. 5,\nKadıköy\",a,Ada,b,2026-11-01,5,1\n") == "accepted"
+}
+
+test "a name can't, since its second line may be the start of another seller's row" {
+  expect complaint("{header}a,\"Ada,\nLtd\",b,2026-11-01,5,1\n")
+    == "2: a quote isn't closed until a later row"
 }
 
 test "wherever two stray quotes fall, the file is refused or means the same" {
@@ -96,7 +102,7 @@ test "stray quotes never give a seller another line's cells, or lose a line that
     text = "{heading}\n{first[..kept].join(",")}{line_end}{second.join(",")}"
     ledger = read_ledger(text, year_end()) catch _ { continue }
     for id, account in ledger.accounts { expect whole.get(id) == account }
-    if kept >= 6 { expect ledger.accounts == whole }
+    expect kept < 6 or ledger.accounts == whole
   }
 }
 
