@@ -39,6 +39,12 @@ done
 expect_exit 3 "$PROGRAM" orders.csv --as-of 2026-12-31 --out report
 expect_text err 'already exists'
 
+# A trade name may serve as an identifier, and its letters take six bytes each in a file's name.
+firm='ÖZGÜR ÇİÇEKÇİLİK ZÜCCACİYE İNŞAAT TURİZM GIDA TEKSTİL MAĞAZACILIK İÇ VE DIŞ TİCARET'
+echo "$firm İTHALAT İHRACAT SANAYİ LİMİTED ŞİRKETİ,,Giyim,2026-11-01,10,1" >> orders.csv
+expect_exit 0 "$PROGRAM" orders.csv --as-of 2026-12-31 --out long
+expect_text long/private/%c3%96ZG*.svg "$firm"
+
 expect_exit 2 "$PROGRAM" missing --as-of 2026-12-31 --out other
 expect_text err 'no such file or folder'
 
