@@ -1,10 +1,13 @@
 // Names each private copy after its seller's identifier, whatever characters that has.
 
+const max_name_bytes = 255  // The most that common disks allow.
+
 // Returns a name for each identifier. Many disks ignore case, and one seller's copy would replace
 // another's there, so identifiers that differ only in case have their capitals escaped too.
 pub fn for_ids(ids: [Text]) -> List<Text> {
   claim result.size == ids.size
   claim every index, id in ids { is_for(result[index], id) }
+  claim every name in result { name.size <= max_name_bytes }
 
   var spellings = Map<Text, Int>()
   for id in ids { spellings.increment(id.lower_ascii()) }
@@ -37,4 +40,11 @@ expect for_ids(["Ab", "ab", "%41b"]) == ["%41b.svg", "ab.svg", "%2541b.svg"]
 test "no two sellers share a file, even on a disk that ignores case" (words: List<Text>) {
   ids = Set.of(words + words.map(word => word.upper_ascii())).keys()
   expect Set.of(for_ids(ids).map(name => name.lower_ascii())).size == ids.size
+}
+
+test "long identifiers get files of their own that fit, even if only their ends differ" {
+  start = each("a", "A", "ş").repeat(each(0..300))
+  names = for_ids(["{start}x", "{start}X", "{start}y"])
+  expect names.all(name => name.size <= 255 and name.ends_with(".svg"))
+  expect Set.of(names.map(name => name.lower_ascii())).size == 3
 }
