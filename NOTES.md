@@ -47,5 +47,6 @@
 - A private copy rounds the other dots' positions, and doesn't say who is flagged. It does give its
   categories' rates, so in a category of two sellers, each can estimate the other's.
 - In a copy's file name, any character but an ASCII letter, a digit, `-` or `_` is percent-encoded. So
-  are capitals, if two identifiers differ only in case.
+  are capitals, if two identifiers differ only in case. A name over 255 bytes is cut short, and ends
+  in `~` and the identifier's SHA-256.
 - Only the user who ran the command can read the saved files.

@@ -1,4 +1,6 @@
 // Names each private copy after its seller's identifier, whatever characters that has.
+import codec
+import sha256
 
 const max_name_bytes = 255  // The most that common disks allow.
 
@@ -11,14 +13,22 @@ pub fn for_ids(ids: [Text]) -> List<Text> {
 
   var spellings = Map<Text, Int>()
   for id in ids { spellings.increment(id.lower_ascii()) }
-  ids.map(id => "{escape(id, keeps_capitals: spellings[id.lower_ascii()] == 1)}.svg")
+  ids.map(id => name_for(id, keeps_capitals: spellings[id.lower_ascii()] == 1))
 }
 
 // The name is made from this identifier alone.
 pub spec fn is_for(name: Text, id: Text) -> Bool {
   any keeps_capitals: Bool {
-    escape(id, keeps_capitals) returns _ and name == "{escape(id, keeps_capitals)}.svg"
+    name_for(id, keeps_capitals) returns _ and name == name_for(id, keeps_capitals)
   }
+}
+
+// A name that's too long is cut, and a hash keeps it apart from others. No uncut name has a ~.
+fn name_for(id: Str, keeps_capitals: Bool) -> Text {
+  name = "{escape(id, keeps_capitals)}.svg"
+  if name.size <= max_name_bytes { return name }
+  ending = "~{codec.hex(sha256.sha256(id))}.svg"
+  name.first_bytes(max_name_bytes - ending.size) + ending
 }
 
 fn escape(id: Str, keeps_capitals: Bool) -> Text {
