@@ -42,6 +42,21 @@ test "prints who is flagged, and saves the table" with scenarios {
   })
 }
 
+test "the table marks identifiers and names that a spreadsheet would turn into others"
+    with scenarios {
+  with_tool(() => {
+    label = each("007", "1E5", "3-4", "12345678901234567")
+    write_file(
+      "orders.csv",
+      "{orders}\n7,,Giyim,2026-11-01,1,0\n{label},{label},Giyim,2026-11-01,99,99\n",
+    )
+    expect run_command(command).exit_code == 0
+    table = csv.rows(saved("report/sellers.csv"), ',')
+    expect table[1][..4] == ["'{label}", "'{label}", "flagged", "99"]
+    expect table.any(cells => cells[0] == "7")
+  })
+}
+
 test "each seller's file has their name and identifier, and nobody else's" with scenarios {
   with_tool(() => {
     expect run_command(command).exit_code == 0
