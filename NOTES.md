@@ -49,4 +49,6 @@
 - In a copy's file name, any character but an ASCII letter, a digit, `-` or `_` is percent-encoded. So
   are capitals, if two identifiers differ only in case. A name over 255 bytes is cut short, and ends
   in `~` and the identifier's SHA-256.
+- In sellers.csv, an identifier or a name gets a `'` if a spreadsheet would run it as a formula or
+  change it as a number, as it would `007`.
 - Only the user who ran the command can read the saved files.

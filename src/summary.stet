@@ -9,7 +9,8 @@ const columns: List<Text> = [
 ]
 
 pub fn to_csv(report: Report) -> Text {
-  var writer = csv.Writer.for_people(',', line_ending: :lf)
+  // Identifiers and names are words, or a spreadsheet would show seller 007 as seller 7.
+  var writer = csv.Writer.for_people(',', [:words, :words], line_ending: :lf)
   writer.write_row(columns)
   for seller in report.sellers { writer.write_row(cells(seller)) }
 
