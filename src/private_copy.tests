@@ -65,6 +65,12 @@ test "a tiny shop that's above the plot is told that it's within its limit" {
   expect svg.contains(">You: 5.00×, within your limit<")
 }
 
+test "a seller of goods that seldom come back isn't told that none were expected" {
+  svg = copy_for("tiny", [row("tiny", "bread", 3, 1), row("rest", "bread", 99_997, 19)])
+  expect svg.contains("You had 1 return, over your limit of 0. We expected 0.0006.")
+  expect picture.table(svg)[0] == ["bread", "3", "0.02%", "0.0006", "1"]
+}
+
 // The large dots that have a label beside them, which the key's doesn't.
 fn own_dots(svg: Str) -> List<Position> {
   svg.split_text("<g").filter(group => group.contains(">You: ")).map(group => {
