@@ -4,6 +4,7 @@ import server/scenarios {
   CommandResult, check_all_or_nothing, check_concurrent, read_file, run_command, write_file,
 }
 import ./helpers { Sale, Shop }
+import ./picture
 
 const orders = """
   seller_id,seller_name,category,date,orders,returns
@@ -137,6 +138,28 @@ test "renaming the others in the file leaves a seller's saved copy as it was" (
     name = copies[Int(own)]
     expect saved("report/private/{name}") == saved("renamed/private/{name}")
   })
+}
+
+// The number that's shown is right to at least its first digit.
+fn expect_about(shown: Str, exact: F64) {
+  expect shown.to_float() is some(number) and (number - exact).abs() <= exact / 3.0
+}
+
+test "every output shows expected returns and rates, however small they are" {
+  total = 10.pow(each(3..=12))
+  report =
+    helpers.report_on([helpers.row("a", "bread", 3, 2), helpers.row("b", "bread", total - 3, 0)])
+  rate = 2.0 / F64(total)
+  expected = 3.0 * rate
+
+  expect_about(csv.rows(summary.to_csv(report), ',')[1][5], expected)
+  expect_about(summary.to_lines(report)[2].words().list()[4].trim_suffix(","), expected)
+  expect_about(picture.table(overview.draw(report))[0][2], expected)
+  svg = private_copy.draw(helpers.find(report, "a"), report.terms, Crowd(report.points()))
+  for cells in picture.table(svg) {
+    expect_about(cells[2].trim_suffix("%"), 100.0 * rate)
+    expect_about(cells[3], expected)
+  }
 }
 
 test "the window and the odds can be chosen" with scenarios {
