@@ -7,7 +7,7 @@ import ./luck { Odds }
 import ./page { KeyEntry, Page }
 import ./plot { Axes, Point, px }
 import ./standings { Seller, Standing, Terms, compare, is_renaming }
-import ./summary { counted, estimate }
+import ./summary { counted, decimal, estimate }
 
 // Dots are snapped to a grid this coarse, so that a rival's exact counts can't be read from them.
 const crowd_grid = 4
@@ -70,7 +70,7 @@ fn draw_plot(standing: Standing, terms: Terms, crowd: Crowd) -> Html {
   funnel = axes.funnel(rate, terms.odds, "band")
   bar = axes.limit_bar(point, standing.limits.high)
   (x, y) = (px(axes.x(point.expected)), px(plot.y(point.ratio)))
-  var label = "You: {point.ratio.to_fixed(2)}×"
+  var label = "You: {decimal(point.ratio, 2)}×"
 
   // The funnel isn't drawn that high, so the dot would look as if it were outside.
   if point.ratio > plot.top_ratio and standing.verdict != :flagged {
@@ -117,4 +117,4 @@ fn table_of(standing: Standing) -> List<List<Text>> {
   table
 }
 
-fn percent(rate: F64) -> Text { "{(rate * 100.0).to_fixed(1)}%" }
+fn percent(rate: F64) -> Text { "{decimal(rate * 100.0, 1)}%" }

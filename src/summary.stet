@@ -26,8 +26,8 @@ fn cells(seller: Seller) -> List<Text> {
     standing.verdict.words,
     "{standing.orders}",
     "{standing.returns}",
-    standing.expected.to_fixed(2),
-    standing.ratio().map(ratio => ratio.to_fixed(2)) else "",
+    decimal(standing.expected, 2),
+    standing.ratio().map(ratio => decimal(ratio, 2)) else "",
     "{standing.limits.low}",
     "{standing.limits.high}",
     "{seller.open_orders}",
@@ -51,9 +51,19 @@ pub fn counted(count: Int, noun: Str) -> Text {
   "{count.with_commas()} {noun}{if count == 1 { "" } else { "s" }}"
 }
 
+// A number with this many places, or as many more as it takes to reach its first digit.
+pub fn decimal(number: F64, least_places: Int) -> Text {
+  var places = least_places
+  while 0.0 < number < F64.from_decimal(1, -places) { places += 1 }
+  number.to_fixed(places)
+}
+
+expect [0.0, 0.00062, 0.01, 2.1].map(number => decimal(number, 2))
+  == ["0.00", "0.0006", "0.01", "2.10"]
+
 // A number of expected returns, with more places if it's small.
 pub fn estimate(expected: F64) -> Text {
-  if expected < 1.0 { return expected.to_fixed(2) }
+  if expected < 1.0 { return decimal(expected, 2) }
   tenths = (expected * 10.0).round().to_int() else panic("expected returns are finite")
   if tenths >= 1_000_000 { return ((tenths + 5) / 10).with_commas() }
   "{(tenths / 10).with_commas()}.{tenths % 10}"
