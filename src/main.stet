@@ -64,7 +64,15 @@ fn save(report: Report, folder: Path) {
       }
   }
 
-  claim never uses file_trees.TreeWriter.add_file except [add_file]
+  claim if succeeds {
+    file_trees.save_tree_with returned _ and add_report returned _
+  }
+
+  claim never uses files except [
+    file_trees.save_tree_with,
+    file_trees.TreeWriter.add_folder,
+    add_file,
+  ]
 
   options = system.TreeOptions {
     max_total_bytes: Size.largest(),
@@ -72,17 +80,26 @@ fn save(report: Report, folder: Path) {
     allow_empty_target: true,
   }
 
+  file_trees.save_tree_with(folder, options, (edit tree) => add_report(edit tree, report))
+}
+
+fn add_report(edit tree: file_trees.TreeWriter, report: Report) {
+  // No file is left out.
+  claim if succeeds {
+    add_file(name: "overview.svg") returned _
+      and add_file(name: "sellers.csv") returned _
+      and every name in copy_names(report) { add_file(name: "private/{name}") returned _ }
+  }
+
   crowd = Crowd(report.points())
   names = copy_names(report)
-  file_trees.save_tree_with(folder, options, (edit tree) => {
-    add_file(edit tree, "overview.svg", overview.draw(report))
-    add_file(edit tree, "sellers.csv", summary.to_csv(report))
-    tree.add_folder("private")
-    for index, seller in report.sellers {
-      svg = private_copy.draw(seller, report.terms, crowd)
-      add_file(edit tree, "private/{names[index]}", svg)
-    }
-  })
+  add_file(edit tree, "overview.svg", overview.draw(report))
+  add_file(edit tree, "sellers.csv", summary.to_csv(report))
+  tree.add_folder("private")
+  for index, seller in report.sellers {
+    svg = private_copy.draw(seller, report.terms, crowd)
+    add_file(edit tree, "private/{names[index]}", svg)
+  }
 }
 
 fn copy_names(report: Report) -> List<Text> {
@@ -112,6 +129,7 @@ fn run(options: Options) {
     last standings.compare returned compared and identical(compared, saved)
   }
 
+  claim if succeeds { save returned _ }
   claim never uses files except [files.read, save]
 
   report = read_report(options)

@@ -104,5 +104,14 @@ def check_a_trillion_orders():
         ElementTree.parse(f"trillion/private/{seller}.svg")
 
 
+def check_a_huge_copy():
+    """A copy of over 10 MB reaches the disk whole."""
+    categories = {f"Kategori {i}" for i in range(40_000)}
+    run([["wide", "", category, "2026-01-01", 10, 1] for category in sorted(categories)], "huge")
+    assert os.path.getsize("huge/private/wide.svg") > 10_000_000
+    assert categories <= {element.text for element in ElementTree.parse("huge/private/wide.svg").iter()}
+
+
 check_marketplace(int(sys.argv[1]) if len(sys.argv) > 1 else 3000)
 check_a_trillion_orders()
+check_a_huge_copy()
