@@ -9,9 +9,19 @@
   category that's too broad (gowns with socks) is unfair to those who sell its riskier goods.
 - **Should a seller's own orders count toward the rate that they're held to?** They do, as is usual in
   a funnel plot. That is lenient to a seller who has most of a category, and a category's only seller
-  is always as expected in it.
+  is always as expected in it. That category still widens their limit: 90 returns of 100 books, where
+  1 is expected, go unflagged beside 10,000 gowns that nobody else sells and 30% send back. The
+  alternative is to leave such categories out, or to hold each seller to the others' rate.
 - **What if a seller's own name, or a category that they sell in, has another seller's name in it?**
-  It's shown as it is in their own rows, since it tells them nothing about the other seller.
+  It's shown as it is in their own rows, and two identifiers may share a name. So if Bora's row has
+  Ada's identifier by mistake, and Ada's rows give no name, her copy says Bora. The alternative is to
+  refuse a shared name, which would refuse genuine namesakes too.
+- **Should a private copy hide rivals' numbers as well as their names?** It only rounds their dots. The
+  ends of its axis can give away the largest and the smallest seller's expected returns, to about four
+  digits. The alternative is to end the axis at round numbers.
+- **Should a copy's funnel be exact?** It's a guide, drawn for one rate with the same spread as the
+  seller's mix. A shop with a few orders in unlike categories, all returned, can be well above it and
+  still within its own limit. The alternative is to draw only the limit for such a shop.
 - **Can a quoted cell run over several lines?** Only in an ignored column that's before or after all
   those that are read, and only if none of its lines has four or more separators. Any other such cell
   looks just like rows that two stray quotes have joined, so the file is refused.
@@ -32,16 +42,17 @@
 ## Other rules
 - A chance of exactly 1 in 1,000, or one that's too close for floats to call, doesn't flag a seller.
 - Identifiers and categories match if they're the same text, apart from spaces around them and how an
-  accent is encoded. Case counts. The command names each category that has only one seller, which is
-  where a misspelling shows up.
+  accent is encoded. Case counts, and so do invisible characters. The command names each category that
+  has only one seller, which is where a misspelling shows up.
 - A file is refused for one bad row, even one that would be left out, for two names under one
-  identifier, or for more than a trillion orders in all.
+  identifier, for two columns with one heading, even if they're ignored, or for more than a trillion
+  orders in all. A row of empty cells is a bad row.
 - A row dated after `--as-of` is left out like any other that's still within its window.
 - A seller with no settled orders, or whose categories had no returns at all, has no dot, and gets a
   copy that says why.
 - Flagged sellers are listed by how many returns they had beyond expected. The overview names the
   first 20.
-- The drawn funnels are close guides, and only a seller's own limit decides. The overview has those of
+- The drawn funnels are guides, and only a seller's own limit decides. The overview has those of
   the widest and the narrowest mix. Ratios over 3 are drawn in a strip above the plot, and a limit
   over 3 has no bar.
 - A private copy rounds the other dots' positions, and doesn't say who is flagged. It does give its
