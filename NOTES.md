@@ -1,31 +1,12 @@
 # Notes
 
 ## Open questions about the spec
-- **When does the return window start, and how long is it?** Each row has a date, which should be the
-  day of delivery. The window is 14 days for every category, unless `--window` says otherwise.
-- **How unusual is unusual?** A seller is flagged if luck alone would give that many returns less
-  than 1 time in 1,000, unless `--one-in` says otherwise. The limits allow for luck and product mix,
-  and for nothing else. So a very large seller can be flagged for being a few percent over, and a
-  category that's too broad (gowns with socks) is unfair to those who sell its riskier goods.
-- **Should a seller's own orders count toward the rate that they're held to?** They do, as is usual in
-  a funnel plot. That is lenient to a seller who has most of a category, and a category's only seller
-  is always as expected in it. That category still widens their limit: 90 returns of 100 books, where
-  1 is expected, go unflagged beside 10,000 gowns that nobody else sells and 30% send back. The
-  alternative is to leave such categories out, or to hold each seller to the others' rate.
-- **What if a seller's own name, or a category that they sell in, has another seller's name in it?**
-  It's shown as it is in their own rows, and two identifiers may share a name. So if Bora's row has
-  Ada's identifier by mistake, and Ada's rows give no name, her copy says Bora. The alternative is to
-  refuse a shared name, which would refuse genuine namesakes too.
 - **Should a private copy hide rivals' numbers as well as their names?** It only rounds their dots. The
   ends of its axis can give away the largest and the smallest seller's expected returns, to about four
   digits. The alternative is to end the axis at round numbers.
 - **Should a copy's funnel be exact?** It's a guide, drawn for one rate with the same spread as the
   seller's mix. A shop with a few orders in unlike categories, all returned, can be well above it and
   still within its own limit. The alternative is to draw only the limit for such a shop.
-- **Can a quoted cell run over several lines?** Only in an ignored column that's before or after all
-  those that are read, and only if none of its lines has four or more separators. Any other such cell
-  looks just like rows that two stray quotes have joined, so the file is refused.
-- **Should the pictures be in Turkish?** They're in English, like the spec. Names keep their letters.
 
 ## Rules that must always hold
 1. I'm flagged only if my whole number of returns is above the limit for my own volume and product
@@ -40,6 +21,12 @@
    all.
 
 ## Other rules
+- The return window runs from each row's date, which should be the day of delivery. It's 14 days for
+  every category, unless `--window` says otherwise.
+- The odds are 1 in 1,000, unless `--one-in` says otherwise. The limits allow for luck and product mix,
+  and for nothing else. So a very large seller can be flagged for being a few percent over, and a
+  category that's too broad (gowns with socks) is unfair to those who sell its riskier goods.
+- A seller's own orders count in their category's rate.
 - A chance of exactly 1 in 1,000, or one that's too close for floats to call, doesn't flag a seller.
 - Identifiers and categories match if they're the same text, apart from spaces around them and how an
   accent is encoded. Case counts, and so do invisible characters. The command names each category that
@@ -47,6 +34,11 @@
 - A file is refused for one bad row, even one that would be left out, for two names under one
   identifier, for two columns with one heading, even if they're ignored, or for more than a trillion
   orders in all. A row of empty cells is a bad row.
+- A quoted cell can run over several lines only in an ignored column that's before or after all those
+  that are read, and only if none of its lines has four or more separators. Any other such cell looks
+  just like rows that two stray quotes have joined, so the file is refused.
+- Two identifiers may share a name. A seller's own name and categories are shown as their rows give
+  them, even if another seller's name is in them.
 - A row dated after `--as-of` is left out like any other that's still within its window.
 - A seller with no settled orders, or whose categories had no returns at all, has no dot, and gets a
   copy that says why.
@@ -62,4 +54,5 @@
   in `~` and the identifier's SHA-256.
 - In sellers.csv, an identifier or a name gets a `'` if a spreadsheet would run it as a formula or
   change it as a number, as it would `007`.
+- The pictures are in English. Names keep their letters.
 - Only the user who ran the command can read the saved files.
