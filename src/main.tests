@@ -162,6 +162,74 @@ test "every output shows expected returns and rates, however small they are" {
   }
 }
 
+const header = "seller_id,seller_name,category,date,orders,returns"
+
+// Runs the command on a file, and checks all that it prints.
+fn expect_printout(file: [Text], settled: Str, findings: [Text], left_out: Int = 0) {
+  write_file("orders.csv", "{file.join("\n")}\n")
+  stdout = "{settled} settled orders as of 2026-12-31, leaving out {left_out} still within the"
+    + " 14-day return window.\n{findings.join("\n")}\n"
+  expect run_command(command) == CommandResult { stdout }
+}
+
+const books_and_gowns = """
+  S-1,Ada,Kitap,2026-11-01,100,90
+  S-1,Ada,Abiye,2026-11-01,10000,3000
+  S-2,Bora,Kitap,2026-11-01,9900,10
+  """
+
+test "a seller can't hide behind a category that nobody else sells" with scenarios {
+  with_tool(() => expect_printout([header, books_and_gowns], "20,000", [
+    "1 of 2 sellers flagged for coaching.",
+    "  S-1 Ada: 3,090 returns, expected 3,001.0, limit 3,005",
+    "Only one seller has settled orders in \"Abiye\", so nothing is compared there.",
+  ]))
+}
+
+test "nor behind one where a rival has ten orders" with scenarios {
+  rival = "S-3,Cem,Abiye,2026-11-01,10,3"
+  with_tool(() => expect_printout([header, books_and_gowns, rival], "20,010", [
+    "1 of 3 sellers flagged for coaching.",
+    "  S-1 Ada: 3,090 returns, expected 3,001.0, limit 3,007",
+  ]))
+}
+
+test "a seller who has most of a category is flagged against three small rivals" with scenarios {
+  rows = """
+    S-1,Ada,Giyim,2026-11-01,9000,2700
+    S-2,Bora,Giyim,2026-11-01,100,10
+    S-3,Cem,Giyim,2026-11-01,100,10
+    S-4,Defne,Giyim,2026-11-01,100,10
+    """
+  with_tool(() => expect_printout([header, rows], "9,300", [
+    "1 of 4 sellers flagged for coaching.",
+    "  S-1 Ada: 2,700 returns, expected 2,641.9, limit 2,665",
+  ]))
+}
+
+test "but not against one rival's three orders" with scenarios {
+  rows = """
+    S-1,Ada,Giyim,2026-11-01,9000,2700
+    S-2,Bora,Giyim,2026-11-01,3,0
+    """
+  with_tool(() => expect_printout([header, rows], "9,003", [
+    "0 of 2 sellers flagged for coaching.",
+  ]))
+}
+
+test "with a tenth of a category that had 50 returns, 12 are allowed and 13 aren't" with scenarios {
+  rows = """
+    S-1,Ada,Kitap,2026-11-01,100,12
+    S-2,Bora,Kitap,2026-11-01,900,38
+    S-3,Cem,Oyuncak,2026-11-01,100,13
+    S-4,Defne,Oyuncak,2026-11-01,900,37
+    """
+  with_tool(() => expect_printout([header, rows], "2,000", [
+    "1 of 4 sellers flagged for coaching.",
+    "  S-3 Cem: 13 returns, expected 5.0, limit 12",
+  ]))
+}
+
 test "the window and the odds can be chosen" with scenarios {
   with_tool(() => {
     stdout = """
