@@ -1,5 +1,6 @@
 import random
-import ./helpers { Aisle, Sale, find, report_on, row }
+import ./exact_luck
+import ./helpers { Aisle, Sale, Shop, find, report_on, row }
 
 test "the same return rate is fine for clothing, and flagged for books" {
   report = report_on([
@@ -70,6 +71,19 @@ test "expected returns match a plain model, and a flagged seller has more" (sale
     expect seller.standing.returns == returns
     expect seller.standing.expected.is_near(expected, 1e-9)
     if seller.standing.verdict == :flagged { expect F64(returns) > expected }
+  }
+}
+
+type Few = Int where 0 <= it <= 25
+type SmallMarket = List<(Shop, Aisle, Few, Few)> where it.size <= 12
+
+test "everyone's limits are those of dealing out each category's returns" (market: SmallMarket) {
+  rows = market.map(
+    ((shop, aisle, kept, returned)) => row(shop.name, aisle.name, kept + returned, returned)
+  )
+  for seller in report_on(rows).sellers {
+    batches = seller.standing.lines.map(line => line.batch())
+    expect seller.standing.limits == exact_luck.limits(batches, 1000)
   }
 }
 
