@@ -19,6 +19,7 @@
 5. My private copy, the overview and the table give the same verdict on me.
 6. Nobody is judged on a file that was only partly understood, and a report is saved whole or not at
    all.
+7. Orders in a category that nobody else sells never change whether I'm flagged.
 
 ## Other rules
 - The return window runs from each row's date, which should be the day of delivery. It's 14 days for

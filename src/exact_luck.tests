@@ -16,6 +16,27 @@ pub fn limits(batches: [Batch], odds: Odds) -> Limits {
     ways = together
   }
 
+  limits_of(ways, odds)
+}
+
+// The limits if each order came back at its category's rate, whatever the others did.
+pub fn limits_at_rate(batch: Batch, odds: Odds) -> Limits {
+  (returned, kept) = (batch.category.returns, batch.category.orders - batch.category.returns)
+  var ways: List<Nat> = [nat(1)]
+  for _ in 0..batch.orders {
+    var next = ways.map(way => way.mul(nat(kept)))
+    next.push(nat(0))
+    for count, way in ways {
+      next[count + 1] = next[count + 1].add(way.mul(nat(returned)))
+    }
+
+    ways = next
+  }
+
+  limits_of(ways, odds)
+}
+
+fn limits_of(ways: [Nat], odds: Odds) -> Limits {
   Limits { low: rare_counts(ways, odds), high: ways.size - 1 - rare_counts(ways.reversed(), odds) }
 }
 

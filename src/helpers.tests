@@ -60,6 +60,7 @@ pub fn varied_rows() -> List<Row> {
     row("mixed", "toys", 400, 40),
     row("mixed", "gowns", 100, 70),
     row("boutique", "gowns", 200, 110),
+    row("bridal chain", "gowns", 99_700, 59_820),
     row("new", "toys", 5, 0, date: "2026-12-30"),
     row("spotless", "bread", 5, 0),
   ]

@@ -1,13 +1,14 @@
-// How many returns luck alone could give a seller, if each order came back with its category's
-// rate.
+// How many returns luck alone could give a seller, if each category's returns were dealt at random
+// among all its orders.
 //
-// That count is a sum of binomials, one for each category. A bell curve fits it badly for a small
-// shop, and multiplying it out is slow for a large one. So this inverts its Fourier transform,
-// which is exact apart from rounding, and takes a few dozen terms whatever the number of orders.
+// That count is a sum with a term for each category. A bell curve fits it badly for a small shop,
+// and multiplying it out is slow for a large one. So this inverts its Fourier transform, which is
+// exact apart from rounding, and takes a few dozen terms whatever the number of orders.
 import math { tau }
+import ./deal { Complex, Deal }
 import ./ledger { Counts }
 
-// Some orders that each come back as often as those in `category` did.
+// Some orders in a category, and everyone's counts there.
 pub data Batch { orders: Size, category: Counts } where category.orders > 0
 
 // A count is rare if luck goes that far, in that direction, less than once in this many times.
@@ -15,6 +16,10 @@ pub type Odds = Int where 10 <= it <= 1_000_000
 
 // The fewest and the most returns that aren't rare.
 pub data Limits { low: Int, high: Int }
+
+// Where a count of returns lies. Even a dealt count is distributed as a sum of independent coin
+// tosses, so the bounds on those apply to it.
+type Spread { orders: Int, mean: F64, variance: F64 }
 
 // One term of the Fourier series.
 type Wave { frequency: F64, amplitude: F64, phase: F64 }
@@ -37,42 +42,66 @@ fn Batch.keep_rate(self) -> F64 {
 
 fn Batch.is_mostly_returned(self) -> Bool { 2 * @category.returns > @category.orders }
 
-// The logarithm of the transform's size, which only falls as the frequency rises to pi.
+// The logarithm of the size of a binomial's transform.
 fn Batch.log_size(self, frequency: F64) -> F64 {
   F64(@orders) / 2.0 * (-4.0 * @rate() * @keep_rate() * (frequency / 2.0).sin().powi(2)).log1p()
 }
 
-// The transform's angle. If most orders come back, this counts down from all of them by those that
+// That transform's angle. If most orders come back, this counts down from all of them by those that
 // are kept, since a smaller angle loses less to rounding.
 fn Batch.phase(self, frequency: F64) -> F64 {
   (direction, rate) = if @is_mostly_returned() { (-1.0, @keep_rate()) } else { (1.0, @rate()) }
   direction * F64(@orders) * (rate * frequency.sin()).atan2(1.0 - rate + rate * frequency.cos())
 }
 
+// The luck of a seller whose orders are among those of each batch's category.
 pub fn Luck.new(batches: [Batch]) -> Luck {
-  mean = batches.sum(batch => batch.expected())
-  deviation = batches.sum(batch => batch.expected() * batch.keep_rate()).sqrt()
-  reach = 10.0 * deviation + 30.0  // This is far enough by Bernstein's inequality.
-  orders = batches.sum(batch => batch.orders)
-  first = (mean - reach).to_int_clamped(0, orders)
-  last = (mean + reach).ceil().to_int_clamped(0, orders)
+  deals = batches.map(batch => Deal(batch.orders, batch.category))
+  spread = Spread {
+    orders: batches.sum(batch => batch.orders),
+    mean: batches.sum(batch => batch.expected()),
+    variance: deals.sum(one => one.variance),
+  }
+
+  origin = deals.sum(one => one.likeliest)
+  invert(spread, origin, 1e-14 * F64(10 + deals.size), frequency => {
+    var product = Complex { real: 1.0 }
+    for one in deals { product = product.times(one.transform(frequency)) }
+    (product.real.hypot(product.imaginary), product.imaginary.atan2(product.real))
+  })
+}
+
+// The luck of a seller whose share of the category is too small to count, so that each order comes
+// back at its rate whatever the others do. This is what a funnel shows, and it judges nobody.
+pub fn Luck.at_rate(batch: Batch) -> Luck {
+  variance = batch.expected() * batch.keep_rate()
+  spread = Spread { orders: batch.orders, mean: batch.expected(), variance }
+  origin = if batch.is_mostly_returned() { batch.orders } else { 0 }
+  invert(spread, origin, 1e-14 * (10.0 + variance.sqrt()), frequency => {
+    (batch.log_size(frequency).exp(), batch.phase(frequency))
+  })
+}
+
+// `transform` gives the size and the angle at a frequency.
+fn invert(spread: Spread, origin: Int, rounding: F64, transform: fn(F64) -> (F64, F64)) -> Luck {
+  reach = 10.0 * spread.variance.sqrt() + 30.0  // This is far enough by Bernstein's inequality.
+  first = (spread.mean - reach).to_int_clamped(0, spread.orders)
+  last = (spread.mean + reach).ceil().to_int_clamped(0, spread.orders)
 
   // With an odd period, the terms all come in mirrored pairs.
   period = (last - first + 1) | 1
   var waves = List<Wave>()
   for step in 1..=period / 2 {
     frequency = tau * F64(step) / F64(period)
-    size = batches.sum(batch => batch.log_size(frequency)).exp()
-    if size < 1e-18 { break }
-    waves.push(Wave {
-      frequency,
-      amplitude: 2.0 * size / (F64(period) * (frequency / 2.0).sin()),
-      phase: batches.sum(batch => batch.phase(frequency)),
-    })
+    sine = (frequency / 2.0).sin()
+
+    // The size is at most exp(-2 × variance × sine²), so from here on it's below 1e-18.
+    if spread.variance * sine * sine > 21.0 { break }
+    (size, phase) = transform(frequency)
+    waves.push(Wave { frequency, amplitude: 2.0 * size / (F64(period) * sine), phase })
   }
 
-  origin = batches.filter(batch => batch.is_mostly_returned()).sum(batch => batch.orders)
-  Luck { first, last: first + period - 1, origin, waves, rounding: 1e-14 * (10.0 + deviation) }
+  Luck { first, last: first + period - 1, origin, waves, rounding }
 }
 
 // The chance of a count in from..=to, which is within first..=last.

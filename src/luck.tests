@@ -1,40 +1,9 @@
-import big { Nat }
+import ./exact_luck
+
+const trillion = 1_000_000_000_000
 
 fn batch(orders: Size, returns: Int, of: Int) -> Batch {
   Batch { orders, category: Counts { orders: of, returns } }
-}
-
-fn nat(n: Int) -> Nat { Nat.from_u64(u64(n)) }
-
-// Counts the ways to get each number of returns, an order at a time, with no floats.
-fn exact_limits(batches: [Batch], odds: Odds) -> Limits {
-  var ways: List<Nat> = [nat(1)], all_ways = nat(1)
-  for one in batches {
-    (returned, kept) = (nat(one.category.returns), nat(one.category.orders - one.category.returns))
-    for _ in 0..one.orders {
-      var next = ways.map(way => way.mul(kept))
-      next.push(nat(0))
-      for count, way in ways { next[count + 1] = next[count + 1].add(way.mul(returned)) }
-      ways = next
-      all_ways = all_ways.mul(nat(one.category.orders))
-    }
-  }
-
-  Limits {
-    low: rare_counts(ways, all_ways, odds),
-    high: ways.size - 1 - rare_counts(ways.reversed(), all_ways, odds),
-  }
-}
-
-// How many counts at the start of the list are rare.
-fn rare_counts(ways: [Nat], all_ways: Nat, odds: Odds) -> Int {
-  var tail = nat(0)
-  for count, way in ways {
-    tail = tail.add(way)
-    if tail.mul(nat(odds)).compare(all_ways) >= 0 { return count }
-  }
-
-  panic("the ways add up to all of them")
 }
 
 type FewOrders = Int where 0 <= it <= 60
@@ -44,39 +13,107 @@ type Mix = List<(FewOrders, Percent)> where it.size <= 5
 test "the limits are those of exact arithmetic" (mix: Mix, odds: Odds) {
   batches = mix.map(((orders, percent)) => batch(orders, percent, 100))
   for one_in in [odds, 40, 1000] {
-    expect Luck(batches).limits(one_in) == exact_limits(batches, one_in)
+    expect Luck(batches).limits(one_in) == exact_luck.limits(batches, one_in)
   }
 }
 
+// Takes as many of each category's orders as are wanted, or else all of them.
+fn batches_of(mix: [(Int, Counts)]) -> List<Batch> {
+  mix
+    .filter(((_, category)) => category.orders > 0)
+    .map(((wanted, category)) => Batch { orders: min(wanted, category.orders), category })
+}
+
+test "so are a small shop's, in categories of any size" (
+  first: (FewOrders, Counts),
+  second: (FewOrders, Counts),
+  odds: Odds,
+) {
+  batches = batches_of([(first.0, first.1), (second.0, second.1)])
+  expect Luck(batches).limits(odds) == exact_luck.limits(batches, odds)
+}
+
 test "so are those of a shop that's large enough for terms and counts to be dropped" {
-  batches = [batch(700, 1, 3), batch(300, 1, 25), batch(200, 4, 5)]
+  batches = [batch(700, 1000, 3000), batch(300, 100, 2500), batch(200, 400, 500)]
   expect Luck(batches).first > 0
-  expect Luck(batches).limits(1000) == exact_limits(batches, 1000)
+  expect Luck(batches).limits(1000) == exact_luck.limits(batches, 1000)
+}
+
+test "so are a funnel's" (orders: FewOrders, percent: Percent, odds: Odds) {
+  one = batch(orders, percent, 100)
+  for one_in in [odds, 40, 1000] {
+    expect Luck.at_rate(one).limits(one_in) == exact_luck.limits_at_rate(one, one_in)
+  }
+}
+
+test "a seller with nearly all of a category gets the returns that their small rival doesn't" (
+  rival: FewOrders,
+  category: Counts,
+  odds: Odds,
+) {
+  for small in batches_of([(rival, category)]) {
+    Limits { low, high } = exact_luck.limits([small], odds)
+    expect Luck([Batch { orders: category.orders - small.orders, category }]).limits(odds)
+      == Limits { low: category.returns - high, high: category.returns - low }
+  }
 }
 
 test "a chance of exactly 1 in 1,000 isn't rare" {
-  expect Luck([batch(3, 1, 10)]).limits(1000).high == 3
-  expect Luck([batch(3, 1, 10)]).limits(999).high == 2
-  expect Luck([batch(3, 9, 10)]).limits(1000).low == 0
-  expect Luck([batch(3, 9, 10)]).limits(999).low == 1
+  all = each(1000, trillion)
+  expect Luck([batch(1, all / 1000, all)]).limits(1000).high == 1
+  expect Luck([batch(all / 1000, 1, all)]).limits(1000).high == 1
+  expect Luck([batch(all / 1000, 1, all)]).limits(999).high == 0
+  expect Luck([batch(1, all / 10, all); 3]).limits(1000).high == 3
+  expect Luck([batch(1, all / 10, all); 3]).limits(999).high == 2
+  expect Luck([batch(1, all / 10 * 9, all); 3]).limits(1000).low == 0
+  expect Luck([batch(1, all / 10 * 9, all); 3]).limits(999).low == 1
 }
 
 test "the same volume and expected returns have other limits with another mix" {
-  expect Luck([batch(100, 50, 100)]).limits(1000) == Limits { low: 35, high: 65 }
+  expect Luck([batch(100, 5000, 10_000)]).limits(1000) == Limits { low: 35, high: 65 }
   expect Luck([batch(50, 0, 100), batch(50, 100, 100)]).limits(1000) == Limits { low: 50, high: 50 }
 }
 
 test "a trillion orders" {
-  // The bell curve is exact enough here: 3.090232306 deviations of 500,000, less half a return.
-  // The allowance for rounding is most of a return at this size, so a limit may be one wider.
-  limits = Luck([batch(1_000_000_000_000, 1, 2)]).limits(1000)
+  // The bell curve is exact enough here: 3.090232306 deviations of 250,000, less half a return.
+  expect Luck([batch(trillion / 2, trillion / 2, trillion)]).limits(1000)
+    == Limits { low: 249_999_227_442, high: 250_000_772_558 }
+
+  // These are Poisson counts with a mean of 1, of which more than 5 has a chance of 0.0006.
+  expect Luck([batch(1_000_000, 1_000_000, trillion)]).limits(1000) == Limits { low: 0, high: 5 }
+  expect Luck([batch(1_000_000, trillion - 1_000_000, trillion)]).limits(1000)
+    == Limits { low: 999_995, high: 1_000_000 }
+}
+
+test "a wide distribution's chances are well within the allowance for rounding" {
+  // These were worked out a count at a time, to 40 digits. The first two are on either side of the
+  // size at which counts begin to be skipped.
+  cases = [
+    (batch(2040, 2040, 4080), 1069, 9.66441989488729e-4),
+    (batch(2050, 2050, 4100), 1074, 9.91458841722817e-4),
+    (batch(2_570_000, 100_000_000, trillion), 308, 8.93520708629143e-4),
+    (batch(9000, 3000, 10_500), 2621, 9.03740561271776e-4),
+    (batch(trillion - 5000, 300_000_000_000, trillion), 299_999_998_600, 9.04240997718825e-4),
+    (batch(3_000_000, 1_000_000, 10_000_000), 301_344, 9.95417441637237e-4),
+    (batch(1_000_000_000, 900_000_000_000, trillion), 900_029_301, 9.99722366291774e-4),
+    (batch(400_000_000_000, 300_000_000_007, trillion), 120_000_693_758, 9.99997691938810e-4),
+  ]
+  for (one, limit, chance) in cases {
+    luck = Luck([one])
+    expect luck.limits(1000).high == limit
+    expect (luck.chance_above(limit) - chance).abs() < luck.rounding / 100.0
+  }
+}
+
+test "a funnel at a trillion orders" {
+  // The deviation is now 500,000. The allowance for rounding is most of a return at this size, so a
+  // limit may be one wider.
+  limits = Luck.at_rate(batch(trillion, 1, 2)).limits(1000)
   expect 0 <= limits.high - 500_001_545_116 <= 1
   expect 0 <= 499_998_454_884 - limits.low <= 1
 
-  // These are Poisson counts with a mean of 1, of which more than 5 has a chance of 0.0006.
-  trillion = 1_000_000_000_000
-  expect Luck([batch(trillion, 1, trillion)]).limits(1000) == Limits { low: 0, high: 5 }
-  expect Luck([batch(trillion, trillion - 1, trillion)]).limits(1000)
+  expect Luck.at_rate(batch(trillion, 1, trillion)).limits(1000) == Limits { low: 0, high: 5 }
+  expect Luck.at_rate(batch(trillion, trillion - 1, trillion)).limits(1000)
     == Limits { low: trillion - 5, high: trillion }
 }
 
@@ -84,9 +121,7 @@ test "the expected count is never rare, however it's rounded" (
   mix: List<(u32, Counts)>,
   odds: Odds,
 ) {
-  batches = mix
-    .filter(((_, category)) => category.orders > 0)
-    .map(((orders, category)) => Batch { orders, category })
+  batches = batches_of(mix.map(((orders, category)) => (Int(orders), category)))
   expected = batches.sum(one => one.expected())
   limits = Luck(batches).limits(odds)
   expect F64(limits.low) <= expected.ceil() and expected.floor() <= F64(limits.high)
@@ -94,7 +129,9 @@ test "the expected count is never rare, however it's rounded" (
 }
 
 test "the same counts pass the drawn edges as pass the limits" (mix: Mix, odds: Odds) {
-  luck = Luck(mix.map(((orders, percent)) => batch(orders, percent, 100)))
-  (low, high) = luck.edges(odds)
-  expect low.ceil() == F64(luck.limits(odds).low) and high.floor() == F64(luck.limits(odds).high)
+  batches = mix.map(((orders, percent)) => batch(orders, percent, 100))
+  for luck in batches.map(one => Luck.at_rate(one)) + [Luck(batches)] {
+    (low, high) = luck.edges(odds)
+    expect low.ceil() == F64(luck.limits(odds).low) and high.floor() == F64(luck.limits(odds).high)
+  }
 }

@@ -37,7 +37,7 @@ test "prints who is flagged, and saves the table" with scenarios {
       \u{feff}seller_id,seller_name,verdict,orders,returns,expected,ratio,lower_limit,upper_limit,orders_left_out
       S-17,Işık Moda,flagged,100,21,10.00,2.10,2,20,0
       "S-31","'=Yeni Kitap","no settled orders","0","0","0.00","","0","0","5"
-      S-23,İpek Butik,within limits,9900,979,990.00,0.99,899,1083,40
+      S-23,İpek Butik,below limits,9900,979,990.00,0.99,980,998,40
 
       """
   })

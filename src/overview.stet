@@ -16,6 +16,7 @@ pub fn draw(report: Report) -> Text {
     "Expected returns are a seller's orders in each category at that category's rate across the marketplace.",
     "Luck alone takes a seller past their upper limit less than 1 time in {report.terms.odds.with_commas()}."
       + " The bands are a guide: each seller is judged by their own whole-number limit.",
+    "A seller who has much of a category has a tighter limit than the bands show.",
   ]
 
   if flagged.size > named.size {

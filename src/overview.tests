@@ -93,6 +93,16 @@ test "the outer funnel is that of the widest mix, and the inner one that of the 
   expect past_limit.y - 1.0 <= picture.funnel_top(svg, class, on_limit.x) <= on_limit.y + 1.0
 }
 
+test "a seller who has most of a category is flagged inside the funnels, and a note says why" {
+  report = report_on([row("most", "toys", 9000, 2700), row("rest", "toys", 300, 30)])
+  svg = draw(report)
+  dot = dot_of(svg, report.flagged()[0])
+  expect dot.y > picture.funnel_top(svg, each("wide", "band"), dot.x)
+  expect svg.contains(
+    "A seller who has much of a category has a tighter limit than the bands show."
+  )
+}
+
 test "the table has each flagged seller's own numbers" {
   expect picture.table(draw(report_on(varied_rows()))) == [
     ["1. in the strip", "100", "10.0", "20", "31", "3.10×"],

@@ -72,13 +72,14 @@ fn Axes.sections(self, rate: F64, odds: Odds) -> List<Section> {
   volumes.dedup()
   volumes.map(orders => {
     batch = Batch { orders, category }
-    (low, high) = Luck([batch]).edges(odds)
+    (low, high) = Luck.at_rate(batch).edges(odds)
     expected = batch.expected()
     Section { expected, low: low / expected, high: high / expected }
   })
 }
 
-// The band that sellers stay within, if their mix has this rate (see `Standing.mix_rate`).
+// The band that sellers stay within, if their mix has this rate (see `Standing.mix_rate`). One who
+// has much of a category has tighter limits.
 pub fn Axes.funnel(self, rate: F64, odds: Odds, class: Literal) -> Html {
   var sections = @sections(rate, odds)
 

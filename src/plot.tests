@@ -17,7 +17,7 @@ fn line(orders: Int, percent: Int) -> Line {
   Line {
     category: "",
     own: Counts { orders },
-    marketplace: Counts { orders: 100, returns: percent },
+    marketplace: Counts { orders: 1_000_000_000, returns: percent * 10_000_000 },
   }
 }
 

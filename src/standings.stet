@@ -44,21 +44,45 @@ pub type Report { pub readonly terms: Terms, pub readonly sellers: List<Seller> 
   }
 
 pub fn Line.batch(self) -> Batch {
-  // Luck is worked out for the seller's own volume, at everyone's rate.
+  // Luck is worked out for the seller's own volume, among everyone's orders and returns.
   claim result.orders == @own.orders and result.category == @marketplace
 
   Batch { orders: @own.orders, category: @marketplace }
 }
 
+// Nobody else has settled orders in this category.
+pub fn Line.is_lone(self) -> Bool { @own == @marketplace }
+
+fn dealt_limits(lines: [Line], odds: Odds) -> Limits {
+  if lines.is_empty() { return Limits { low: 0, high: 0 } }
+  Luck(lines.map(line => line.batch())).limits(odds)
+}
+
+spec fn shared_lines(lines: [Line]) -> [Line] { lines.filter(line => not line.is_lone()) }
+
+// The seller is as far from each limit as they'd be with these lines alone.
+spec fn Standing.is_judged_on(self, lines: [Line], odds: Odds) -> Bool {
+  total = lines.sum(line => line.own.returns)
+  dealt_limits(lines, odds) returns _
+    and @limits.low - @returns == dealt_limits(lines, odds).low - total
+    and @limits.high - @returns == dealt_limits(lines, odds).high - total
+}
+
 pub fn Standing.new(take lines: List<Line>, odds: Odds) -> Standing {
   claim result.lines == old lines
   claim result.orders == (old lines).sum(line => line.own.orders)
-  claim result.limits == Luck((old lines).map(line => line.batch())).limits(odds)
+  claim result.is_judged_on(shared_lines(old lines), odds)
 
   orders = lines.sum(line => line.own.orders)
   returns = lines.sum(line => line.own.returns)
   expected = lines.sum(line => line.batch().expected())
-  limits = Luck(lines.map(line => line.batch())).limits(odds)
+
+  // All of a lone category's returns are dealt to its seller. They're added as a whole number, so
+  // that not even rounding lets them sway a verdict.
+  with_rivals = lines.filter(line => not line.is_lone())
+  certain = returns - with_rivals.sum(line => line.own.returns)
+  dealt = dealt_limits(with_rivals, odds)
+  limits = Limits { low: certain + dealt.low, high: certain + dealt.high }
   Standing { lines, orders, returns, expected, limits, verdict: verdict(orders, returns, limits) }
 }
 
@@ -152,6 +176,10 @@ pub fn compare(ledger: Ledger, odds: Odds) -> Report {
     identical(seller.standing, Standing(seller.standing.lines, odds))
   }
 
+  claim every seller in result.sellers {
+    seller.standing.is_judged_on(shared_lines(seller.standing.lines), odds)
+  }
+
   terms = Terms { window: ledger.window, odds }
   totals = category_totals(ledger)
   var sellers = List<Seller>()
@@ -163,6 +191,10 @@ pub fn compare(ledger: Ledger, odds: Odds) -> Report {
     invariant every seller in sellers { seller.is_from(ledger.rows, terms) }
     invariant every seller in sellers {
       identical(seller.standing, Standing(seller.standing.lines, odds))
+    }
+
+    invariant every seller in sellers {
+      seller.standing.is_judged_on(shared_lines(seller.standing.lines), odds)
     }
 
     standing = Standing(lines_of(account, totals), odds)

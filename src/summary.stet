@@ -93,7 +93,7 @@ pub fn to_lines(report: Report) -> List<Text> {
 
 fn lone_categories(report: Report) -> List<Text> {
   report.sellers
-    .flat_map(seller => seller.standing.lines.filter(line => line.own == line.marketplace))
+    .flat_map(seller => seller.standing.lines.filter(line => line.is_lone()))
     .map(line => line.category)
     .sorted()
 }

@@ -26,19 +26,20 @@ def run(rows, folder):
         return {row["seller_id"]: row for row in csv.DictReader(file)}
 
 
-def binomial(n, p):
+def dealt(n, returns, orders):
     """Returns the first count that has any real chance, and the chances from there on."""
+    p = returns / orders
     reach = 9 * math.sqrt(n * p * (1 - p)) + 20
-    counts = range(max(0, int(n * p - reach)), min(n, int(n * p + reach)) + 1)
-    ways = lambda k: math.lgamma(n + 1) - math.lgamma(k + 1) - math.lgamma(n - k + 1)
-    return counts[0], [math.exp(ways(k) + k * math.log(p) + (n - k) * math.log1p(-p)) for k in counts]
+    counts = range(max(0, n + returns - orders, int(n * p - reach)), min(n, returns, int(n * p + reach)) + 1)
+    ways = lambda n, k: math.lgamma(n + 1) - math.lgamma(k + 1) - math.lgamma(n - k + 1)
+    return counts[0], [math.exp(ways(n, k) + ways(orders - n, returns - k) - ways(orders, returns)) for k in counts]
 
 
 def limits(batches):
-    """Multiplies the binomials out, and walks in from each end."""
+    """Multiplies the categories' chances out, and walks in from each end."""
     first, chances = 0, [1.0]
-    for n, p in batches:
-        start, more = binomial(n, p)
+    for batch in batches:
+        start, more = dealt(*batch)
         product = [0.0] * (len(chances) + len(more) - 1)
         for i, a in enumerate(chances):
             for j, b in enumerate(more):
@@ -77,9 +78,9 @@ def check_marketplace(size):
     for number, (seller, mix) in enumerate(mixes.items()):
         row = table[seller]
         returns = sum(returns for _, _, returns in mix)
-        batches = [(orders, totals[category][1] / totals[category][0]) for category, orders, _ in mix]
+        batches = [(orders, totals[category][1], totals[category][0]) for category, orders, _ in mix]
         assert int(row["returns"]) == returns, row
-        assert abs(float(row["expected"]) - sum(n * p for n, p in batches)) < 0.00501, row
+        assert abs(float(row["expected"]) - sum(n * k / of for n, k, of in batches)) < 0.00501, row
         assert (row["verdict"] == "flagged") == (returns > int(row["upper_limit"])), row
         with open(f"report/private/{seller}.svg", encoding="utf-8") as file:
             svg = file.read()
@@ -104,6 +105,20 @@ def check_a_trillion_orders():
         ElementTree.parse(f"trillion/private/{seller}.svg")
 
 
+def check_a_shop_in_many_categories():
+    """Each category is a coin toss, so rounding has 5,000 chances to build up."""
+    size = 5000
+    table = run([
+        [seller, "", category, "2026-01-01", 1, returns]
+        for category in range(size) for seller, returns in [("a", 1), ("b", 0)]
+    ], "many")
+    low, ways, tail = 0, 1, 1
+    while tail * 1000 < 2 ** size:
+        ways = ways * (size - low) // (low + 1)
+        low, tail = low + 1, tail + ways
+    assert (int(table["a"]["lower_limit"]), int(table["a"]["upper_limit"])) == (low, size - low)
+
+
 def check_a_huge_copy():
     """A copy of over 10 MB reaches the disk whole."""
     categories = {f"Kategori {i}" for i in range(40_000)}
@@ -114,4 +129,5 @@ def check_a_huge_copy():
 
 check_marketplace(int(sys.argv[1]) if len(sys.argv) > 1 else 3000)
 check_a_trillion_orders()
+check_a_shop_in_many_categories()
 check_a_huge_copy()

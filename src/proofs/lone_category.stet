@@ -34,5 +34,66 @@ pub proof fn lone_category_changes_no_flag(
         (x.standing.verdict == :flagged) == (y.standing.verdict == :flagged)
       }
     }
+  } by {
+    same_totals_elsewhere(a.rows, b.rows, a.window, lone, x.id)
+    only_seller_is_lone(x.standing.lines, x.id, a.rows, a.window, lone, owner)
+    only_seller_is_lone(y.standing.lines, y.id, b.rows, b.window, lone, owner)
+    same_shared_lines(x.standing.lines, a.rows, y.standing.lines, b.rows, x.id, a.window, lone)
   }
+}
+
+spec fn agree_elsewhere(a: [Row], b: [Row], window: Window, lone: Text, id: Text) -> Bool {
+  every category: Text {
+    if category != lone {
+      own_total(a, window, id, category) == own_total(b, window, id, category)
+        and market_total(a, window, category) == market_total(b, window, category)
+    }
+  }
+}
+
+proof fn same_totals_elsewhere(a: [Row], b: [Row], window: Window, lone: Text, id: Text) {
+  require is_permutation(rows_outside(a, lone), rows_outside(b, lone))
+  claim agree_elsewhere(a, b, window, lone, id)
+
+  prove agree_elsewhere(a, rows_outside(a, lone), window, lone, id)
+  prove agree_elsewhere(b, rows_outside(b, lone), window, lone, id)
+  prove agree_elsewhere(rows_outside(a, lone), rows_outside(b, lone), window, lone, id)
+}
+
+spec fn is_lone_in(lines: [Line], category: Text) -> Bool {
+  every line in lines { line.category != category or line.is_lone() }
+}
+
+proof fn only_seller_is_lone(
+  lines: [Line],
+  id: Text,
+  rows: [Row],
+  window: Window,
+  category: Text,
+  owner: Text,
+) {
+  require are_lines_of(lines, id, rows, window), has_one_seller(rows, window, category, owner)
+  claim is_lone_in(lines, category)
+
+  prove own_total(rows, window, owner, category) == market_total(rows, window, category)
+  prove id == owner or own_total(rows, window, id, category).orders == 0
+}
+
+proof fn same_shared_lines(
+  x: [Line],
+  a: [Row],
+  y: [Line],
+  b: [Row],
+  id: Text,
+  window: Window,
+  lone: Text,
+) {
+  require are_lines_of(x, id, a, window), are_lines_of(y, id, b, window)
+  require agree_elsewhere(a, b, window, lone, id), is_lone_in(x, lone), is_lone_in(y, lone)
+  claim identical(shared_lines(x), shared_lines(y))
+
+  prove every line in x { line.is_lone() or y.has(line) }
+  prove every line in y { line.is_lone() or x.has(line) }
+
+  same_members_sorted(shared_lines(x), shared_lines(y), (first, second) => first.is_before(second))
 }
