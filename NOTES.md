@@ -41,8 +41,8 @@
 - Two identifiers may share a name. A seller's own name and categories are shown as their rows give
   them, even if another seller's name is in them.
 - A row dated after `--as-of` is left out like any other that's still within its window.
-- A seller with no settled orders, or whose categories had no returns at all, has no dot, and gets a
-  copy that says why.
+- A seller who has no settled orders, isn't compared, or whose categories had no returns at all, has no
+  dot, and gets a copy that says why. They have no say in the axes or the overview's funnels.
 - Flagged sellers are listed by how many returns they had beyond expected. The overview names the
   first 20.
 - The drawn funnels are guides, and only a seller's own limit decides. The overview has those of

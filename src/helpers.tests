@@ -63,5 +63,7 @@ pub fn varied_rows() -> List<Row> {
     row("bridal chain", "gowns", 99_700, 59_820),
     row("new", "toys", 5, 0, date: "2026-12-30"),
     row("spotless", "bread", 5, 0),
+    row("baker", "bread", 5, 0),
+    row("alone", "pianos", 50, 49),
   ]
 }

@@ -230,11 +230,46 @@ test "with a tenth of a category that had 50 returns, 12 are allowed and 13 aren
   ]))
 }
 
+test "a seller with no rival in any category isn't compared, or counted" with scenarios {
+  rows = """
+    S-1,Ada,Kitap,2026-11-01,100,5
+    S-2,Bora,Kitap,2026-11-01,100,4
+    S-3,Cem,Saat,2026-11-01,50,40
+    S-2,Bora,Saat,2026-12-17,200,2
+    """
+  with_tool(() => {
+    findings: List<Text> = [
+      "0 of 2 sellers flagged for coaching.",
+      "Only one seller has settled orders in \"Saat\", so nothing is compared there.",
+    ]
+    expect_printout([header, rows], "250", findings, left_out: 200)
+    expect saved("report/sellers.csv").contains("\nS-3,Cem,not compared,50,40,40.00,1.00,40,40,0\n")
+    expect picture.dots(saved("report/overview.svg"), "usual").size == 2
+    svg = saved("report/private/S-3.svg")
+    expect svg.contains(
+      "not compared. No other seller has settled orders in any of your categories."
+    )
+    expect picture.dots(svg, "crowd").size == 2 and not svg.contains("<circle")
+  })
+}
+
+test "the report is saved even if nobody is compared" with scenarios {
+  with_tool(() => {
+    expect_printout([header, "S-3,Cem,Saat,2026-11-01,50,40"], "50", [
+      "0 of 0 sellers flagged for coaching.",
+      "Only one seller has settled orders in \"Saat\", so nothing is compared there.",
+    ])
+    expect saved("report/overview.svg").contains("0 of 0 sellers")
+    expect saved("report/sellers.csv").contains("not compared")
+    expect saved("report/private/S-3.svg").contains("not compared")
+  })
+}
+
 test "the window and the odds can be chosen" with scenarios {
   with_tool(() => {
     stdout = """
       10,045 settled orders as of 2026-12-31, leaving out 0 still within the 7-day return window.
-      0 of 3 sellers flagged for coaching.
+      0 of 2 sellers flagged for coaching.
       Only one seller has settled orders in "Kitap", so nothing is compared there.
 
       """

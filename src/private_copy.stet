@@ -55,6 +55,8 @@ fn finding(standing: Standing) -> Text {
   match standing.verdict {
     :flagged => "Flagged for coaching. {had}, over {limit}. {expected}"
     :too_early => "Not flagged. You have no orders whose return window has closed, so it's too early to compare."
+    :not_compared =>
+      "Not flagged, and not compared. No other seller has settled orders in any of your categories."
     :below_limits => "Not flagged. {had}, which is unusually few. {expected}"
     :within_limits if standing.point() is none =>
       "Not flagged. Nobody had a return in your categories, so there's nothing to compare."

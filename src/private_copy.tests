@@ -17,6 +17,7 @@ test "a copy says how its seller did, and why" {
     row("S-20", "toys", 9700, 958),
     row("S-21", "toys", 5, 0, date: "2026-12-30"),
     row("S-22", "bread", 5, 0),
+    row("S-23", "bread", 5, 0),
   ]
 
   flagged = copy_for("S-17", rows)
@@ -79,10 +80,13 @@ fn own_dots(svg: Str) -> List<Position> {
   })
 }
 
+fn has_dot(standing: Standing) -> Bool {
+  standing.expected > 0.0 and standing.verdict != :not_compared
+}
+
 fn expect_all_in_place(report: Report) {
   crowd = Crowd(report.points())
-  plotted =
-    report.sellers.map(seller => seller.standing).filter(standing => standing.expected > 0.0)
+  plotted = report.sellers.map(seller => seller.standing).filter(has_dot)
   for seller in report.sellers {
     svg = draw(seller, report.terms, crowd)
     expect_own_marks(svg, seller.standing)
@@ -96,7 +100,7 @@ fn expect_all_in_place(report: Report) {
 
 fn expect_own_marks(svg: Str, standing: Standing) {
   (dots, bars) = (own_dots(svg), picture.bars(svg))
-  if standing.expected == 0.0 {
+  if not has_dot(standing) {
     expect dots.is_empty() and bars.is_empty()
     return
   }

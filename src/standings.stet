@@ -15,6 +15,7 @@ pub table Verdict | words: Str {
   flagged         | "flagged"
   within_limits   | "within limits"
   below_limits    | "below limits"
+  not_compared    | "not compared"
   too_early       | "no settled orders"
 }
 
@@ -30,6 +31,7 @@ pub type Standing {
   claim @returns == @lines.sum(line => line.own.returns)
   claim (@verdict == :flagged) == (@orders > 0 and @returns > @limits.high)
   claim (@verdict == :too_early) == (@orders == 0)
+  claim (@verdict == :not_compared) == (@orders > 0 and @lines.all(line => line.is_lone()))
 
 pub data Seller { id: Text, name: Text, open_orders: Count, standing: Standing }
 
@@ -83,11 +85,19 @@ pub fn Standing.new(take lines: List<Line>, odds: Odds) -> Standing {
   certain = returns - with_rivals.sum(line => line.own.returns)
   dealt = dealt_limits(with_rivals, odds)
   limits = Limits { low: certain + dealt.low, high: certain + dealt.high }
-  Standing { lines, orders, returns, expected, limits, verdict: verdict(orders, returns, limits) }
+  Standing {
+    lines,
+    orders,
+    returns,
+    expected,
+    limits,
+    verdict: verdict(orders, returns, limits, has_rivals: not with_rivals.is_empty()),
+  }
 }
 
-fn verdict(orders: Int, returns: Int, limits: Limits) -> Verdict {
+fn verdict(orders: Int, returns: Int, limits: Limits, has_rivals: Bool) -> Verdict {
   if orders == 0 { return :too_early }
+  if not has_rivals { return :not_compared }
   if returns > limits.high { return :flagged }
   if returns < limits.low { :below_limits } else { :within_limits }
 }
@@ -98,12 +108,16 @@ pub fn Standing.ratio(self) -> F64? {
 }
 
 // The one return rate that would give the same spread as this mix, for as many expected returns.
+// There's none for a seller who has no dot.
 pub fn Standing.mix_rate(self) -> F64? {
-  if @expected == 0.0 { return none }
+  if @point() is none { return none }
   @lines.sum(line => line.batch().expected() * line.batch().rate()) / @expected
 }
 
-pub fn Standing.point(self) -> Point? { Point { expected: @expected, ratio: try @ratio() } }
+pub fn Standing.point(self) -> Point? {
+  if @verdict == :not_compared { return none }
+  Point { expected: @expected, ratio: try @ratio() }
+}
 
 fn Seller.is_flagged(self) -> Bool { @standing.verdict == :flagged }
 

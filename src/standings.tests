@@ -46,10 +46,13 @@ test "sellers with nothing to be compared with aren't flagged" {
     row("new", "toys", 50, 50, date: "2026-12-20"),
     row("alone", "pianos", 50, 49),
     row("spotless", "bread", 50, 0),
+    row("baker", "bread", 5, 0),
+    row("alone and spotless", "stamps", 1, 0),
   ])
 
   expect find(report, "new").standing.verdict == :too_early
-  expect find(report, "alone").standing.verdict == :within_limits
+  expect find(report, "alone").standing.verdict == :not_compared
+  expect find(report, "alone and spotless").standing.verdict == :not_compared
   expect find(report, "spotless").standing.verdict == :within_limits
   expect find(report, "spotless").standing.ratio() is none
 }

@@ -35,7 +35,7 @@ fn cells(seller: Seller) -> List<Text> {
 }
 
 pub fn headline(report: Report) -> Text {
-  judged = report.sellers.size - report.count(:too_early)
+  judged = report.sellers.size - report.count(:too_early) - report.count(:not_compared)
   "{report.count(:flagged).with_commas()} of {counted(judged, "seller")} flagged for coaching"
 }
 

@@ -1,4 +1,4 @@
-// Orders in a category that nobody else sells never change who is flagged.
+// What comes of orders in a category that nobody else sells.
 part of standings
 
 spec fn has_one_seller(rows: [Row], window: Window, category: Text, id: Text) -> Bool {
@@ -40,6 +40,36 @@ pub proof fn lone_category_changes_no_flag(
     only_seller_is_lone(y.standing.lines, y.id, b.rows, b.window, lone, owner)
     same_shared_lines(x.standing.lines, a.rows, y.standing.lines, b.rows, x.id, a.window, lone)
   }
+}
+
+// A seller isn't compared exactly when they have settled orders, and nobody else has any in those
+// categories.
+pub proof fn only_lone_sellers_go_uncompared(ledger: Ledger, odds: Odds) {
+  require compare(ledger, odds) returns _
+
+  claim every seller in compare(ledger, odds).sellers {
+    (seller.standing.verdict == :not_compared)
+      == (seller.standing.orders > 0 and every line in seller.standing.lines {
+        has_one_seller(ledger.rows, ledger.window, line.category, seller.id)
+      })
+  } by {
+    lone_lines(seller.standing.lines, seller.id, ledger.rows, ledger.window)
+  }
+}
+
+proof fn lone_lines(lines: [Line], id: Text, rows: [Row], window: Window) {
+  require are_lines_of(lines, id, rows, window)
+  claim every line in lines {
+    line.is_lone() == has_one_seller(rows, window, line.category, id)
+  } by {
+    lone_totals(rows, window, line.category, id)
+  }
+}
+
+proof fn lone_totals(rows: [Row], window: Window, category: Text, id: Text) {
+  claim own_total(rows, window, id, category).orders <= market_total(rows, window, category).orders
+  claim has_one_seller(rows, window, category, id)
+    == (own_total(rows, window, id, category) == market_total(rows, window, category))
 }
 
 spec fn agree_elsewhere(a: [Row], b: [Row], window: Window, lone: Text, id: Text) -> Bool {
