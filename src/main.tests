@@ -265,6 +265,28 @@ test "the report is saved even if nobody is compared" with scenarios {
   })
 }
 
+const gowns = "Giyim > Kadın > Elbise > Abiye ve Mezuniyet Elbisesi"
+
+// All four of Ada's orders came back, in two categories with very different rates.
+fn tiny_gown_shop_copy() -> Text {
+  rows = """
+    S-1,Ada,{gowns} > Uzun,2026-11-01,3,3
+    S-1,Ada,{gowns} > Kısa,2026-11-01,1,1
+    S-2,Bora,{gowns} > Uzun,2026-11-01,997,597
+    S-2,Bora,{gowns} > Kısa,2026-11-01,999,29
+    """
+  expect_printout([header, rows], "2,000", ["0 of 2 sellers flagged for coaching."])
+  saved("report/private/S-1.svg")
+}
+
+test "a tiny shop that's within its limit isn't drawn above a band" with scenarios {
+  with_tool(() => {
+    svg = tiny_gown_shop_copy()
+    expect svg.contains("within your limit of 4") and picture.bars(svg).size == 1
+    expect picture.tags(svg, "band").is_empty() and svg.contains("There's no band")
+  })
+}
+
 test "the window and the odds can be chosen" with scenarios {
   with_tool(() => {
     stdout = """

@@ -146,6 +146,12 @@ test "a copy's funnel is that of its seller's mix, so it passes between their li
   expect past_limit.y - 1.0 <= picture.funnel_top(svg, "band", on_limit.x) <= on_limit.y + 1.0
 }
 
+test "a flagged seller who has most of a category isn't drawn inside a band" {
+  svg = copy_for("most", [row("most", "toys", 9000, 2700), row("rest", "toys", 300, 30)])
+  expect svg.contains("over your limit of 2,665") and picture.bars(svg).size == 1
+  expect picture.tags(svg, "band").is_empty() and svg.contains("There's no band")
+}
+
 test "a copy's table has its seller's own counts, at the marketplace's rates" {
   expect picture.table(copy_for("mixed", varied_rows())) == [
     ["toys", "400", "10.0%", "40.0", "40"],
