@@ -1,6 +1,7 @@
 // Shorthand for building the inputs of tests.
 import time
 import ./ledger { Count, Counts, Ledger, Row, Window }
+import ./luck { Odds }
 import ./standings { Report, Seller }
 
 pub fn day(text: Str) -> time.Date { time.Date.read(text) else panic("not a date") }
@@ -25,10 +26,10 @@ pub fn row(
   }
 }
 
-pub fn report_on(rows: [Row]) -> Report {
+pub fn report_on(rows: [Row], odds: Odds = 1000) -> Report {
   var ledger = Ledger.new(year_end())
   for one in rows { ledger.add(one) }
-  standings.compare(ledger, 1000)
+  standings.compare(ledger, odds)
 }
 
 pub fn find(report: Report, id: Str) -> Seller {

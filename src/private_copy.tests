@@ -90,6 +90,7 @@ fn expect_all_in_place(report: Report) {
   for seller in report.sellers {
     svg = draw(seller, report.terms, crowd)
     expect_own_marks(svg, seller.standing)
+    expect_band_agrees(svg, seller.standing)
 
     // The crowd is all there, and rounded to 4 pixels so that exact counts can't be read from it.
     dots = picture.dots(svg, "crowd")
@@ -120,6 +121,21 @@ fn expect_own_marks(svg: Str, standing: Standing) {
   expect if standing.verdict == :flagged { dots[0].y <= bars[0].y } else { dots[0].y >= bars[0].y }
 }
 
+// A copy with a dot has a band that agrees with its verdict, and a key to it, or says why it
+// hasn't.
+fn expect_band_agrees(svg: Str, standing: Standing) {
+  has_band = svg.contains("<polygon")
+  expect svg.contains("Usual for a mix like yours") == has_band
+  expect svg.contains("There's no band") == (has_dot(standing) and not has_band)
+  if has_band {
+    dot = own_dots(svg)[0]
+
+    // The band is cut off at the top of the plot.
+    edge = max(picture.funnel_top(svg, "band", dot.x), position_of(svg, 3, 1.0).y)
+    expect (dot.y < edge - 1e-9) == (standing.verdict == :flagged)
+  }
+}
+
 test "21 returns and a limit of 20, with 10 expected, are drawn at 2.1× and 2× over the 10" {
   svg = copy_for("just over", varied_rows())
   ten = picture.tags(svg, "note middle").first_where(label => picture.words(label) == "10")
@@ -135,6 +151,29 @@ test "each kind of seller finds their dot and their limit where the axes say" {
 
 test "so does each seller of any report" (sales: List<Sale>) {
   expect_all_in_place(report_on(sales.map(sale => sale.row())))
+}
+
+type Power = Int where 0 <= it <= 6
+
+test "however their sizes differ, and at any odds" (sales: List<(Sale, Power)>, odds: Odds) {
+  rows = sales.map(((sale, power)) => {
+    (kept, returned) = (Int(sale.kept) * 10.pow(power), Int(sale.returned) * 10.pow(power))
+    row(sale.seller.name, sale.category.name, kept + returned, returned)
+  })
+
+  expect_all_in_place(report_on(rows, odds))
+}
+
+test "and so does a seller who is on their limit, or one return past it" {
+  (orders, times_as_many) = (10.pow(each(1..=9)), each(10, 1000))
+  all = orders * times_as_many
+  limit = find(report_on(split_toys(orders, orders / 10, all)), "own").standing.limits.high
+  expect_all_in_place(report_on(split_toys(orders, limit + each(0, 1), all)))
+}
+
+// One seller's part of a category in which a tenth of all the orders came back.
+fn split_toys(orders: Int, returns: Int, all: Int) -> List<Row> {
+  [row("own", "toys", orders, returns), row("rest", "toys", all - orders, all / 10 - returns)]
 }
 
 test "a copy's funnel is that of its seller's mix, so it passes between their limit and one more" {
