@@ -4,9 +4,9 @@
 - **Should a private copy hide rivals' numbers as well as their names?** It only rounds their dots. The
   ends of its axis can give away the largest and the smallest seller's expected returns, to about four
   digits. The alternative is to end the axis at round numbers.
-- **Should a copy's funnel be exact?** It's a guide, drawn for one rate with the same spread as the
-  seller's mix. A shop with a few orders in unlike categories, all returned, can be well above it and
-  still within its own limit. The alternative is to draw only the limit for such a shop.
+- **Which side of a band is a dot in the "over 3×" strip on, if the band's edge is higher still?** The
+  dot is drawn above the band, and its ratio is inside it. Either reading could contradict the verdict,
+  so that copy has no band. The alternative is to keep it, and rely on the dot's label.
 
 ## Rules that must always hold
 1. I'm flagged only if my whole number of returns is above the limit for my own volume and product
@@ -20,6 +20,7 @@
 6. Nobody is judged on a file that was only partly understood, and a report is saved whole or not at
    all.
 7. Orders in a category that nobody else sells never change whether I'm flagged.
+8. My copy never shows me on the wrong side of a band's upper edge.
 
 ## Other rules
 - The return window runs from each row's date, which should be the day of delivery. It's 14 days for
@@ -48,6 +49,8 @@
 - The drawn funnels are guides, and only a seller's own limit decides. The overview has those of
   the widest and the narrowest mix. Ratios over 3 are drawn in a strip above the plot, and a limit
   over 3 has no bar.
+- If a copy's band would leave a flagged dot on or below its upper edge, or any other dot above it, the
+  copy has no band and says why. It keeps the seller's own limit.
 - A private copy rounds the other dots' positions, and doesn't say who is flagged. It does give its
   categories' rates, so in a category of two sellers, each can estimate the other's.
 - In a copy's file name, any character but an ASCII letter, a digit, `-` or `_` is percent-encoded. So

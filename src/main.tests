@@ -283,7 +283,7 @@ test "a tiny shop that's within its limit isn't drawn above a band" with scenari
   with_tool(() => {
     svg = tiny_gown_shop_copy()
     expect svg.contains("within your limit of 4") and picture.bars(svg).size == 1
-    expect picture.tags(svg, "band").is_empty() and svg.contains("There's no band")
+    expect picture.tags(svg, "band").is_empty() and svg.contains("There&#39;s no band")
   })
 }
 

@@ -51,8 +51,8 @@ fn draw_plot(report: Report, named: [Seller]) -> Html {
   rates = report.sellers.filter_map(seller => seller.standing.mix_rate())
   var funnels: Html = ""
   if rates.min() is some(lowest) and rates.max() is some(highest) {
-    funnels.add(axes.funnel(lowest, report.terms.odds, "wide"))
-    funnels.add(axes.funnel(highest, report.terms.odds, "band"))
+    funnels.add(axes.funnel(lowest, report.terms.odds).draw("wide"))
+    funnels.add(axes.funnel(highest, report.terms.odds).draw("band"))
   }
 
   var picture = axes.frame(funnels)

@@ -2,6 +2,7 @@
 part proofs/plot
 
 import markup
+import ./labels { Spot }
 import ./ledger { Counts }
 import ./luck { Batch, Luck, Odds }
 
@@ -78,21 +79,47 @@ fn Axes.sections(self, rate: F64, odds: Odds) -> List<Section> {
   })
 }
 
+// The corners of a band's two edges as they're drawn, from left to right.
+pub type Funnel { upper: List<Spot>, lower: List<Spot> }
+
 // The band that sellers stay within, if their mix has this rate (see `Standing.mix_rate`). One who
 // has much of a category has tighter limits.
-pub fn Axes.funnel(self, rate: F64, odds: Odds, class: Literal) -> Html {
+pub fn Axes.funnel(self, rate: F64, odds: Odds) -> Funnel {
   var sections = @sections(rate, odds)
 
   // One order of this mix may already be to the right of the axis.
   sections.insert(0, Section { ..sections[0], expected: min(@low, sections[0].expected) })
 
-  upper = sections.map(section => @corner(section.expected, section.high))
-  lower = sections.reversed().map(section => @corner(section.expected, section.low))
-  "<polygon class='{class}' clip-path='url(#plot)' points='{(upper + lower).join(" ")}'/>\n"
+  Funnel {
+    upper: sections.map(section => @spot(section.expected, section.high)),
+    lower: sections.map(section => @spot(section.expected, section.low)),
+  }
 }
 
-fn Axes.corner(self, expected: F64, ratio: F64) -> Text {
-  "{px(@x(expected))},{px(y_in_plot(ratio))}"
+// Where a ratio would be drawn if the plot had no top.
+fn Axes.spot(self, expected: F64, ratio: F64) -> Spot {
+  Spot { x: px(@x(expected)), y: px(y_in_plot(ratio)) }
+}
+
+pub fn Funnel.draw(self, class: Literal) -> Html {
+  corners = (@upper + @lower.reversed()).map(corner => "{corner.x},{corner.y}")
+  "<polygon class='{class}' clip-path='url(#plot)' points='{corners.join(" ")}'/>\n"
+}
+
+// Where a dot is, compared with a funnel's upper edge. It's unclear if the dot is in the strip and
+// the edge is higher still, since the funnel is cut off beneath it.
+pub type Side = above | on_or_below | unclear
+
+// This goes by the rounded positions, since those are what a seller sees.
+pub fn Axes.side(self, point: Point, funnel: Funnel) -> Side {
+  dot = @spot(point.expected, point.ratio)
+  next = funnel.upper.find_where(corner => corner.x > dot.x) else panic("a funnel spans the plot")
+  (before, after) = (funnel.upper[next - 1], funnel.upper[next])
+  edge = before.y + (after.y - before.y) * (dot.x - before.x) / (after.x - before.x)
+
+  // Without rounding, a float's last bit could put a dot above an edge that it's exactly on.
+  if dot.y < edge.round_to(6) { return :above }
+  if point.ratio > top_ratio { :unclear } else { :on_or_below }
 }
 
 // The grid and its labels, with the funnels beneath them.

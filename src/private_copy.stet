@@ -5,7 +5,7 @@ import markup
 import ./ledger { Ledger }
 import ./luck { Odds }
 import ./page { KeyEntry, Page }
-import ./plot { Axes, Point, px }
+import ./plot { Axes, Funnel, Point, Side, px }
 import ./standings { Seller, Standing, Terms, compare, is_renaming }
 import ./summary { counted, decimal, estimate }
 
@@ -23,13 +23,23 @@ pub fn Crowd.new(points: [Point]) -> Crowd {
 pub fn draw(seller: Seller, terms: Terms, crowd: Crowd) -> Text {
   standing = seller.standing
   window = terms.window
+  band = band_for(standing, terms.odds, crowd.axes)
+  var notes: List<Text> = [
+    "Your expected returns are your orders in each category at that category's rate across the marketplace.",
+    "Luck alone takes a seller past their limit less than 1 time in {terms.odds.with_commas()}."
+      + " Other sellers have other products, and so other limits.",
+  ]
   var key: List<KeyEntry> = [
     KeyEntry { symbol: page.dot_symbol("crowd"), meaning: "Other sellers" },
   ]
   if standing.point() is not none {
     key.insert(0, KeyEntry { symbol: own_symbol(standing), meaning: "You" })
     key.push(KeyEntry { symbol: page.limit_symbol(), meaning: "Your own limit" })
-    key.push(KeyEntry { symbol: page.band_symbol("band"), meaning: "Usual for a mix like yours" })
+    if band is none {
+      notes.insert(0, why_no_band(standing))
+    } else {
+      key.push(KeyEntry { symbol: page.band_symbol("band"), meaning: "Usual for a mix like yours" })
+    }
   }
 
   Page {
@@ -37,14 +47,10 @@ pub fn draw(seller: Seller, terms: Terms, crowd: Crowd) -> Text {
     lead: finding(standing),
     subtitle: "Your private copy, as of {window.as_of}. It leaves out"
       + " {counted(seller.open_orders, "order")} of yours still within the {window.days}-day return window.",
-    plot: draw_plot(standing, terms, crowd),
+    plot: draw_plot(standing, band, crowd),
     key,
     table: table_of(standing),
-    notes: [
-      "Your expected returns are your orders in each category at that category's rate across the marketplace.",
-      "Luck alone takes a seller past their limit less than 1 time in {terms.odds.with_commas()}."
-        + " Other sellers have other products, and so other limits.",
-    ],
+    notes,
   }.svg()
 }
 
@@ -64,12 +70,24 @@ fn finding(standing: Standing) -> Text {
   }
 }
 
-fn draw_plot(standing: Standing, terms: Terms, crowd: Crowd) -> Html {
-  axes = crowd.axes
-  (some(point), some(rate)) =
-    (standing.point(), standing.mix_rate()) else return "{axes.frame("")}{crowd.dots}"
+// A funnel is only a guide, so it's left out if the seller's dot would contradict their verdict.
+fn band_for(standing: Standing, odds: Odds, axes: Axes) -> Funnel? {
+  funnel = axes.funnel(try standing.mix_rate(), odds)
+  right_side: Side = if standing.verdict == :flagged { :above } else { :on_or_below }
+  if axes.side(try standing.point(), funnel) == right_side { funnel } else { none }
+}
 
-  funnel = axes.funnel(rate, terms.odds, "band")
+fn why_no_band(standing: Standing) -> Text {
+  wrong_side = if standing.verdict == :flagged { "within" } else { "over" }
+  "There's no band of usual results, since it's only a rough guide, and here it would suggest that"
+    + " you're {wrong_side} your limit."
+}
+
+fn draw_plot(standing: Standing, band: Funnel?, crowd: Crowd) -> Html {
+  axes = crowd.axes
+  point = standing.point() else return "{axes.frame("")}{crowd.dots}"
+
+  funnel: Html = if band is some(one) { one.draw("band") } else { "" }
   bar = axes.limit_bar(point, standing.limits.high)
   (x, y) = (px(axes.x(point.expected)), px(plot.y(point.ratio)))
   var label = "You: {decimal(point.ratio, 2)}×"

@@ -91,6 +91,9 @@ fn expect_all_in_place(report: Report) {
     svg = draw(seller, report.terms, crowd)
     expect_own_marks(svg, seller.standing)
     expect_band_agrees(svg, seller.standing)
+    if svg.contains("There&#39;s no band") {
+      expect_band_would_mislead(svg, seller.standing, report.terms.odds, crowd.axes)
+    }
 
     // The crowd is all there, and rounded to 4 pixels so that exact counts can't be read from it.
     dots = picture.dots(svg, "crowd")
@@ -126,13 +129,27 @@ fn expect_own_marks(svg: Str, standing: Standing) {
 fn expect_band_agrees(svg: Str, standing: Standing) {
   has_band = svg.contains("<polygon")
   expect svg.contains("Usual for a mix like yours") == has_band
-  expect svg.contains("There's no band") == (has_dot(standing) and not has_band)
+  expect svg.contains("There&#39;s no band") == (has_dot(standing) and not has_band)
   if has_band {
     dot = own_dots(svg)[0]
 
     // The band is cut off at the top of the plot.
     edge = max(picture.funnel_top(svg, "band", dot.x), position_of(svg, 3, 1.0).y)
     expect (dot.y < edge - 1e-9) == (standing.verdict == :flagged)
+  }
+}
+
+fn expect_band_would_mislead(svg: Str, standing: Standing, odds: Odds, axes: Axes) {
+  rate = standing.mix_rate() else panic("the seller has a dot")
+  dot = own_dots(svg)[0]
+  edge = picture.funnel_top(axes.funnel(rate, odds).draw("band").text(), "band", dot.x)
+  (top, bottom) = (position_of(svg, 3, 1.0).y, position_of(svg, 0, 1.0).y)
+  if standing.verdict == :flagged {
+    // A dot in the strip stands for a ratio that's further up.
+    expect px(bottom + (top - bottom) * F64(standing.returns) / standing.expected / 3.0)
+      >= edge - 1e-9
+  } else {
+    expect dot.y < max(edge, top)
   }
 }
 
@@ -188,7 +205,7 @@ test "a copy's funnel is that of its seller's mix, so it passes between their li
 test "a flagged seller who has most of a category isn't drawn inside a band" {
   svg = copy_for("most", [row("most", "toys", 9000, 2700), row("rest", "toys", 300, 30)])
   expect svg.contains("over your limit of 2,665") and picture.bars(svg).size == 1
-  expect picture.tags(svg, "band").is_empty() and svg.contains("There's no band")
+  expect picture.tags(svg, "band").is_empty() and svg.contains("There&#39;s no band")
 }
 
 test "a copy's table has its seller's own counts, at the marketplace's rates" {
