@@ -287,6 +287,14 @@ test "a tiny shop that's within its limit isn't drawn above a band" with scenari
   })
 }
 
+test "two categories that differ only at the end can be told apart" with scenarios {
+  with_tool(() => {
+    names = picture.table(tiny_gown_shop_copy()).map(cells => cells[..cells.size - 4].join(" "))
+    expect names.map(name => name.replace("&gt;", ">"))
+      == ["{gowns} > Uzun", "{gowns} > Kısa", "In all"]
+  })
+}
+
 test "the window and the odds can be chosen" with scenarios {
   with_tool(() => {
     stdout = """
