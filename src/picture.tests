@@ -86,10 +86,15 @@ pub fn funnel_top(svg: Str, class: Str, x: F64) -> F64 {
   left.y + (right.y - left.y) * (x - left.x) / (right.x - left.x)
 }
 
-// The rows of the table under the plot, without its header.
-pub fn table(svg: Str) -> List<List<Text>> {
+// The markup of each row of the table under the plot, without its header.
+pub fn table_rows(svg: Str) -> List<Text> {
   rows = svg.split_text("<line class='grid' x1='30'")
-  rows[min(2, rows.size)..].map(row => (tags(row, "") + tags(row, "end ")).map(tag => words(tag)))
+  rows[min(2, rows.size)..].map(row => copy row)
+}
+
+// Each row has the lines of its label, and then its numbers.
+pub fn table(svg: Str) -> List<List<Text>> {
+  table_rows(svg).map(row => (tags(row, "") + tags(row, "end ")).map(tag => words(tag)))
 }
 
 // Each position is near one in the other list.
