@@ -53,6 +53,7 @@
   copy has no band and says why. It keeps the seller's own limit.
 - A private copy rounds the other dots' positions, and doesn't say who is flagged. It does give its
   categories' rates, so in a category of two sellers, each can estimate the other's.
+- A copy shows each category's whole name, over several lines if need be, clear of the numbers.
 - In a copy's file name, any character but an ASCII letter, a digit, `-` or `_` is percent-encoded. So
   are capitals, if two identifiers differ only in case. A name over 255 bytes is cut short, and ends
   in `~` and the identifier's SHA-256.

@@ -1,5 +1,6 @@
 // The picture of all the sellers, for the marketplace's own staff. It names those who are flagged.
 import markup
+import unicode
 import ./labels { Spot }
 import ./page { KeyEntry, Page }
 import ./plot { Axes, Point, px }
@@ -104,7 +105,7 @@ fn table_of(named: [Seller]) -> List<List<Text>> {
   for index, seller in named {
     standing = seller.standing
     table.push([
-      "{index + 1}. {seller.label()}",
+      unicode.truncate("{index + 1}. {seller.label()}", 44),
       standing.orders.with_commas(),
       summary.estimate(standing.expected),
       standing.limits.high.with_commas(),

@@ -1,11 +1,16 @@
 // What goes around a plot: the heading, the key, a table and the small print.
 import markup
 import unicode
+import extra/ucd/breaks
 
 const style: Html = embed "style.html"
 
 const table_top = 690
 const row_height = 24
+const line_height = 18
+
+// The pixels that a label has beside four columns, even if the first of them holds a trillion.
+const label_room = 415.0
 
 // An entry in the key. Its symbol is drawn around the origin.
 pub data KeyEntry { symbol: Html, meaning: Text }
@@ -16,13 +21,15 @@ pub data Page {
   subtitle: Text,
   plot: Html,
   key: List<KeyEntry>,
-  // The first row is the header, and all columns but the first are numbers.
+  // The first row is the header, and all columns but the first are numbers. The first is a label,
+  // which may have several lines.
   table: List<List<Text>>,
   notes: List<Text>,
 }
 
 pub fn Page.svg(self) -> Text {
-  notes_top = table_top + @table.size * row_height + 12
+  (table, table_bottom) = draw_table(@table)
+  notes_top = table_bottom + 12
   height = notes_top + @notes.size * 18 + 16
   var notes = List<Html>()
   for index, note in @notes {
@@ -37,7 +44,7 @@ pub fn Page.svg(self) -> Text {
     <text class='title' x='30' y='52'>{unicode.truncate(@title, 60)}</text>
     <text class='lead' x='30' y='82'>{@lead}</text>
     <text class='note' x='30' y='106'>{@subtitle}</text>
-    {@plot}{draw_key(@key)}{draw_table(@table)}{notes}</svg>
+    {@plot}{draw_key(@key)}{table}{notes}</svg>
 
     """
   svg.xml()
@@ -56,20 +63,50 @@ fn draw_key(key: [KeyEntry]) -> List<Html> {
   entries
 }
 
-fn draw_table(table: [List<Text>]) -> List<Html> {
-  var parts = List<Html>()
+// Also returns the y at which another row would go.
+fn draw_table(table: [List<Text>]) -> (List<Html>, Int) {
+  var parts = List<Html>(), y = table_top
   for index, row in table {
-    y = table_top + index * row_height
+    lines = row[0].split('\n').list()
+    last_y = y + (lines.size - 1) * line_height
     weight = if index == 0 { "bold" } else { "" }
-    parts.push("<line class='grid' x1='30' x2='920' y1='{y + 7}' y2='{y + 7}'/>")
-    parts.push("<text class='{weight}' x='30' y='{y}'>{unicode.truncate(row[0], 44)}</text>")
+    parts.push("<line class='grid' x1='30' x2='920' y1='{last_y + 7}' y2='{last_y + 7}'/>")
+    for down, line in lines {
+      parts.push("<text class='{weight}' x='30' y='{y + down * line_height}'>{line}</text>")
+    }
+
     for column in 1..row.size {
       x = 920 - (row.size - 1 - column) * 115
       parts.push("<text class='end {weight}' x='{x}' y='{y}'>{row[column]}</text>\n")
     }
+
+    y = last_y + row_height
   }
 
-  parts
+  (parts, y)
+}
+
+// Breaks a label into lines that stay clear of four columns of numbers.
+pub fn wrapped(label: Str) -> Text {
+  if most_pixels(label) <= label_room { return label }
+  breaks.wrap_with_measure(label, label_room, most_pixels).map(row => row.text).join("\n")
+}
+
+// The viewer chooses the font, so this is generous. An accent takes no room of its own.
+fn most_pixels(text: Str) -> F64 {
+  var pixels = 0.0
+  for character in unicode.nfd(text).chars {
+    pixels += match character {
+      ' ' => 5.0
+      'm' | 'w' | 'M' | 'W' | '@' | '%' => 15.0
+      'a'..='z' | 'ı' | '0'..='9' => 9.0
+      '!'..='~' => 12.0
+      '\u{300}'..='\u{36f}' => 0.0
+      else => 20.0
+    }
+  }
+
+  pixels
 }
 
 pub fn dot_symbol(class: Literal) -> Html { "<path class='dots {class}' d='M0 0h0'/>" }

@@ -118,7 +118,7 @@ fn table_of(standing: Standing) -> List<List<Text>> {
   ]
   for line in standing.lines {
     table.push([
-      line.category,
+      page.wrapped(line.category),
       line.own.orders.with_commas(),
       percent(line.batch().rate()),
       estimate(line.batch().expected()),
