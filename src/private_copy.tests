@@ -265,3 +265,15 @@ test "a category's whole name is shown, clear of the numbers" (choices: List<u8>
 test "so is a name that's one long word" {
   expect_whole_and_clear(pieces[each(1..pieces.size)].0.repeat(200))
 }
+
+test "the axis doesn't tell a rival with 1,530 expected returns from one with 1,531" {
+  labels = [1530, 1531].map(returns => {
+    svg = copy_for("own", [
+      row("own", "toys", 100, 10),
+      row("rival", "toys", returns * 10, returns),
+    ])
+    picture.tags(svg, "note middle")
+  })
+
+  expect labels[0] == labels[1]
+}
