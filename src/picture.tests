@@ -40,6 +40,10 @@ fn x_of(svg: Str, expected: F64) -> F64 {
   along(labels, expected.ln())
 }
 
+pub fn expected_at(svg: Str, x: F64) -> F64 {
+  10.0.pow((x - x_of(svg, 1.0)) / (x_of(svg, 10.0) - x_of(svg, 1.0)))
+}
+
 // A label's baseline is 4 pixels below its line.
 fn y_of(svg: Str, ratio: F64) -> F64 {
   labels = tags(svg, "note end")

@@ -99,6 +99,20 @@ fn expect_all_in_place(report: Report) {
     dots = picture.dots(svg, "crowd")
     expect are_near(dots, plotted.map(one => position_of(svg, one.returns, one.expected)), 2.2)
     expect dots.all(dot => dot.x.floor_mod(4.0) == 0.0 and dot.y.floor_mod(4.0) == 0.0)
+    expect_round_axis_around(svg, dots + own_dots(svg))
+  }
+}
+
+// Both ends are at 1, 2 or 5 times a power of ten.
+fn expect_round_axis_around(svg: Str, dots: [Position]) {
+  axis = picture.tags(svg, "even")[0]
+  (left, right) = (picture.numbers(axis, "x1")[0], picture.numbers(axis, "x2")[0])
+  expect dots.all(dot => left < dot.x < right)
+  for end in [left, right] {
+    power = picture.expected_at(svg, end).log10()
+    expect [1.0, 2.0, 5.0, 10.0].any(
+      digit => 10.0.pow(power.floor_mod(1.0)).is_near(digit, digit / 100.0)
+    )
   }
 }
 
@@ -276,4 +290,12 @@ test "the axis doesn't tell a rival with 1,530 expected returns from one with 1,
   })
 
   expect labels[0] == labels[1]
+}
+
+test "the axis holds the least and the most expected returns that there can be" {
+  returns = each(1, 999_999_999_999)
+  expect_all_in_place(report_on([
+    row("a", "toys", 1, 0),
+    row("b", "toys", 999_999_999_999, returns),
+  ]))
 }
