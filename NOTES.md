@@ -1,9 +1,6 @@
 # Notes
 
 ## Open questions about the spec
-- **Should a private copy hide rivals' numbers as well as their names?** It only rounds their dots. The
-  ends of its axis can give away the largest and the smallest seller's expected returns, to about four
-  digits. The alternative is to end the axis at round numbers.
 - **Which side of a band is a dot in the "over 3×" strip on, if the band's edge is higher still?** The
   dot is drawn above the band, and its ratio is inside it. Either reading could contradict the verdict,
   so that copy has no band. The alternative is to keep it, and rely on the dot's label.
@@ -51,8 +48,9 @@
   over 3 has no bar.
 - If a copy's band would leave a flagged dot on or below its upper edge, or any other dot above it, the
   copy has no band and says why. It keeps the seller's own limit.
-- A private copy rounds the other dots' positions, and doesn't say who is flagged. It does give its
-  categories' rates, so in a category of two sellers, each can estimate the other's.
+- A private copy rounds the other dots' positions, and doesn't say who is flagged. Both ends of its
+  axis are 1, 2 or 5 times a power of ten, with every dot inside. It does give its categories' rates,
+  so in a category of two sellers, each can estimate the other's.
 - A copy shows each category's whole name, over several lines if need be, clear of the numbers.
 - In a copy's file name, any character but an ASCII letter, a digit, `-` or `_` is percent-encoded. So
   are capitals, if two identifiers differ only in case. A name over 255 bytes is cut short, and ends

@@ -28,6 +28,18 @@ pub fn Axes.new(points: [Point]) -> Axes {
   Axes { low: low / 1.3, high: high * 1.5 }
 }
 
+// 1, 2 and 5 times each power of ten, to beyond any end that a trillion orders could give an axis.
+const round_numbers: List<F64> =
+  List.filled_by(27 * 3, index => F64.from_decimal([1, 2, 5][index % 3], index / 3 - 13))
+
+// Moves both ends out to round numbers, which don't give away any seller's size.
+pub fn Axes.rounded(self) -> Axes {
+  Axes {
+    low: round_numbers.last_where(number => number <= @low) else panic("one is low enough"),
+    high: round_numbers.first_where(number => number >= @high) else panic("one is high enough"),
+  }
+}
+
 // The least and the most expected returns to show, which always take in 1 and 10.
 fn extremes(points: [Point]) -> (F64, F64) {
   claim if every point in points { point.expected > 0.0 } {

@@ -16,7 +16,7 @@ const crowd_grid = 4
 pub type Crowd { axes: Axes, dots: Html }
 
 pub fn Crowd.new(points: [Point]) -> Crowd {
-  axes = Axes(points)
+  axes = Axes(points).rounded()
   Crowd { axes, dots: axes.dots(points, crowd_grid, "crowd") }
 }
 

@@ -35,5 +35,5 @@ proof fn same_crowd(a: [Point], b: [Point]) {
   claim identical(Crowd(a), Crowd(b))
 
   plot.same_axes(a, b)
-  plot.same_dots(Axes(a), a, b, crowd_grid, "crowd")
+  plot.same_dots(Axes(a).rounded(), a, b, crowd_grid, "crowd")
 }
