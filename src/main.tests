@@ -295,6 +295,18 @@ test "two categories that differ only at the end can be told apart" with scenari
   })
 }
 
+test "a semicolon file may have many commas in a column that's ignored" with scenarios {
+  file = """
+    seller_id;seller_name;category;date;orders;returns;neden (renk, beden, kumaş, kalıp, kargo, hasar, eksik, diğer)
+    S-1;Ada;Kitap;2026-11-01;100;30;0,0,0,0,5,20,0,5
+    S-2;Bora;Kitap;2026-11-01;900;20;0,0,0,0,5,10,0,5
+    """
+  with_tool(() => expect_printout([file], "1,000", [
+    "1 of 2 sellers flagged for coaching.",
+    "  S-1 Ada: 30 returns, expected 5.0, limit 12",
+  ]))
+}
+
 test "the window and the odds can be chosen" with scenarios {
   with_tool(() => {
     stdout = """
