@@ -87,6 +87,40 @@ fn with_note(line: Str, column: Int, note: Str) -> List<Text> {
   cells
 }
 
+type Repeats = Int where 0 <= it <= 20
+type Column = Int where 0 <= it <= 6
+
+test "a column that's ignored changes nothing, however many other separators it has" (
+  column: Column,
+  in_heading: Repeats,
+  in_cell: Repeats,
+  is_from_spreadsheet: Bool,
+) {
+  line = "a,Ada,b,2026-11-01,15,1"
+  (start, names) = if is_from_spreadsheet {
+    ("\u{feff}\r\n", "\"Seller_ID\",Seller_Name, Category,DATE ,Orders,Returns")
+  } else {
+    ("", header)
+  }
+
+  for (separator, other) in [(";", ","), (",", ";"), (";", "|"), (",", "\t")] {
+    heading = with_note(names, column, "x{other}".repeat(in_heading)).join(separator)
+    cells = with_note(line, column, "y{other}".repeat(in_cell)).join(separator)
+    expect read_ledger("{start}{heading}\n{cells}\n", year_end()).accounts
+      == read_ledger("{header}{line}", year_end()).accounts
+  }
+}
+
+test "if neither separator gives the columns, or both do, the rows decide" {
+  expect complaint("{header}a,,b,2026-11-01,1,0\n".replace(",", each("\t", "|"))) == "accepted"
+  expect complaint("seller_id;category;orders;returns\na;b;1;0")
+    == "1: there's no column named date"
+
+  both = "seller_id,category,date,orders,returns,;seller_id;category;date;orders;returns;x\n"
+  expect complaint("{both}a,b,2026-11-01,1,0,\n") == "accepted"
+  expect complaint("{both};a;b;2026-11-01;1;0;\n") == "accepted"
+}
+
 // This goes by the lines that were written, since a CSV reader can't tell that two were joined.
 test "stray quotes never give a seller another line's cells, or lose a line that can be counted" {
   (note, column, line_end) = (each(0..7), each(0..7), each("\n", "\r\n", "\r"))
