@@ -33,6 +33,8 @@
 - A file is refused for one bad row, even one that would be left out, for two names under one
   identifier, for two columns with one heading, even if they're ignored, or for more than a trillion
   orders in all. A row of empty cells is a bad row.
+- If just one of the comma and the semicolon gives a header with all the required columns, that's the
+  separator. Otherwise it's guessed from the first 20 rows, and may also be a tab or a bar.
 - A quoted cell can run over several lines only in an ignored column that's before or after all those
   that are read, and only if none of its lines has four or more separators. Any other such cell looks
   just like rows that two stray quotes have joined, so the file is refused.

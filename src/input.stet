@@ -29,12 +29,11 @@ fn read_rows(text: Str, window: Window) -> Ledger {
   spec table = table_of(text)
   claim if succeeds { result.window == window and are_rows_of(result.rows, table) }
 
-  // Turkish spreadsheets separate their cells with semicolons.
-  separator = csv.guess_separator(text)
+  separator = separator_of(text)
   var reader = csv.named_reader(text, separator)
   proof csv.table_splits_at_first_record(reader.names, csv.without_bom(text, true), separator)
   if hides_rows(reader.names, separator) { fail BadLine { line: 1, message: stray_quote } }
-  reader.rename_columns(name => name.trim().lower_ascii())
+  reader.rename_columns(column_name)
   for column in required_columns {
     if not reader.names.has(column) {
       fail BadLine { line: 1, message: "there's no column named {column}" }
@@ -59,6 +58,24 @@ fn read_rows(text: Str, window: Window) -> Ledger {
 
   ledger
 }
+
+// Turkish spreadsheets separate their cells with semicolons.
+fn separator_of(text: Str) -> csv.Separator {
+  match (has_columns(text, ','), has_columns(text, ';')) {
+    (true, false) => ','
+    (false, true) => ';'
+    else => csv.guess_separator(text)
+  }
+}
+
+fn has_columns(text: Str, separator: csv.Separator) -> Bool {
+  var reader = csv.reader(text, separator)
+  _ = reader.next() catch _ { return false }
+  names = reader.row.map(heading => column_name(heading))
+  required_columns.all(column => names.has(column))
+}
+
+fn column_name(heading: Str) -> Text { heading.trim().lower_ascii() }
 
 // Two stray quotes are valid CSV, and make one cell of all that's between them. A row may be lost
 // in such a cell if one of its lines has enough cells to be counted.

@@ -6,7 +6,7 @@ spec data Line { header: List<List<u8>>, cells: List<List<u8>> }
 
 // The cells of each line that isn't blank, starting with the header.
 pub spec fn table_of(text: Str) -> [List<List<u8>>] {
-  csv.table_of(csv.without_bom(text, true), csv.guess_separator(text))
+  csv.table_of(csv.without_bom(text, true), separator_of(text))
 }
 
 // There's one row for each line after the header, in order, and it's from that line's own cells.
