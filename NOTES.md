@@ -4,6 +4,8 @@
 - **Which side of a band is a dot in the "over 3×" strip on, if the band's edge is higher still?** The
   dot is drawn above the band, and its ratio is inside it. Either reading could contradict the verdict,
   so that copy has no band. The alternative is to keep it, and rely on the dot's label.
+- **Should a report be saved if no order has settled at all?** It isn't, and the command exits with 1,
+  since `--as-of` is probably wrong. One is saved if there are settled orders and nobody is compared.
 
 ## Rules that must always hold
 1. I'm flagged only if my whole number of returns is above the limit for my own volume and product
@@ -46,8 +48,8 @@
 - Flagged sellers are listed by how many returns they had beyond expected. The overview names the
   first 20.
 - The drawn funnels are guides, and only a seller's own limit decides. The overview has those of
-  the widest and the narrowest mix. Ratios over 3 are drawn in a strip above the plot, and a limit
-  over 3 has no bar.
+  the widest and the narrowest mix, and notes that a seller who has much of a category has a tighter
+  limit. Ratios over 3 are drawn in a strip above the plot, and a limit over 3 has no bar.
 - If a copy's band would leave a flagged dot on or below its upper edge, or any other dot above it, the
   copy has no band and says why. It keeps the seller's own limit.
 - A private copy rounds the other dots' positions, and doesn't say who is flagged. Both ends of its

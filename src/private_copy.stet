@@ -92,7 +92,7 @@ fn draw_plot(standing: Standing, band: Funnel?, crowd: Crowd) -> Html {
   (x, y) = (px(axes.x(point.expected)), px(plot.y(point.ratio)))
   var label = "You: {decimal(point.ratio, 2)}×"
 
-  // The funnel isn't drawn that high, so the dot would look as if it were outside.
+  // The limit isn't drawn that high, so the dot would look as if it were over it.
   if point.ratio > plot.top_ratio and standing.verdict != :flagged {
     label += ", within your limit"
   }
