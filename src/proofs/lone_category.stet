@@ -104,9 +104,6 @@ proof fn only_seller_is_lone(
 ) {
   require are_lines_of(lines, id, rows, window), has_one_seller(rows, window, category, owner)
   claim is_lone_in(lines, category)
-
-  prove own_total(rows, window, owner, category) == market_total(rows, window, category)
-  prove id == owner or own_total(rows, window, id, category).orders == 0
 }
 
 proof fn same_shared_lines(
@@ -122,6 +119,7 @@ proof fn same_shared_lines(
   require agree_elsewhere(a, b, window, lone, id), is_lone_in(x, lone), is_lone_in(y, lone)
   claim identical(shared_lines(x), shared_lines(y))
 
+  // Each list has the other's shared lines, and both are sorted the same way.
   prove every line in x { line.is_lone() or y.has(line) }
   prove every line in y { line.is_lone() or x.has(line) }
 

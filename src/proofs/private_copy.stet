@@ -34,6 +34,6 @@ proof fn same_crowd(a: [Point], b: [Point]) {
   require plot.are_among(a, b), plot.are_among(b, a), Crowd(a) returns _, Crowd(b) returns _
   claim identical(Crowd(a), Crowd(b))
 
-  plot.same_axes(a, b)
+  plot.same_axes(a, b)  // So they round to the same ends.
   plot.same_dots(Axes(a).rounded(), a, b, crowd_grid, "crowd")
 }
