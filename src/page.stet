@@ -1,7 +1,7 @@
 // What goes around a plot: the heading, the key, a table and the small print.
 import markup
 import unicode
-import extra/ucd/breaks
+import unicode/wrapping
 
 const style: Html = embed "style.html"
 
@@ -89,7 +89,24 @@ fn draw_table(table: [List<Text>]) -> (List<Html>, Int) {
 // Breaks a label into lines that stay clear of four columns of numbers.
 pub fn wrapped(label: Str) -> Text {
   if most_pixels(label) <= label_room { return label }
-  breaks.wrap_with_measure(label, label_room, most_pixels).map(row => row.text).join("\n")
+  wrapping.at_spaces(label, label_room, most_pixels).map(line => broken_to_fit(line)).join("\n")
+}
+
+// A line that's one long word is still too wide, and has to be broken between its letters.
+fn broken_to_fit(line: Str) -> Text {
+  var broken = "", used = 0.0
+  for letter in unicode.graphemes(line) {
+    pixels = most_pixels(letter)
+    if used + pixels > label_room {
+      broken.push('\n')
+      used = 0.0
+    }
+
+    broken.add(letter)
+    used += pixels
+  }
+
+  broken
 }
 
 // The viewer chooses the font, so this is generous. An accent takes no room of its own.
