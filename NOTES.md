@@ -1,11 +1,8 @@
 # Notes
 
 ## Open questions about the spec
-- **Which side of a band is a dot in the "over 3×" strip on, if the band's edge is higher still?** The
-  dot is drawn above the band, and its ratio is inside it. Either reading could contradict the verdict,
-  so that copy has no band. The alternative is to keep it, and rely on the dot's label.
-- **Should a report be saved if no order has settled at all?** It isn't, and the command exits with 1,
-  since `--as-of` is probably wrong. One is saved if there are settled orders and nobody is compared.
+- **Can a band's lower edge contradict an earlier verdict?** Only the upper edge is taken to, as with
+  the present dot. So a seller who was `below limits` may see their hollow dot inside the band.
 
 ## Rules that must always hold
 1. I'm flagged only if my whole number of returns is above the limit for my own volume and product
@@ -19,7 +16,12 @@
 6. Nobody is judged on a file that was only partly understood, and a report is saved whole or not at
    all.
 7. Orders in a category that nobody else sells never change whether I'm flagged.
-8. My copy never shows me on the wrong side of a band's upper edge.
+8. My copy never shows me on the wrong side of a band's upper edge, in either period.
+9. I'm `better` or `worse` only when my recent returns are outside my steady range. If my own rate in
+   each comparable category hasn't moved, I'm neither, whatever my mix or my rivals did.
+10. Earlier orders never change my recent verdict, nor recent orders my earlier one. Orders that can
+    still be returned change neither, nor my trend. A trend never changes a verdict.
+11. My copy gives the same trend as the staff see, and names no other seller of either period.
 
 ## Other rules
 - The return window runs from each row's date, which should be the day of delivery. It's 14 days for
@@ -42,6 +44,7 @@
   just like rows that two stray quotes have joined, so the file is refused.
 - Two identifiers may share a name. A seller's own name and categories are shown as their rows give
   them, even if another seller's name is in them.
+- A file with no settled orders saves nothing. With `--since`, the message names that option.
 - A row dated after `--as-of` is left out like any other that's still within its window.
 - A seller who has no settled orders, isn't compared, or whose categories had no returns at all, has no
   dot, and gets a copy that says why. They have no say in the axes or the overview's funnels.
@@ -51,7 +54,13 @@
   the widest and the narrowest mix, and notes that a seller who has much of a category has a tighter
   limit. Ratios over 3 are drawn in a strip above the plot, and a limit over 3 has no bar.
 - If a copy's band would leave a flagged dot on or below its upper edge, or any other dot above it, the
-  copy has no band and says why. It keeps the seller's own limit.
+  copy has no band and says why. It keeps the seller's own limit. A dot in the "over 3×" strip, under
+  a higher edge, gets no band either.
+- A copy leaves out the earlier dot by that same rule, and says why. A copy with no band always shows it.
+- With `--since`, all copies share an axis that has room for every seller's earlier dot, though each
+  shows only its own. The overview's plot and a copy's table of categories are of recent orders alone.
+- A seller who was flagged, and now has no settled orders or isn't compared, is also told that no
+  improvement has been shown yet.
 - A private copy rounds the other dots' positions, and doesn't say who is flagged. Both ends of its
   axis are 1, 2 or 5 times a power of ten, with every dot inside. It does give its categories' rates,
   so in a category of two sellers, each can estimate the other's.
