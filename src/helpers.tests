@@ -9,6 +9,8 @@ pub fn day(text: Str) -> time.Date { time.Date.read(text) else panic("not a date
 // Orders up to 2026-12-16 are settled.
 pub fn year_end() -> Window { Window { as_of: day("2026-12-31"), days: 14 } }
 
+pub fn since_november() -> Window { Window { ..year_end(), since: day("2026-11-01") } }
+
 pub fn row(
   seller_id: Str,
   category: Str,
@@ -26,10 +28,16 @@ pub fn row(
   }
 }
 
-pub fn report_on(rows: [Row], odds: Odds = 1000) -> Report {
-  var ledger = Ledger.new(year_end())
+pub fn report_on(rows: [Row], odds: Odds = 1000, window: Window = year_end()) -> Report {
+  var ledger = Ledger.new(window)
   for one in rows { ledger.add(one) }
   standings.compare(ledger, odds)
+}
+
+// The earlier rows are moved to the last day of October.
+pub fn report_across(earlier: [Row], recent: [Row], odds: Odds = 1000) -> Report {
+  moved = earlier.map(one => Row { ..one, date: day("2026-10-31") })
+  report_on(moved + recent, odds, since_november())
 }
 
 pub fn find(report: Report, id: Str) -> Seller {
@@ -45,6 +53,8 @@ pub fn Sale.row(self) -> Row {
   date = if @is_open { "2026-12-17" } else { "2026-12-16" }
   row(@seller.name, @category.name, Int(@kept) + @returned, @returned, date)
 }
+
+pub fn rows_of(sales: [Sale]) -> List<Row> { sales.map(sale => sale.row()) }
 
 // Sellers of many sizes and mixes, with every verdict, and with dots and limits both in and above
 // the plot.

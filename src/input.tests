@@ -15,7 +15,7 @@ test "reads a Turkish spreadsheet, with its columns in any order" {
   ledger = read_ledger(text, year_end())
   expect ledger.accounts.keys() == ["7"]
   expect ledger.accounts["7"].name == "Işık; Moda"
-  expect ledger.accounts["7"].settled == Map.of_pairs([("Şal", Counts { orders: 15, returns: 3 })])
+  expect ledger.accounts["7"].recent == Map.of_pairs([("Şal", Counts { orders: 15, returns: 3 })])
 }
 
 test "names are optional, and the other columns aren't" {
@@ -180,7 +180,7 @@ fn plain_accounts(text: Str) -> Map<Text, Account>? {
     if date > day("2026-12-16") {
       account.open_orders += Int(orders)
     } else if orders > 0 {
-      edit counts = account.settled.get_or_insert(line["category"], Counts {})
+      edit counts = account.recent.get_or_insert(line["category"], Counts {})
       counts = Counts {
         orders: counts.orders + Int(orders),
         returns: counts.returns + Int(returns),

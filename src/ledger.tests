@@ -1,4 +1,4 @@
-import ./helpers { day, row, year_end }
+import ./helpers { day, row, since_november, year_end }
 
 test "a window is open on its last day, and closed on the next" {
   expect year_end().has_closed(day("2026-12-16"))
@@ -18,9 +18,22 @@ test "settled rows add up, and open ones are left out along with their returns" 
   ledger.add(row("a", "toys", 2, 0, date: "2026-12-30"))
   ledger.add(row("a", "shoes", 0, 0))
   ledger.add(row("a", "books", 5, 2, date: "2026-12-16"))
-  expect ledger.accounts["a"].settled
-    == Map.of_pairs([("books", Counts { orders: 15, returns: 3 })])
+  expect ledger.accounts["a"].recent == Map.of_pairs([("books", Counts { orders: 15, returns: 3 })])
   expect ledger.accounts["a"].open_orders == 9
+}
+
+test "a settled row is recent from the day of --since on, and an open one is in neither period" {
+  var ledger = Ledger.new(since_november())
+  ledger.add(row("a", "books", 1, 0, date: "1999-12-31"))
+  ledger.add(row("a", "books", 2, 1, date: "2026-10-31"))
+  ledger.add(row("a", "books", 4, 2, date: "2026-11-01"))
+  ledger.add(row("a", "books", 8, 4, date: "2026-12-16"))
+  ledger.add(row("a", "books", 16, 8, date: "2026-12-17"))
+  expect ledger.accounts["a"] == Account {
+    earlier: Map.of_pairs([("books", Counts { orders: 3, returns: 1 })]),
+    recent: Map.of_pairs([("books", Counts { orders: 12, returns: 6 })]),
+    open_orders: 16,
+  }
 }
 
 test "a seller has one name, which a row may leave blank" {

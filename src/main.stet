@@ -23,6 +23,7 @@ data Options {
   out: cli.File,        // a new or empty folder for the report
   window: Size = 14,    // how many days a buyer has to return an order
   one_in: Odds = 1000,  // flag a count that luck reaches less than 1 time in N
+  since: time.Date?,    // judge the orders from this day on, and compare them with earlier ones
 }
 
 Options is cli.Cli {
@@ -30,21 +31,25 @@ Options is cli.Cli {
   as_of as "--as-of DATE",
   out as "-o --out FOLDER",
   window as "--window DAYS",
-  one_in as "--one-in N"
+  one_in as "--one-in N",
+  since as "--since DATE"
 }
 
 type Failure { exit_code: u8, message: Text }
 
 fn read_report(options: Options) -> Report {
   text = io.read_text(options.file.path()) catch e { fail Failure { exit_code: 2, message: "{e}" } }
-  window = Window { as_of: options.as_of, days: options.window }
+  window = Window { as_of: options.as_of, days: options.window, since: options.since }
   ledger = input.read_ledger(text, window) catch e {
     fail Failure { exit_code: 1, message: "line {e.line}: {e.message}" }
   }
 
   report = standings.compare(ledger, options.one_in)
   if report.count(:too_early) == report.sellers.size {
-    message = "there's nothing to compare: no order's return window had closed by {window.as_of}"
+    scope = if window.since is some(since) { " with --since {since}" } else { "" }
+    order = if window.since is none { "order" } else { "recent order" }
+    message =
+      "there's nothing to compare{scope}: no {order}'s return window had closed by {window.as_of}"
     fail Failure { exit_code: 1, message }
   }
 
@@ -116,7 +121,7 @@ fn add_file(edit tree: file_trees.TreeWriter, name: Str, text: Str) {
 fn run(options: Options) {
   // What's saved is the report on the whole of the file, on the terms that were asked for.
   claim before input.read_ledger(text, window) {
-    window == Window { as_of: options.as_of, days: options.window }
+    window == Window { as_of: options.as_of, days: options.window, since: options.since }
       and last io.read_text returned contents
       and contents == text
   }

@@ -328,11 +328,24 @@ test "a bad file or option saves nothing" with scenarios {
       == refusal(1, "there's nothing to compare: no order's return window had closed by 2026-12-31")
     expect run_command("x --as-of 2026-12-31 --out report")
       == refusal(2, "\"x\": no such file or folder")
-    for option in ["--window -1", "--one-in 9", "--one-in 1000001"] {
+    for option in ["--window -1", "--one-in 9", "--one-in 1000001", "--since 2026-02-30"] {
       expect run_command("{command} {option}").exit_code == 2
     }
 
     expect run_command("orders.csv --out report").exit_code == 2
+    expect read_file("report/sellers.csv") is none
+  })
+}
+
+const since_command = "{command} --since 2026-11-01"
+
+test "with no recent orders, --since is named and nothing is saved" with scenarios {
+  earlier = each("S-1,Ada,Kitap,2026-10-31,100,30\nS-2,Bora,Kitap,2026-10-31,900,20\n", "")
+  with_tool(() => {
+    write_file("orders.csv", "{header}\n{earlier}S-1,Ada,Kitap,2026-12-17,100,1\n")
+    message = "there's nothing to compare with --since 2026-11-01:"
+      + " no recent order's return window had closed by 2026-12-31"
+    expect run_command(since_command) == refusal(1, message)
     expect read_file("report/sellers.csv") is none
   })
 }

@@ -2,8 +2,8 @@
 part proofs/lone_category, proofs/renaming, proofs/standings
 
 import ./ledger {
-  Account, Count, Counts, Ledger, Row, Window, accounts_total, counts_in, is_name_of, market_total,
-  open_total, own_total,
+  Account, Count, Counts, Ledger, Period, Row, Span, Window, accounts_total, counts_in, is_name_of,
+  market_total, open_total, own_total,
 }
 import ./luck { Batch, Limits, Luck, Odds }
 import ./plot { Point }
@@ -33,7 +33,13 @@ pub type Standing {
   claim (@verdict == :too_early) == (@orders == 0)
   claim (@verdict == :not_compared) == (@orders > 0 and @lines.all(line => line.is_lone()))
 
-pub data Seller { id: Text, name: Text, open_orders: Count, standing: Standing }
+pub data Seller {
+  id: Text,
+  name: Text,
+  open_orders: Count,
+  standing: Standing,  // On their recent orders.
+  earlier: Standing,
+}
 
 // How the sellers were judged. This is the same for all of them.
 pub data Terms { window: Window, odds: Odds }
@@ -155,15 +161,15 @@ spec fn Line.is_before(self, other: Line) -> Bool {
 
 // There's one line for each category that the seller has settled orders in, with the sum of their
 // own settled rows and that of everyone's.
-pub spec fn are_lines_of(lines: [Line], id: Text, rows: [Row], window: Window) -> Bool {
+pub spec fn are_lines_of(lines: [Line], id: Text, rows: [Row], span: Span) -> Bool {
   lines.strictly_sorted((a, b) => a.is_before(b))
     and every line in lines {
       line.own.orders > 0
-        and line.own.exact() == own_total(rows, window, id, line.category)
-        and line.marketplace.exact() == market_total(rows, window, line.category)
+        and line.own.exact() == own_total(rows, span, id, line.category)
+        and line.marketplace.exact() == market_total(rows, span, line.category)
     }
     and every category: Text {
-      own_total(rows, window, id, category).orders == 0
+      own_total(rows, span, id, category).orders == 0
         or any line in lines { line.category == category }
     }
 }
@@ -172,7 +178,15 @@ pub spec fn Seller.is_from(self, rows: [Row], terms: Terms) -> Bool {
   (any row in rows { row.seller_id == @id })
     and is_name_of(@name, @id, rows)
     and @open_orders == open_total(rows, terms.window, @id)
-    and are_lines_of(@standing.lines, @id, rows, terms.window)
+    and are_lines_of(@standing.lines, @id, rows, terms.window.span(:recent))
+    and are_lines_of(@earlier.lines, @id, rows, terms.window.span(:earlier))
+}
+
+pub fn Seller.standing_in(self, period: Period) -> read Standing {
+  match period {
+    :earlier => @earlier
+    :recent => @standing
+  }
 }
 
 pub fn compare(ledger: Ledger, odds: Odds) -> Report {
@@ -188,14 +202,17 @@ pub fn compare(ledger: Ledger, odds: Odds) -> Report {
   claim every seller in result.sellers { seller.is_from(ledger.rows, result.terms) }
   claim every seller in result.sellers {
     identical(seller.standing, Standing(seller.standing.lines, odds))
+      and identical(seller.earlier, Standing(seller.earlier.lines, odds))
   }
 
   claim every seller in result.sellers {
     seller.standing.is_judged_on(shared_lines(seller.standing.lines), odds)
+      and seller.earlier.is_judged_on(shared_lines(seller.earlier.lines), odds)
   }
 
   terms = Terms { window: ledger.window, odds }
-  totals = category_totals(ledger)
+  recent_totals = category_totals(ledger, :recent)
+  earlier_totals = category_totals(ledger, :earlier)
   var sellers = List<Seller>()
   for id, account in ledger.accounts {
     invariant every row in ledger.rows {
@@ -205,26 +222,35 @@ pub fn compare(ledger: Ledger, odds: Odds) -> Report {
     invariant every seller in sellers { seller.is_from(ledger.rows, terms) }
     invariant every seller in sellers {
       identical(seller.standing, Standing(seller.standing.lines, odds))
+        and identical(seller.earlier, Standing(seller.earlier.lines, odds))
     }
 
     invariant every seller in sellers {
       seller.standing.is_judged_on(shared_lines(seller.standing.lines), odds)
+        and seller.earlier.is_judged_on(shared_lines(seller.earlier.lines), odds)
     }
 
-    standing = Standing(lines_of(account, totals), odds)
-    sellers.push(Seller { id, name: account.name, open_orders: account.open_orders, standing })
+    standing = Standing(lines_of(account.recent, recent_totals), odds)
+    earlier = Standing(lines_of(account.earlier, earlier_totals), odds)
+    sellers.push(Seller {
+      id,
+      name: account.name,
+      open_orders: account.open_orders,
+      standing,
+      earlier,
+    })
   }
 
   Report(terms, sellers)
 }
 
-fn category_totals(ledger: Ledger) -> Map<Text, Counts> {
+fn category_totals(ledger: Ledger, period: Period) -> Map<Text, Counts> {
   claim every category: Text {
-    counts_in(result, category) == accounts_total(ledger.accounts, category)
+    counts_in(result, category) == accounts_total(ledger.accounts, period, category)
   }
 
   var totals = Map<Text, Counts>()
-  for _, account in ledger.accounts { add_all(edit totals, account.settled) }
+  for _, account in ledger.accounts { add_all(edit totals, account.settled(period)) }
   totals
 }
 
@@ -246,18 +272,18 @@ fn add_all(edit totals: Map<Text, Counts>, more: Map<Text, Counts>) {
 }
 
 // These are sorted, largest first, so that the order of the file's rows changes nothing.
-fn lines_of(account: Account, totals: Map<Text, Counts>) -> List<Line> {
+fn lines_of(settled: Map<Text, Counts>, totals: Map<Text, Counts>) -> List<Line> {
   claim every line in result {
-    account.settled.get(line.category) == line.own and totals.get(line.category) == line.marketplace
+    settled.get(line.category) == line.own and totals.get(line.category) == line.marketplace
   }
 
-  claim every category, _ in account.settled {
+  claim every category, _ in settled {
     any line in result { line.category == category }
   }
 
   claim result.strictly_sorted((a, b) => a.is_before(b))
 
-  account.settled
+  settled
     .map((category, own) => Line { category, own, marketplace: totals[category] })
     .sorted_by(line => (-line.own.orders, line.category[..]))
 }

@@ -1,6 +1,6 @@
 import random
 import ./exact_luck
-import ./helpers { Aisle, Sale, Shop, find, report_on, row }
+import ./helpers { Aisle, Sale, Shop, find, report_across, report_on, row, rows_of }
 
 test "the same return rate is fine for clothing, and flagged for books" {
   report = report_on([
@@ -95,6 +95,21 @@ test "neither open orders nor the order of the rows changes a standing" (sales: 
   settled = sales.filter(sale => not sale.is_open).reversed()
   for seller in report_on(settled.map(sale => sale.row())).sellers {
     expect seller.standing == find(full, seller.id).standing
+  }
+}
+
+test "each period is judged as if the other's rows had been cut" (
+  earlier: List<Sale>,
+  recent: List<Sale>,
+) {
+  settled = rows_of(earlier.map(sale => Sale { ..sale, is_open: false }))
+  both = report_across(settled, rows_of(recent))
+  for seller in report_on(settled).sellers {
+    expect find(both, seller.id).earlier == seller.standing
+  }
+
+  for seller in report_on(rows_of(recent)).sellers {
+    expect find(both, seller.id).standing == seller.standing
   }
 }
 

@@ -43,7 +43,8 @@ pub fn coverage(report: Report) -> Text {
   settled = report.sellers.sum(seller => seller.standing.orders)
   open = report.sellers.sum(seller => seller.open_orders)
   window = report.terms.window
-  "{counted(settled, "settled order")} as of {window.as_of}, leaving out {open.with_commas()}"
+  start = if window.since is some(since) { " since {since}," } else { "" }
+  "{counted(settled, "settled order")}{start} as of {window.as_of}, leaving out {open.with_commas()}"
     + " still within the {window.days}-day return window"
 }
 

@@ -28,7 +28,7 @@ pub proof fn renaming_keeps_points(a: Ledger, b: Ledger, odds: Odds) {
     any y in second.sellers { identical(x.standing, y.standing) }
   } by {
     if a.rows.find_where(row => row.seller_id == x.id) is some(index) {
-      renaming_keeps_standing(a, b, odds, index)
+      renaming_keeps_standing(a, b, odds, index, :recent)
     }
   }
 
@@ -57,14 +57,15 @@ pub proof fn renaming_keeps_seller(a: Ledger, b: Ledger, odds: Odds, id: Text) {
     }
   } by {
     if a.rows.find_where(row => row.seller_id == id) is some(index) {
-      renaming_keeps_standing(a, b, odds, index)
-      renaming_keeps_totals(a.rows, b.rows, a.window, index)
+      renaming_keeps_standing(a, b, odds, index, :recent)
+      renaming_keeps_standing(a, b, odds, index, :earlier)
+      renaming_keeps_totals(a.rows, b.rows, a.window.span(:recent), index)
     }
   }
 }
 
 // This and the next are about the seller of the row at `index`.
-proof fn renaming_keeps_standing(a: Ledger, b: Ledger, odds: Odds, index: Int) {
+proof fn renaming_keeps_standing(a: Ledger, b: Ledger, odds: Odds, index: Int, period: Period) {
   require a.window == b.window, is_renaming(a.rows, b.rows), 0 <= index < a.rows.size
   require compare(a, odds) returns _, compare(b, odds) returns _
   claim have_same_standing(
@@ -72,14 +73,16 @@ proof fn renaming_keeps_standing(a: Ledger, b: Ledger, odds: Odds, index: Int) {
     a.rows[index].seller_id,
     compare(b, odds),
     b.rows[index].seller_id,
+    period,
   )
 
-  renaming_keeps_totals(a.rows, b.rows, a.window, index)
-  same_standing(a, a.rows[index].seller_id, b, b.rows[index].seller_id, odds)
+  renaming_keeps_totals(a.rows, b.rows, a.window.span(period), index)
+  same_standing(a, a.rows[index].seller_id, b, b.rows[index].seller_id, odds, period)
 }
 
-proof fn renaming_keeps_totals(a: [Row], b: [Row], window: Window, index: Int) {
+proof fn renaming_keeps_totals(a: [Row], b: [Row], span: Span, index: Int) {
   require is_renaming(a, b), 0 <= index < a.size
-  claim have_same_totals(a, a[index].seller_id, b, b[index].seller_id, window)
-  claim open_total(a, window, a[index].seller_id) == open_total(b, window, b[index].seller_id)
+  claim have_same_totals(a, a[index].seller_id, b, b[index].seller_id, span)
+  claim open_total(a, span.window, a[index].seller_id)
+    == open_total(b, span.window, b[index].seller_id)
 }

@@ -1,11 +1,29 @@
 // Compares the reports on two ledgers, to show what a standing can't depend on.
 part of standings
 
+spec fn rows_in(ledger: Ledger, period: Period) -> [Row] {
+  ledger.rows.filter(row => row.is_in(ledger.window.span(period)))
+}
+
+// Two ledgers with the same settled rows in one period give a seller the same counts, rates, limits
+// and verdict for it, whatever rows each has in the other.
+pub proof fn only_its_own_period_matters(a: Ledger, b: Ledger, odds: Odds, period: Period) {
+  require a.window == b.window, is_permutation(rows_in(a, period), rows_in(b, period))
+  require compare(a, odds) returns _, compare(b, odds) returns _
+
+  claim every id: Text {
+    have_same_standing(compare(a, odds), id, compare(b, odds), id, period)
+  } by {
+    same_rows_in(a, b, id, period)
+    same_standing(a, id, b, id, odds, period)
+  }
+}
+
 spec fn settled_rows(ledger: Ledger) -> [Row] {
   ledger.rows.filter(row => row.is_settled(ledger.window))
 }
 
-// Two ledgers with the same settled rows give a seller the same counts, rates, limits and verdict,
+// Two ledgers with the same settled rows give a seller the same counts, rates, limits and verdicts,
 // whatever open rows each has, and whatever order the rows are in.
 pub proof fn only_settled_rows_matter(a: Ledger, b: Ledger, odds: Odds) {
   require a.window == b.window, is_permutation(settled_rows(a), settled_rows(b))
@@ -13,15 +31,15 @@ pub proof fn only_settled_rows_matter(a: Ledger, b: Ledger, odds: Odds) {
 
   claim every x in compare(a, odds).sellers {
     every y in compare(b, odds).sellers {
-      if x.id == y.id { identical(x.standing, y.standing) }
+      if x.id == y.id {
+        identical(x.standing, y.standing) and identical(x.earlier, y.earlier)
+      }
     }
-  }
-
-  prove every id: Text {
-    have_same_standing(compare(a, odds), id, compare(b, odds), id)
   } by {
-    same_settled_rows(a, b, id)
-    same_standing(a, id, b, id, odds)
+    same_settled_rows(a, b, x.id, :recent)
+    same_standing(a, x.id, b, x.id, odds, :recent)
+    same_settled_rows(a, b, x.id, :earlier)
+    same_standing(a, x.id, b, x.id, odds, :earlier)
   }
 }
 
@@ -33,74 +51,84 @@ pub proof fn open_rows_flag_nobody(ledger: Ledger, odds: Odds) {
     if every row in ledger.rows {
       row.seller_id != seller.id or not row.is_settled(ledger.window)
     } {
-      seller.standing.verdict == :too_early
+      seller.standing.verdict == :too_early and seller.earlier.verdict == :too_early
     }
   } by {
-    no_lines(seller.standing.lines, seller.id, ledger.rows, ledger.window)
+    no_lines(seller.standing.lines, seller.id, ledger.rows, ledger.window.span(:recent))
+    no_lines(seller.earlier.lines, seller.id, ledger.rows, ledger.window.span(:earlier))
   }
 }
 
-proof fn no_lines(lines: [Line], id: Text, rows: [Row], window: Window) {
-  require are_lines_of(lines, id, rows, window)
-  claim if every row in rows { row.seller_id != id or not row.is_settled(window) } {
-    lines.size == 0
-  } by {
+proof fn no_lines(lines: [Line], id: Text, rows: [Row], span: Span) {
+  require are_lines_of(lines, id, rows, span)
+  claim if every row in rows { row.seller_id != id or not row.is_in(span) } { lines.size == 0 } by {
     if lines.size > 0 {
-      prove own_total(rows, window, id, lines[0].category).orders == 0
+      prove own_total(rows, span, id, lines[0].category).orders == 0
     }
   }
 }
 
-spec fn have_same_totals(a: [Row], a_id: Text, b: [Row], b_id: Text, window: Window) -> Bool {
+spec fn have_same_totals(a: [Row], a_id: Text, b: [Row], b_id: Text, span: Span) -> Bool {
   every category: Text {
-    own_total(a, window, a_id, category) == own_total(b, window, b_id, category)
-      and market_total(a, window, category) == market_total(b, window, category)
+    own_total(a, span, a_id, category) == own_total(b, span, b_id, category)
+      and market_total(a, span, category) == market_total(b, span, category)
   }
 }
 
-proof fn same_settled_rows(a: Ledger, b: Ledger, id: Text) {
-  require a.window == b.window, is_permutation(settled_rows(a), settled_rows(b))
-  claim have_same_totals(a.rows, id, b.rows, id, a.window)
+proof fn same_rows_in(a: Ledger, b: Ledger, id: Text, period: Period) {
+  require a.window == b.window, is_permutation(rows_in(a, period), rows_in(b, period))
+  claim have_same_totals(a.rows, id, b.rows, id, a.window.span(period))
 
-  prove have_same_totals(a.rows, id, settled_rows(a), id, a.window)
-  prove have_same_totals(b.rows, id, settled_rows(b), id, a.window)
-  prove have_same_totals(settled_rows(a), id, settled_rows(b), id, a.window)
+  prove have_same_totals(a.rows, id, rows_in(a, period), id, a.window.span(period))
+  prove have_same_totals(b.rows, id, rows_in(b, period), id, a.window.span(period))
+  prove have_same_totals(rows_in(a, period), id, rows_in(b, period), id, a.window.span(period))
 }
 
-spec fn have_same_standing(a: Report, a_id: Text, b: Report, b_id: Text) -> Bool {
+proof fn same_settled_rows(a: Ledger, b: Ledger, id: Text, period: Period) {
+  require a.window == b.window, is_permutation(settled_rows(a), settled_rows(b))
+  claim have_same_totals(a.rows, id, b.rows, id, a.window.span(period))
+
+  prove have_same_totals(a.rows, id, settled_rows(a), id, a.window.span(period))
+  prove have_same_totals(b.rows, id, settled_rows(b), id, a.window.span(period))
+  prove have_same_totals(settled_rows(a), id, settled_rows(b), id, a.window.span(period))
+}
+
+spec fn have_same_standing(a: Report, a_id: Text, b: Report, b_id: Text, period: Period) -> Bool {
   every x in a.sellers {
     every y in b.sellers {
-      if x.id == a_id and y.id == b_id { identical(x.standing, y.standing) }
+      if x.id == a_id and y.id == b_id { identical(x.standing_in(period), y.standing_in(period)) }
     }
   }
 }
 
 // A standing depends on nothing but the seller's settled totals and the marketplace's.
-proof fn same_standing(a: Ledger, a_id: Text, b: Ledger, b_id: Text, odds: Odds) {
-  require a.window == b.window, have_same_totals(a.rows, a_id, b.rows, b_id, a.window)
+proof fn same_standing(a: Ledger, a_id: Text, b: Ledger, b_id: Text, odds: Odds, period: Period) {
+  require a.window == b.window, have_same_totals(a.rows, a_id, b.rows, b_id, a.window.span(period))
   require compare(a, odds) returns _, compare(b, odds) returns _
-  claim have_same_standing(compare(a, odds), a_id, compare(b, odds), b_id)
+  claim have_same_standing(compare(a, odds), a_id, compare(b, odds), b_id, period)
 
   prove every x in compare(a, odds).sellers {
     every y in compare(b, odds).sellers {
-      if x.id == a_id and y.id == b_id { identical(x.standing.lines, y.standing.lines) }
+      if x.id == a_id and y.id == b_id {
+        identical(x.standing_in(period).lines, y.standing_in(period).lines)
+      }
     }
   } by {
-    same_lines(x.standing.lines, a.rows, a_id, y.standing.lines, b.rows, b_id, a.window)
+    same_lines(
+      x.standing_in(period).lines,
+      a.rows,
+      a_id,
+      y.standing_in(period).lines,
+      b.rows,
+      b_id,
+      a.window.span(period),
+    )
   }
 }
 
-proof fn same_lines(
-  x: [Line],
-  a: [Row],
-  a_id: Text,
-  y: [Line],
-  b: [Row],
-  b_id: Text,
-  window: Window,
-) {
-  require are_lines_of(x, a_id, a, window), are_lines_of(y, b_id, b, window)
-  require have_same_totals(a, a_id, b, b_id, window)
+proof fn same_lines(x: [Line], a: [Row], a_id: Text, y: [Line], b: [Row], b_id: Text, span: Span) {
+  require are_lines_of(x, a_id, a, span), are_lines_of(y, b_id, b, span)
+  require have_same_totals(a, a_id, b, b_id, span)
   claim identical(x, y)
 
   same_members_sorted(x, y, (first, second) => first.is_before(second))
