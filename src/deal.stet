@@ -1,18 +1,26 @@
 // How many of one category's returns land on a seller's orders, when they're dealt at random among
 // all its orders. That's the hypergeometric distribution.
+import arrays
 import ./ledger { Counts }
+import ./search { first_where }
 
 // Weights are relative to that of the likeliest count. Those below this one can't show in a sum.
 const least_weight = 1e-18
 
 pub type Deal {
   pub readonly likeliest: Int,
+  pub readonly mean: F64,
   pub readonly variance: F64,
   stride: Int,
   above: List<F64>,  // The weight of the count at each stride from the likeliest.
   below: List<F64>,
   total_weight: F64,
 }
+
+// One period's orders in a category, split between a seller and everyone else.
+pub data Split { own: Counts, rivals: Counts }
+
+pub data TwoPeriods { earlier: Split, recent: Split }
 
 pub data Complex { real: F64, imaginary: F64 = 0.0 }
 
@@ -24,7 +32,7 @@ pub fn Complex.times(self, other: Complex) -> Complex {
 }
 
 pub fn Deal.new(orders: Size, category: Counts) -> Deal {
-  require orders <= category.orders
+  require orders <= category.orders, category.orders > 0
 
   (all, returned, others) = (category.orders, category.returns, category.orders - orders)
   pairings = F64(orders) * F64(others) * F64(returned) * F64(all - returned)
@@ -34,11 +42,56 @@ pub fn Deal.new(orders: Size, category: Counts) -> Deal {
   // With each return that the seller gains, the others keep one more order. The seller keeps one
   // fewer, and the others have one fewer returned.
   likeliest = Int(i128(orders + 1) * (returned + 1) / (all + 2))
-  rising = (likeliest, others - (returned - likeliest))
-  falling = (orders - likeliest, returned - likeliest)
+  rising = [likeliest, others - (returned - likeliest)]
+  falling = [orders - likeliest, returned - likeliest]
   (above, below) = (weights(rising, falling, stride), weights(falling, rising, stride))
   total_weight = 1.0 + above.sum() + below.sum()
-  Deal { likeliest, variance, stride, above, below, total_weight }
+  mean = F64(orders) * (F64(returned) / F64(all))
+  Deal { likeliest, mean, variance, stride, above, below, total_weight }
+}
+
+// The seller's recent returns, when each period's are dealt among its own orders, and only the
+// deals that give the seller their real total for the two are kept.
+pub fn Deal.given_total(periods: TwoPeriods) -> Deal {
+  (rising, falling) = periods.likeliest_counts()
+  likeliest = rising[0]
+
+  // There's no formula for the mean or the variance, but this is close enough to choose a stride.
+  stride = stride_for(1.0 / (rising[..] + falling).sum(count => 1.0 / F64(count + 1)).sqrt())
+  (above, below) = (weights(rising, falling, stride), weights(falling, rising, stride))
+  total_weight = 1.0 + above.sum() + below.sum()
+  offset = (moment(above, stride, 1) - moment(below, stride, 1)) / total_weight
+  variance = (moment(above, stride, 2) + moment(below, stride, 2)) / total_weight - offset.powi(2)
+  Deal { likeliest, mean: F64(likeliest) + offset, variance, stride, above, below, total_weight }
+}
+
+// In the likeliest deal, the four counts that rise as one of the seller's returns moves from the
+// earlier period to the recent one, and the four that fall. The first is their recent returns.
+fn TwoPeriods.likeliest_counts(self) -> ([Int; 4], [Int; 4]) {
+  rising = [
+    Int(@recent.own.returns),
+    @recent.rivals.kept(),
+    @earlier.own.kept(),
+    @earlier.rivals.returns,
+  ]
+  falling = [
+    @recent.own.kept(),
+    @recent.rivals.returns,
+    @earlier.own.returns,
+    @earlier.rivals.kept(),
+  ]
+  moved = first_where(-least(rising), least(falling), steps => {
+    product(shifted(falling, -steps)) <= product(shifted(rising, steps + 1))
+  })
+
+  (shifted(rising, moved), shifted(falling, -moved))
+}
+
+// Adds up each weight times a power of its distance from the likeliest count.
+fn moment(side: [F64], stride: Int, power: Int) -> F64 {
+  var sum = 0.0
+  for index, weight in side { sum += weight * F64((index + 1) * stride).powi(power) }
+  sum
 }
 
 // A wide distribution is so smooth that four counts in each deviation give the same transform as
@@ -49,33 +102,54 @@ fn stride_for(deviation: F64) -> Int {
   ((deviation / 4.0).to_int() else panic("a deviation is finite")) | 1
 }
 
-// Walks away from the likeliest count, as two numbers rise and two fall. A count's chance is
-// inversely proportional to the factorials of all four.
-fn weights(rising: (Int, Int), falling: (Int, Int), stride: Int) -> List<F64> {
+// Walks away from the likeliest count, as some numbers rise and as many fall. A count's chance is
+// inversely proportional to the factorials of them all.
+fn weights<n>(rising: [Int; n], falling: [Int; n], stride: Int) -> List<F64> {
+  room = least(falling)
   var found = List<F64>(), weight = 1.0
-  while weight >= least_weight and (found.size + 1) * stride <= min(falling.0, falling.1) {
+  while weight >= least_weight and (found.size + 1) * stride <= room {
     steps = found.size * stride + stride / 2
-    gained = (rising.0 + steps + 1, rising.1 + steps + 1)
-    weight *= stride_ratio(gained, (falling.0 - steps, falling.1 - steps), stride)
+    weight *= stride_ratio(shifted(rising, steps + 1), shifted(falling, -steps), stride)
     found.push(weight)
   }
 
   found
 }
 
-// What a stride multiplies the chance by, given the factors that its middle step puts on two of the
-// factorials and takes off the other two.
-fn stride_ratio(gained: (Int, Int), lost: (Int, Int), stride: Int) -> F64 {
-  divisor = F64(gained.0) * F64(gained.1)
-  if stride == 1 { return F64(lost.0) * F64(lost.1) / divisor }
+// What a stride multiplies the chance by, given the factors that its middle step puts on half of
+// the factorials and takes off the others.
+fn stride_ratio<n>(gained: [Int; n], lost: [Int; n], stride: Int) -> F64 {
+  if stride == 1 { return product(lost) / product(gained) }
 
-  // The two products nearly cancel, so they're subtracted exactly.
-  change = F64(i128(lost.0) * lost.1 - i128(gained.0) * gained.1) / divisor
-  correction = shortfall(gained.0, stride)
-    + shortfall(gained.1, stride)
-    - shortfall(lost.0, stride)
-    - shortfall(lost.1, stride)
-  (F64(stride) * change.log1p() + correction).exp()
+  // The two products nearly cancel, so what they lost to rounding matters.
+  difference = (product(lost) - product(gained)) + (product_error(lost) - product_error(gained))
+  correction =
+    gained.sum(middle => shortfall(middle, stride)) - lost.sum(middle => shortfall(middle, stride))
+  (F64(stride) * (difference / product(gained)).log1p() + correction).exp()
+}
+
+fn least(counts: [Int]) -> Int { counts.min() else panic("there are some counts") }
+
+fn shifted<n>(counts: [Int; n], steps: Int) -> [Int; n] {
+  arrays.map(counts, count => count + steps)
+}
+
+fn product<n>(factors: [Int; n]) -> F64 {
+  var rounded = 1.0
+  for factor in factors { rounded *= F64(factor) }
+  rounded
+}
+
+// How far `product` falls short of the true one, which may not fit in an i128.
+fn product_error<n>(factors: [Int; n]) -> F64 {
+  var rounded = 1.0, error = 0.0
+  for factor in factors {
+    next = rounded * F64(factor)
+    error = error * F64(factor) + rounded.mul_add(F64(factor), -next)
+    rounded = next
+  }
+
+  error
 }
 
 // How far the logarithms of `count` consecutive numbers add up to less than that many of the middle

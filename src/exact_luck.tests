@@ -1,13 +1,32 @@
 // The limits as they're defined, by counting the ways that returns can be dealt, with no floats.
 import big { Nat }
+import ./deal { Split, TwoPeriods }
 import ./luck { Batch, Limits, Odds }
 
 fn nat(n: Int) -> Nat { Nat.from_u64(u64(n)) }
 
-pub fn limits(batches: [Batch], odds: Odds) -> Limits {
+pub fn limits(batches: [Batch], odds: Odds) -> Limits { limits_of_sum(batches.map(ways_for), odds) }
+
+// The limits on recent returns, among the deals of both periods that give the seller their real
+// total in each category.
+pub fn limits_given_totals(categories: [TwoPeriods], odds: Odds) -> Limits {
+  limits_of_sum(categories.map(ways_given_total), odds)
+}
+
+fn ways_given_total(periods: TwoPeriods) -> List<Nat> {
+  (earlier, recent) = (ways_within(periods.earlier), ways_within(periods.recent))
+  total = periods.earlier.own.returns + periods.recent.own.returns
+  List.filled_by(recent.size, count => recent[count].mul(earlier.get(total - count) else nat(0)))
+}
+
+fn ways_within(split: Split) -> List<Nat> {
+  if split.own.orders == 0 { return [nat(1)] }
+  ways_for(Batch { orders: split.own.orders, category: split.own.plus(split.rivals) })
+}
+
+fn limits_of_sum(terms: [List<Nat>], odds: Odds) -> Limits {
   var ways: List<Nat> = [nat(1)]
-  for batch in batches {
-    more = ways_for(batch)
+  for more in terms {
     var together = List.filled(ways.size + more.size - 1, nat(0))
     for i, a in ways {
       for j, b in more { together[i + j] = together[i + j].add(a.mul(b)) }

@@ -80,6 +80,8 @@ pub fn Counts.plus(self, more: Counts) -> Counts {
   Counts { orders: @orders + more.orders, returns: @returns + more.returns }
 }
 
+pub fn Counts.kept(self) -> Int { @orders - @returns }
+
 pub fn Ledger.new(window: Window) -> Ledger { Ledger { window } }
 
 // Counts for claims, with no limit on their size.

@@ -5,8 +5,9 @@
 // and multiplying it out is slow for a large one. So this inverts its Fourier transform, which is
 // exact apart from rounding, and takes a few dozen terms whatever the number of orders.
 import math { tau }
-import ./deal { Complex, Deal }
+import ./deal { Complex, Deal, TwoPeriods }
 import ./ledger { Counts }
+import ./search { first_where }
 
 // Some orders in a category, and everyone's counts there.
 pub data Batch { orders: Size, category: Counts } where category.orders > 0
@@ -18,7 +19,7 @@ pub type Odds = Int where 10 <= it <= 1_000_000
 pub data Limits { low: Int, high: Int }
 
 // Where a count of returns lies. Even a dealt count is distributed as a sum of independent coin
-// tosses, so the bounds on those apply to it.
+// tosses, so the bounds on those apply to it. By Maló's theorem, so is one whose total is given.
 type Spread { orders: Int, mean: F64, variance: F64 }
 
 // One term of the Fourier series.
@@ -57,9 +58,19 @@ fn Batch.phase(self, frequency: F64) -> F64 {
 // The luck of a seller whose orders are among those of each batch's category.
 pub fn Luck.new(batches: [Batch]) -> Luck {
   deals = batches.map(batch => Deal(batch.orders, batch.category))
+  Luck.of_deals(deals, batches.sum(batch => batch.orders))
+}
+
+// The luck in a seller's recent returns, if they only moved with the season in each category.
+pub fn Luck.given_totals(categories: [TwoPeriods]) -> Luck {
+  deals = categories.map(periods => Deal.given_total(periods))
+  Luck.of_deals(deals, categories.sum(periods => periods.recent.own.orders))
+}
+
+fn Luck.of_deals(deals: [Deal], orders: Int) -> Luck {
   spread = Spread {
-    orders: batches.sum(batch => batch.orders),
-    mean: batches.sum(batch => batch.expected()),
+    orders,
+    mean: deals.sum(one => one.mean),
     variance: deals.sum(one => one.variance),
   }
 
@@ -144,15 +155,4 @@ pub fn Luck.edges(self, odds: Odds) -> (F64, F64) {
 fn Luck.overhang(self, reaching: F64, passing: F64, odds: Odds) -> F64 {
   if passing <= @rounding { return 0.0 }
   ((reaching * F64(odds)).ln() / (reaching / passing).ln()).clamp(0.0, 0.999)
-}
-
-// Finds the first number in from..=to that passes a test, which `to` and all between them pass too.
-fn first_where(from: Int, to: Int, passes: fn(Int) -> Bool) -> Int {
-  var low = from, high = to
-  while low < high {
-    middle = low + (high - low) / 2
-    if passes(middle) { high = middle } else { low = middle + 1 }
-  }
-
-  low
 }

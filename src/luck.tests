@@ -1,3 +1,4 @@
+import ./deal { Split }
 import ./exact_luck
 
 const trillion = 1_000_000_000_000
@@ -133,5 +134,104 @@ test "the same counts pass the drawn edges as pass the limits" (mix: Mix, odds: 
   for luck in batches.map(one => Luck.at_rate(one)) + [Luck(batches)] {
     (low, high) = luck.edges(odds)
     expect low.ceil() == F64(luck.limits(odds).low) and high.floor() == F64(luck.limits(odds).high)
+  }
+}
+
+fn split(orders: Int, returns: Int, rival_orders: Int, rival_returns: Int) -> Split {
+  Split {
+    own: Counts { orders, returns },
+    rivals: Counts { orders: rival_orders, returns: rival_returns },
+  }
+}
+
+type Handful = Int where 0 <= it <= 25
+data SmallCounts { kept: Handful, returned: Handful }
+
+fn SmallCounts.counts(self) -> Counts { Counts { orders: @kept + @returned, returns: @returned } }
+
+type SmallCategories = List<[SmallCounts; 4]> where it.size <= 4
+
+test "given a seller's totals, the limits are those of exact arithmetic" (
+  mix: SmallCategories,
+  odds: Odds,
+) {
+  categories = mix.map(four => TwoPeriods {
+    earlier: Split { own: four[0].counts(), rivals: four[1].counts() },
+    recent: Split { own: four[2].counts(), rivals: four[3].counts() },
+  })
+
+  for one_in in [odds, 10, 1000] {
+    expect Luck.given_totals(categories).limits(one_in)
+      == exact_luck.limits_given_totals(categories, one_in)
+  }
+}
+
+test "so are a small shop's among rivals of any size, who get the returns that it doesn't" (
+  own: (SmallCounts, SmallCounts),
+  rivals: (Counts, Counts),
+  odds: Odds,
+) {
+  // Halving the rivals leaves room for the shop, within the most orders that a file may have.
+  earlier = Split { own: own.0.counts(), rivals: halved(rivals.0) }
+  recent = Split { own: own.1.counts(), rivals: halved(rivals.1) }
+  exact = exact_luck.limits_given_totals([TwoPeriods { earlier, recent }], odds)
+  expect Luck.given_totals([TwoPeriods { earlier, recent }]).limits(odds) == exact
+
+  all = recent.own.returns + recent.rivals.returns
+  expect Luck.given_totals([TwoPeriods { earlier: swapped(earlier), recent: swapped(recent) }])
+      .limits(odds)
+    == Limits { low: all - exact.high, high: all - exact.low }
+}
+
+fn halved(counts: Counts) -> Counts {
+  Counts { orders: counts.orders / 2, returns: counts.returns / 2 }
+}
+
+fn swapped(sides: Split) -> Split { Split { own: sides.rivals, rivals: sides.own } }
+
+test "given a seller's total, a chance of exactly 1 in 1,000 isn't rare" {
+  // Their one return is 999 times as likely to fall in the usual period as in the quiet one.
+  all = each(1000, trillion / 2)
+  (usual, quiet) = (split(1, 1, all - 1, all / 2 - 1), split(1, 0, all - 1, all / 1000))
+  fell = Luck.given_totals([TwoPeriods { earlier: usual, recent: quiet }])
+  expect fell.limits(1000).high == 1 and fell.limits(999).high == 0
+  rose = Luck.given_totals([TwoPeriods { earlier: quiet, recent: usual }])
+  expect rose.limits(1000).low == 0 and rose.limits(999).low == 1
+}
+
+test "given a seller's total, wide chances are well within the allowance for rounding too" {
+  // These were also worked out a count at a time, and counts are skipped in all but the first.
+  cases = [
+    (split(4080, 2040, 4080, 2040), split(4080, 2040, 4080, 2040), 2089, 9.67157626089813e-4),
+    (split(4100, 2050, 4100, 2050), split(4100, 2050, 4100, 2050), 2099, 9.92178702154961e-4),
+    (
+      split(9000, 600, 500_000_000_000, 150_000_000_000),
+      split(20_000, 700, 400_000_000_000, 40_000_000_000),
+      549,
+      9.10961543360913e-4,
+    ),
+    (
+      split(400_000_000_000, 100_000_000_000, 5000, 900),
+      split(500_000_000_000, 100_000_000_000, 7000, 3000),
+      100_000_000_989,
+      9.02877893885285e-4,
+    ),
+    (
+      split(3_000_000, 1_000_000, 10_000_000, 2_000_000),
+      split(1_000_000, 900_000, 100_000_000, 80_000_000),
+      891_723,
+      9.95680619108087e-4,
+    ),
+    (
+      split(200_000_000_000, 90_000_000_007, 300_000_000_000, 140_000_000_000),
+      split(249_999_999_999, 130_000_000_000, 250_000_000_000, 120_000_000_003),
+      126_535_517_609,
+      9.99979403878613e-4,
+    ),
+  ]
+  for (earlier, recent, limit, chance) in cases {
+    luck = Luck.given_totals([TwoPeriods { earlier, recent }])
+    expect luck.limits(1000).high == limit
+    expect (luck.chance_above(limit) - chance).abs() < luck.rounding / 100.0
   }
 }
