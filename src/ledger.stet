@@ -80,6 +80,10 @@ pub fn Counts.plus(self, more: Counts) -> Counts {
   Counts { orders: @orders + more.orders, returns: @returns + more.returns }
 }
 
+pub fn Counts.minus(self, part: Counts) -> Counts {
+  Counts { orders: @orders - part.orders, returns: @returns - part.returns }
+}
+
 pub fn Counts.kept(self) -> Int { @orders - @returns }
 
 pub fn Ledger.new(window: Window) -> Ledger { Ledger { window } }

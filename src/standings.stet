@@ -7,6 +7,7 @@ import ./ledger {
 }
 import ./luck { Batch, Limits, Luck, Odds }
 import ./plot { Point }
+import ./trends { Trend }
 
 // A seller's settled orders in one category, beside everyone's, which include them.
 pub data Line { category: Text, own: Counts, marketplace: Counts } where marketplace.orders > 0
@@ -39,6 +40,7 @@ pub data Seller {
   open_orders: Count,
   standing: Standing,  // On their recent orders.
   earlier: Standing,
+  trend: Trend,
 }
 
 // How the sellers were judged. This is the same for all of them.
@@ -210,6 +212,11 @@ pub fn compare(ledger: Ledger, odds: Odds) -> Report {
       and seller.earlier.is_judged_on(shared_lines(seller.earlier.lines), odds)
   }
 
+  // Their trend comes from those same counts.
+  claim every seller in result.sellers {
+    identical(seller.trend, Trend(seller.earlier, seller.standing, odds))
+  }
+
   terms = Terms { window: ledger.window, odds }
   recent_totals = category_totals(ledger, :recent)
   earlier_totals = category_totals(ledger, :earlier)
@@ -230,14 +237,20 @@ pub fn compare(ledger: Ledger, odds: Odds) -> Report {
         and seller.earlier.is_judged_on(shared_lines(seller.earlier.lines), odds)
     }
 
+    invariant every seller in sellers {
+      identical(seller.trend, Trend(seller.earlier, seller.standing, odds))
+    }
+
     standing = Standing(lines_of(account.recent, recent_totals), odds)
     earlier = Standing(lines_of(account.earlier, earlier_totals), odds)
+    trend = Trend(earlier, standing, odds)
     sellers.push(Seller {
       id,
       name: account.name,
       open_orders: account.open_orders,
       standing,
       earlier,
+      trend,
     })
   }
 
