@@ -53,6 +53,8 @@ pub type Report { pub readonly terms: Terms, pub readonly sellers: List<Seller> 
     every i in 0..j { @sellers[i].is_flagged() or not @sellers[j].is_flagged() }
   }
 
+pub fn Terms.has_periods(self) -> Bool { @window.since is not none }
+
 pub fn Line.batch(self) -> Batch {
   // Luck is worked out for the seller's own volume, among everyone's orders and returns.
   claim result.orders == @own.orders and result.category == @marketplace

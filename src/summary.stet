@@ -1,18 +1,31 @@
 // The report in words and as a table, for the marketplace's own staff.
 import csv
 import printf
-import ./standings { Report, Seller }
+import ./luck { Limits }
+import ./standings { Report, Seller, Standing }
+import ./trends { Direction }
 
 const columns: List<Text> = [
   "seller_id", "seller_name", "verdict", "orders", "returns", "expected", "ratio", "lower_limit",
   "upper_limit", "orders_left_out",
 ]
 
+// These follow if there are two periods.
+const trend_columns: List<Text> = [
+  "earlier_verdict", "earlier_orders", "earlier_returns", "earlier_ratio", "steady_low",
+  "steady_high", "trend",
+]
+
 pub fn to_csv(report: Report) -> Text {
   // Identifiers and names are words, or a spreadsheet would show seller 007 as seller 7.
   var writer = csv.Writer.for_people(',', [:words, :words], line_ending: :lf)
-  writer.write_row(columns)
-  for seller in report.sellers { writer.write_row(cells(seller)) }
+  if report.terms.has_periods() {
+    writer.write_row(columns + trend_columns)
+    for seller in report.sellers { writer.write_row(cells(seller) + trend_cells(seller)) }
+  } else {
+    writer.write_row(columns)
+    for seller in report.sellers { writer.write_row(cells(seller)) }
+  }
 
   // Without the byte-order mark, Excel garbles Turkish letters.
   "\u{feff}{writer.take_text()}"
@@ -27,11 +40,29 @@ fn cells(seller: Seller) -> List<Text> {
     "{standing.orders}",
     "{standing.returns}",
     decimal(standing.expected, 2),
-    standing.ratio().map(ratio => decimal(ratio, 2)) else "",
+    ratio_cell(standing),
     "{standing.limits.low}",
     "{standing.limits.high}",
     "{seller.open_orders}",
   ]
+}
+
+fn trend_cells(seller: Seller) -> List<Text> {
+  earlier = seller.earlier
+  trend = seller.trend
+  [
+    earlier.verdict.words,
+    "{earlier.orders}",
+    "{earlier.returns}",
+    ratio_cell(earlier),
+    trend.steady.map(steady => "{steady.low}") else "",
+    trend.steady.map(steady => "{steady.high}") else "",
+    trend.direction.words,
+  ]
+}
+
+fn ratio_cell(standing: Standing) -> Text {
+  standing.ratio().map(ratio => decimal(ratio, 2)) else ""
 }
 
 pub fn headline(report: Report) -> Text {
@@ -47,6 +78,24 @@ pub fn coverage(report: Report) -> Text {
   "{counted(settled, "settled order")}{start} as of {window.as_of}, leaving out {open.with_commas()}"
     + " still within the {window.days}-day return window"
 }
+
+pub fn trend_counts(report: Report) -> Text {
+  orders = report.sellers.sum(seller => seller.earlier.orders)
+  counts = Direction.all.map(direction => {
+    count = report.sellers.count(seller => seller.trend.direction == direction)
+    "{count.with_commas()} {direction.words}"
+  })
+
+  "Compared with {counted(orders, "earlier order")}: {counts.join(", ")}"
+}
+
+pub fn trend_of(seller: Seller) -> Text {
+  words = seller.trend.direction.words
+  steady = seller.trend.steady else return words
+  "{words} ({counted(seller.standing.returns, "return")}, steady range {range(steady)})"
+}
+
+pub fn range(limits: Limits) -> Text { "{limits.low.with_commas()} to {limits.high.with_commas()}" }
 
 pub fn counted(count: Int, noun: Str) -> Text {
   "{count.with_commas()} {noun}{if count == 1 { "" } else { "s" }}"
@@ -89,7 +138,20 @@ pub fn to_lines(report: Report) -> List<Text> {
     )
   }
 
+  if report.terms.has_periods() { lines += trend_lines(report) }
   lines.map(line => printf.replace_control_chars(line))
+}
+
+fn trend_lines(report: Report) -> List<Text> {
+  var lines: List<Text> = ["{trend_counts(report)}."]
+  for seller in report.sellers {
+    (before, now) = (seller.earlier.verdict, seller.standing.verdict)
+    if before == :flagged or now == :flagged {
+      lines.push("  {seller.label()}: {before.words} before, {now.words} now; {trend_of(seller)}")
+    }
+  }
+
+  lines
 }
 
 fn lone_categories(report: Report) -> List<Text> {
