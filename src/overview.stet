@@ -13,6 +13,7 @@ const most_named = 20
 pub fn draw(report: Report) -> Text {
   flagged = report.flagged()
   named = flagged.first_items(most_named)
+  has_periods = report.terms.has_periods()
   var notes: List<Text> = [
     "Expected returns are a seller's orders in each category at that category's rate across the marketplace.",
     "Luck alone takes a seller past their upper limit less than 1 time in {report.terms.odds.with_commas()}."
@@ -40,7 +41,8 @@ pub fn draw(report: Report) -> Text {
       KeyEntry { symbol: page.band_symbol("band"), meaning: "Usual for any mix" },
       KeyEntry { symbol: page.band_symbol("wide"), meaning: "Depends on the mix" },
     ],
-    table: table_of(named),
+    remarks: if has_periods { ["{summary.trend_counts(report)}."] } else { [] },
+    table: table_of(named, has_periods),
     notes,
   }.svg()
 }
@@ -97,15 +99,17 @@ fn badges(axes: Axes, named: [Seller]) -> Html {
   "{leaders}{numbers}"
 }
 
-fn table_of(named: [Seller]) -> List<List<Text>> {
+fn table_of(named: [Seller], has_periods: Bool) -> List<List<Text>> {
   if named.is_empty() { return [] }
   var table: List<List<Text>> = [
     ["Flagged seller", "Orders", "Expected", "Own limit", "Returns", "÷ expected"],
   ]
   for index, seller in named {
     standing = seller.standing
+    var label: Text = unicode.truncate("{index + 1}. {seller.label()}", 44)
+    if has_periods { label += "\nTrend: {summary.trend_of(seller)}" }
     table.push([
-      unicode.truncate("{index + 1}. {seller.label()}", 44),
+      label,
       standing.orders.with_commas(),
       summary.estimate(standing.expected),
       standing.limits.high.with_commas(),

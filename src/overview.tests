@@ -1,4 +1,4 @@
-import ./helpers { Sale, report_on, row, varied_rows }
+import ./helpers { Sale, report_across, report_on, row, varied_rows }
 import ./picture { Position, are_near, position_of }
 
 test "only flagged sellers are named, and a name can't add markup" {
@@ -109,5 +109,32 @@ test "the table has each flagged seller's own numbers" {
     ["2. three times", "100", "10.0", "20", "30", "3.00×"],
     ["3. just over", "100", "10.0", "20", "21", "2.10×"],
     ["4. limit above the plot", "10", "1.0", "5", "9", "9.00×"],
+  ]
+}
+
+test "with two periods, it gives the date, the four counts and each named seller's trend" {
+  svg = draw(
+    report_across(
+      [
+        row("slipped", "toys", 200, 20),
+        row("recovered", "toys", 200, 90),
+        row("rest", "toys", 9000, 900),
+      ],
+      [
+        row("slipped", "toys", 200, 80),
+        row("recovered", "toys", 200, 20),
+        row("new", "toys", 100, 40),
+        row("rest", "toys", 9000, 900),
+      ],
+    )
+  )
+
+  expect svg.contains("9,500 settled orders since 2026-11-01, as of 2026-12-31")
+  expect picture.remarks(svg) == [
+    "Compared with 9,400 earlier orders: 1 better, 1 worse, 1 no clear change, 1 not comparable.",
+  ]
+  expect picture.table(svg).map(cells => cells[..2].join(" / ")) == [
+    "1. slipped / Trend: worse (80 returns, steady range 37 to 63)",
+    "2. new / Trend: not comparable",
   ]
 }

@@ -1,11 +1,11 @@
-// What goes around a plot: the heading, the key, a table and the small print.
+// What goes around a plot: the heading, the key, any remarks, a table and the small print.
 import markup
 import unicode
 import unicode/wrapping
 
 const style: Html = embed "style.html"
 
-const table_top = 690
+const below_key = 690
 const row_height = 24
 const line_height = 18
 
@@ -21,6 +21,7 @@ pub data Page {
   subtitle: Text,
   plot: Html,
   key: List<KeyEntry>,
+  remarks: List<Text> = [],  // Each has a line to itself.
   // The first row is the header, and all columns but the first are numbers. The first is a label,
   // which may have several lines.
   table: List<List<Text>>,
@@ -28,7 +29,8 @@ pub data Page {
 }
 
 pub fn Page.svg(self) -> Text {
-  (table, table_bottom) = draw_table(@table)
+  (remarks, table_top) = draw_remarks(@remarks)
+  (table, table_bottom) = draw_table(@table, table_top)
   notes_top = table_bottom + 12
   height = notes_top + @notes.size * 18 + 16
   var notes = List<Html>()
@@ -44,7 +46,7 @@ pub fn Page.svg(self) -> Text {
     <text class='title' x='30' y='52'>{unicode.truncate(@title, 60)}</text>
     <text class='lead' x='30' y='82'>{@lead}</text>
     <text class='note' x='30' y='106'>{@subtitle}</text>
-    {@plot}{draw_key(@key)}{table}{notes}</svg>
+    {@plot}{draw_key(@key)}{remarks}{table}{notes}</svg>
 
     """
   svg.xml()
@@ -63,9 +65,20 @@ fn draw_key(key: [KeyEntry]) -> List<Html> {
   entries
 }
 
+// Also returns the y at which the table begins.
+fn draw_remarks(remarks: [Text]) -> (List<Html>, Int) {
+  var lines = List<Html>(), y = below_key
+  for remark in remarks {
+    lines.push("<text class='remark' x='30' y='{y}'>{remark}</text>\n")
+    y += row_height
+  }
+
+  (lines, if remarks.is_empty() { y } else { y + line_height })
+}
+
 // Also returns the y at which another row would go.
-fn draw_table(table: [List<Text>]) -> (List<Html>, Int) {
-  var parts = List<Html>(), y = table_top
+fn draw_table(table: [List<Text>], top: Int) -> (List<Html>, Int) {
+  var parts = List<Html>(), y = top
   for index, row in table {
     lines = row[0].split('\n').list()
     last_y = y + (lines.size - 1) * line_height

@@ -90,6 +90,8 @@ pub fn funnel_top(svg: Str, class: Str, x: F64) -> F64 {
   left.y + (right.y - left.y) * (x - left.x) / (right.x - left.x)
 }
 
+pub fn remarks(svg: Str) -> List<Text> { tags(svg, "remark").map(tag => words(tag)) }
+
 // The markup of each row of the table under the plot, without its header.
 pub fn table_rows(svg: Str) -> List<Text> {
   rows = svg.split_text("<line class='grid' x1='30'")
