@@ -530,6 +530,45 @@ test "the lines on trends have commas and singulars" {
   ]
 }
 
+// The earlier sales all settle, on the last day of October.
+fn file_across(earlier: [Sale], recent: [Sale], id_of: fn(Shop) -> Text) -> Text {
+  before = file_of(earlier.map(sale => Sale { ..sale, is_open: false }), id_of)
+  before.replace("2026-12-16", "2026-10-31") + file_of(recent, id_of).trim_prefix("{header}\n")
+}
+
+// Before `first_sales`, these give one seller each trend.
+const first_earlier_sales: List<Sale> = [
+  Sale { seller: :ada, category: :toys, kept: 30, returned: 70, is_open: false },
+  Sale { seller: :bora, category: :toys, kept: 90, returned: 10, is_open: false },
+  Sale { seller: :cem, category: :toys, kept: 90, returned: 10, is_open: false },
+  Sale { seller: :deniz, category: :toys, kept: 0, returned: 20, is_open: false },
+]
+
+test "a seller's copy, the overview, the table and the printout give one trend" (
+  earlier: List<Sale>,
+  recent: List<Sale>,
+) with scenarios {
+  with_tool(() => {
+    file = file_across(first_earlier_sales + earlier, first_sales + recent, shop => ids[Int(shop)])
+    write_file("orders.csv", file)
+    ran = run_command(since_command)
+    expect ran.exit_code == 0
+    table = csv.rows(saved("report/sellers.csv"), ',')
+    named = picture.table(saved("report/overview.svg"))
+    for index, id in ids {
+      cells = table.first_where(one => one[0] == id) else panic("every seller is in the table")
+      (now, before, trend) = (cells[2], cells[10], cells[16])
+      svg = saved("report/private/{copies[index]}")
+      expect ids.filter(one => svg.contains(one)) == [id]
+      expect svg.contains(" {before}. You had") and svg.contains("Your trend: {trend}.")
+      expect ran.stdout.contains("Shop {id}: {before} before, {now} now; {trend}")
+        == (before == "flagged" or now == "flagged")
+      expect named.any(one => one[0].contains(id) and one[1].starts_with("Trend: {trend}"))
+        == (now == "flagged")
+    }
+  })
+}
+
 test "with no recent orders, --since is named and nothing is saved" with scenarios {
   earlier = each("S-1,Ada,Kitap,2026-10-31,100,30\nS-2,Bora,Kitap,2026-10-31,900,20\n", "")
   with_tool(() => {

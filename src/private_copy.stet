@@ -2,6 +2,7 @@
 part proofs/private_copy
 
 import markup
+import time
 import ./ledger { Ledger }
 import ./luck { Odds }
 import ./page { KeyEntry, Page }
@@ -42,32 +43,70 @@ pub fn draw(seller: Seller, terms: Terms, crowd: Crowd) -> Text {
     }
   }
 
+  if seller.trend.steady is not none {
+    notes.push(
+      "Your steady range is the returns that luck could give you if your own rates hadn't changed, or had only moved with the season."
+    )
+  }
+
+  start = if window.since is some(since) { " for orders since {since}," } else { "" }
   Page {
     title: seller.label(),
-    lead: finding(standing),
-    subtitle: "Your private copy, as of {window.as_of}. It leaves out"
+    lead: finding(standing, terms),
+    subtitle: "Your private copy,{start} as of {window.as_of}. It leaves out"
       + " {counted(seller.open_orders, "order")} of yours still within the {window.days}-day return window.",
     plot: draw_plot(standing, band, crowd),
     key,
+    remarks: if window.since is some(since) { progress(seller, since) } else { [] },
     table: table_of(standing),
     notes,
   }.svg()
 }
 
-fn finding(standing: Standing) -> Text {
+fn finding(standing: Standing, terms: Terms) -> Text {
+  recent = if terms.has_periods() { "recent " } else { "" }
   had = "You had {counted(standing.returns, "return")}"
   limit = "your limit of {standing.limits.high.with_commas()}"
   expected = "We expected {estimate(standing.expected)}."
   match standing.verdict {
     :flagged => "Flagged for coaching. {had}, over {limit}. {expected}"
-    :too_early => "Not flagged. You have no orders whose return window has closed, so it's too early to compare."
-    :not_compared =>
-      "Not flagged, and not compared. No other seller has settled orders in any of your categories."
+    :too_early => "Not flagged. You have no {recent}orders whose return window has closed, so it's too early to compare."
+    :not_compared => "Not flagged, and not compared. No other seller has {recent}settled orders in any of your categories."
     :below_limits => "Not flagged. {had}, which is unusually few. {expected}"
     :within_limits if standing.point() is none =>
-      "Not flagged. Nobody had a return in your categories, so there's nothing to compare."
+      "Not flagged. Nobody had a {recent}return in your categories, so there's nothing to compare."
     :within_limits => "Not flagged. {had}, within {limit}. {expected}"
   }
+}
+
+fn progress(seller: Seller, since: time.Date) -> List<Text> {
+  var sentences: List<Text> = [earlier_finding(seller.earlier, since), trend_finding(seller)]
+  if is_cleared_without_improving(seller) {
+    sentences.push("You are no longer flagged, but no improvement has been shown yet.")
+  }
+
+  sentences
+}
+
+fn is_cleared_without_improving(seller: Seller) -> Bool {
+  seller.earlier.verdict == :flagged
+    and seller.standing.verdict != :flagged
+    and seller.trend.direction != :better
+}
+
+fn earlier_finding(earlier: Standing, since: time.Date) -> Text {
+  verb = if earlier.verdict == :too_early { "had" } else { "were" }
+  "Before {since}, you {verb} {earlier.verdict.words}."
+    + " You had {counted(earlier.returns, "return")} then, and we expected {estimate(earlier.expected)}."
+}
+
+fn trend_finding(seller: Seller) -> Text {
+  trend = "Your trend: {seller.trend.direction.words}."
+  steady = seller.trend.steady
+    else return "{trend} In no category did both you and another seller have settled orders in each period."
+
+  "{trend} You had {counted(seller.standing.returns, "recent return")},"
+    + " and your steady range is {summary.range(steady)}."
 }
 
 // A funnel is only a guide, so it's left out if the seller's dot would contradict their verdict.

@@ -1,4 +1,4 @@
-import ./helpers { Sale, find, report_on, row, varied_rows }
+import ./helpers { Sale, find, report_across, report_on, row, varied_rows }
 import ./ledger { Row }
 import ./picture { Position, are_near, position_of }
 import ./standings { Report }
@@ -298,4 +298,50 @@ test "the axis holds the least and the most expected returns that there can be" 
     row("a", "toys", 1, 0),
     row("b", "toys", 999_999_999_999, returns),
   ]))
+}
+
+// The copy of a seller who had these rows in each period, beside a large and steady seller of toys.
+fn copy_across(earlier: [Row], recent: [Row]) -> Text {
+  rest = row("rest", "toys", 99_000, 9900)
+  report = report_across(earlier + [rest], recent + [rest])
+  draw(find(report, "own"), report.terms, Crowd(report.points()))
+}
+
+fn toys(orders: Int, returns: Int) -> List<Row> { [row("own", "toys", orders, returns)] }
+
+test "with two periods, a copy gives the date, the earlier verdict and the trend" {
+  svg = copy_across(toys(1000, 200), toys(1000, 100))
+  expect svg.contains("Your private copy, for orders since 2026-11-01, as of 2026-12-31.")
+  expect picture.remarks(svg) == [
+    "Before 2026-11-01, you were flagged. You had 200 returns then, and we expected 101.0.",
+    "Your trend: better. You had 100 recent returns, and your steady range is 125 to 175.",
+  ]
+  expect picture.table(svg)[0] == ["toys", "1,000", "10.0%", "100.0", "100"]
+}
+
+test "a new seller is told why they have no trend" {
+  expect picture.remarks(copy_across([], toys(10, 1))) == [
+    "Before 2026-11-01, you had no settled orders. You had 0 returns then, and we expected 0.00.",
+    "Your trend: not comparable. In no category did both you and another seller have settled orders in each period.",
+  ]
+}
+
+test "a copy doesn't deny the earlier orders when there's nothing recent to compare" {
+  expect copy_across(toys(10, 1), []).contains("You have no recent orders whose")
+  expect copy_across(toys(10, 1), [row("own", "pianos", 5, 1)])
+    .contains("No other seller has recent settled orders")
+  expect copy_across(toys(10, 1), [row("own", "bread", 5, 0), row("baker", "bread", 5, 0)])
+    .contains("Nobody had a recent return")
+}
+
+test "only a seller who lost their flag without getting better is told that they haven't improved" {
+  words = "no improvement has been shown yet"
+  flagged = toys(1000, 200)
+  for recent in [toys(10, 2), [], [row("own", "pianos", 5, 0)]] {
+    expect copy_across(flagged, recent).contains(words)
+  }
+
+  expect not copy_across(flagged, toys(1000, 100)).contains(words)
+  expect not copy_across(flagged, flagged).contains(words)
+  expect not copy_across(toys(10, 2), toys(10, 2)).contains(words)
 }
