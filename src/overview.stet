@@ -1,7 +1,7 @@
 // The picture of all the sellers, for the marketplace's own staff. It names those who are flagged.
 import markup
 import unicode
-import ./labels { Spot }
+import ./labels
 import ./page { KeyEntry, Page }
 import ./plot { Axes, Point, px }
 import ./standings { Report, Seller, Verdict }
@@ -48,7 +48,7 @@ pub fn draw(report: Report) -> Text {
 }
 
 fn draw_plot(report: Report, named: [Seller]) -> Html {
-  axes = Axes(report.points())
+  axes = Axes(report.points(:recent))
 
   // Each mix has a funnel of its own, so this draws the widest and the narrowest.
   rates = report.sellers.filter_map(seller => seller.standing.mix_rate())
@@ -82,9 +82,7 @@ fn flagged_point(seller: Seller) -> Point {
 
 // Numbers the named sellers' dots as the table does.
 fn badges(axes: Axes, named: [Seller]) -> Html {
-  dots = named
-    .map(flagged_point)
-    .map(point => Spot { x: px(axes.x(point.expected)), y: px(plot.y(point.ratio)) })
+  dots = named.map(flagged_point).map(point => axes.dot(point))
   var leaders: Html = "", numbers: Html = ""
   for index, spot in labels.place(dots) {
     (dot, x, y) = (dots[index], px(spot.x), px(spot.y))

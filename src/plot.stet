@@ -70,6 +70,10 @@ fn y_in_plot(ratio: F64) -> F64 { bottom - (bottom - top) * ratio / top_ratio }
 
 pub fn px(position: F64) -> F64 { position.round_to(1) }
 
+pub fn Axes.dot(self, point: Point) -> Spot {
+  Spot { x: px(@x(point.expected)), y: px(y(point.ratio)) }
+}
+
 // The limits at one volume, as ratios.
 data Section { expected: F64, low: F64, high: F64 }
 

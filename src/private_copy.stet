@@ -3,6 +3,7 @@ part proofs/private_copy
 
 import markup
 import time
+import ./labels { Spot }
 import ./ledger { Ledger }
 import ./luck { Odds }
 import ./page { KeyEntry, Page }
@@ -13,11 +14,17 @@ import ./summary { counted, decimal, estimate }
 // Dots are snapped to a grid this coarse, so that a rival's exact counts can't be read from them.
 const crowd_grid = 4
 
+// How many pixels from its dot the longest label ends.
+const label_reach = 340.0
+
+const own_color = "#134f85"
+
 // Every seller as a nameless dot. It's the same in each copy, so it's drawn once.
 pub type Crowd { axes: Axes, dots: Html }
 
-pub fn Crowd.new(points: [Point]) -> Crowd {
-  axes = Axes(points).rounded()
+// The earlier points aren't drawn, but each copy needs room for its own.
+pub fn Crowd.new(points: [Point], earlier: [Point]) -> Crowd {
+  axes = Axes(points + earlier).rounded()
   Crowd { axes, dots: axes.dots(points, crowd_grid, "crowd") }
 }
 
@@ -43,6 +50,13 @@ pub fn draw(seller: Seller, terms: Terms, crowd: Crowd) -> Text {
     }
   }
 
+  earlier = earlier_point(seller.earlier, band, crowd.axes)
+  if window.since is some(since) and earlier is not none {
+    key.push(KeyEntry { symbol: earlier_symbol(), meaning: "You before {since}" })
+  } else if seller.earlier.point() is not none {
+    notes.insert(0, why_no_earlier_dot(seller.earlier))
+  }
+
   if seller.trend.steady is not none {
     notes.push(
       "Your steady range is the returns that luck could give you if your own rates hadn't changed, or had only moved with the season."
@@ -55,7 +69,7 @@ pub fn draw(seller: Seller, terms: Terms, crowd: Crowd) -> Text {
     lead: finding(standing, terms),
     subtitle: "Your private copy,{start} as of {window.as_of}. It leaves out"
       + " {counted(seller.open_orders, "order")} of yours still within the {window.days}-day return window.",
-    plot: draw_plot(standing, band, crowd),
+    plot: draw_plot(standing, earlier, band, crowd),
     key,
     remarks: if window.since is some(since) { progress(seller, since) } else { [] },
     table: table_of(standing),
@@ -112,23 +126,42 @@ fn trend_finding(seller: Seller) -> Text {
 // A funnel is only a guide, so it's left out if the seller's dot would contradict their verdict.
 fn band_for(standing: Standing, odds: Odds, axes: Axes) -> Funnel? {
   funnel = axes.funnel(try standing.mix_rate(), odds)
+  if agrees_with(funnel, standing, axes) { funnel } else { none }
+}
+
+// The band is for the seller's recent mix, so it's their earlier dot that gives way.
+fn earlier_point(earlier: Standing, band: Funnel?, axes: Axes) -> Point? {
+  if band is some(funnel) and not agrees_with(funnel, earlier, axes) { return none }
+  earlier.point()
+}
+
+fn agrees_with(funnel: Funnel, standing: Standing, axes: Axes) -> Bool {
   right_side: Side = if standing.verdict == :flagged { :above } else { :on_or_below }
-  if axes.side(try standing.point(), funnel) == right_side { funnel } else { none }
+  standing.point() is some(point) and axes.side(point, funnel) == right_side
 }
 
 fn why_no_band(standing: Standing) -> Text {
-  wrong_side = if standing.verdict == :flagged { "within" } else { "over" }
   "There's no band of usual results, since it's only a rough guide, and here it would suggest that"
-    + " you're {wrong_side} your limit."
+    + " you're {wrong_side(standing)} your limit."
 }
 
-fn draw_plot(standing: Standing, band: Funnel?, crowd: Crowd) -> Html {
+fn why_no_earlier_dot(earlier: Standing) -> Text {
+  "Your earlier dot is left out, since the band is only a rough guide, and would suggest that"
+    + " you were {wrong_side(earlier)} your limit then."
+}
+
+fn wrong_side(standing: Standing) -> Text {
+  if standing.verdict == :flagged { "within" } else { "over" }
+}
+
+fn draw_plot(standing: Standing, earlier: Point?, band: Funnel?, crowd: Crowd) -> Html {
   axes = crowd.axes
-  point = standing.point() else return "{axes.frame("")}{crowd.dots}"
+  before = earlier.map(one => axes.dot(one))
+  point = standing.point() else return "{axes.frame("")}{crowd.dots}{draw_earlier(before, none)}"
 
   funnel: Html = if band is some(one) { one.draw("band") } else { "" }
   bar = axes.limit_bar(point, standing.limits.high)
-  (x, y) = (px(axes.x(point.expected)), px(plot.y(point.ratio)))
+  now = axes.dot(point)
   var label = "You: {decimal(point.ratio, 2)}×"
 
   // The limit isn't drawn that high, so the dot would look as if it were over it.
@@ -137,12 +170,37 @@ fn draw_plot(standing: Standing, band: Funnel?, crowd: Crowd) -> Html {
   }
 
   // The label goes on the right, unless it would run off the page.
-  (anchor, offset) = if x < 740.0 { ("", 18) } else { ("end", -18) }
+  (anchor, offset) = if now.x < 740.0 { ("", 18) } else { ("end", -18) }
   """
-    {axes.frame(funnel)}{crowd.dots}{bar}<g transform='translate({x} {y})'>{own_symbol(standing)}
-    <text class='bold halo {anchor}' x='{offset}' y='5'>{label}</text></g>
+    {axes.frame(funnel)}{crowd.dots}{draw_earlier(before, now)}{bar}<g transform='translate({now.x} {now.y})'>{own_symbol(standing)}
+    <text class='bold halo {anchor}' x='{offset}' y='{label_baseline(now, offset, before)}'>{label}</text></g>
 
     """
+}
+
+// The label is level with its dot, unless it would hide the earlier one. Then it goes above that.
+fn label_baseline(now: Spot, offset: Int, earlier: Spot?) -> F64 {
+  level = 5.0
+  before = earlier else return level
+  (along, down) = ((before.x - now.x) * F64(offset.sign()), before.y - now.y)
+  if 0.0 < along < label_reach and down.abs() < 22.0 { px(down - 16.0) } else { level }
+}
+
+fn draw_earlier(earlier: Spot?, present: Spot?) -> Html {
+  before = earlier else return ""
+  link: Html = if present is some(now) {
+    "<path class='link' stroke='{own_color}' stroke-width='1.5' d='M{before.x} {before.y}L{now.x} {now.y}'/>\n"
+  } else {
+    ""
+  }
+
+  "{link}<g transform='translate({before.x} {before.y})'>{earlier_symbol()}</g>\n"
+}
+
+// It's larger than the present dot, so that it shows even from beneath it. Its style isn't in the
+// style sheet, which pictures of one period share.
+fn earlier_symbol() -> Html {
+  "<circle class='earlier' r='10' fill='#fff' stroke='{own_color}' stroke-width='2'/>"
 }
 
 fn own_symbol(standing: Standing) -> Html {

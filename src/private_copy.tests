@@ -1,11 +1,11 @@
-import ./helpers { Sale, find, report_across, report_on, row, varied_rows }
+import ./helpers { Sale, find, report_across, report_on, row, rows_of, varied_rows }
 import ./ledger { Row }
 import ./picture { Position, are_near, position_of }
 import ./standings { Report }
 
 fn copy_for(id: Str, rows: [Row]) -> Text {
   report = report_on(rows)
-  draw(find(report, id), report.terms, Crowd(report.points()))
+  draw(find(report, id), report.terms, Crowd(report.points(:recent), report.points(:earlier)))
 }
 
 test "a copy says how its seller did, and why" {
@@ -74,10 +74,18 @@ test "a seller of goods that seldom come back isn't told that none were expected
 
 // The large dots that have a label beside them, which the key's doesn't.
 fn own_dots(svg: Str) -> List<Position> {
-  svg.split_text("<g").filter(group => group.contains(">You: ")).map(group => {
-    shift = picture.numbers(group, "transform")
-    Position { x: shift[0], y: shift[1] }
-  })
+  svg.split_text("<g").filter(group => group.contains(">You: ")).map(origin_of)
+}
+
+fn hollow_dots(svg: Str) -> List<Position> {
+  svg.split_text("<g")
+    .filter(group => group.contains("class='earlier'") and not group.contains(">You before "))
+    .map(origin_of)
+}
+
+fn origin_of(group: Str) -> Position {
+  shift = picture.numbers(group, "transform")
+  Position { x: shift[0], y: shift[1] }
 }
 
 fn has_dot(standing: Standing) -> Bool {
@@ -85,12 +93,13 @@ fn has_dot(standing: Standing) -> Bool {
 }
 
 fn expect_all_in_place(report: Report) {
-  crowd = Crowd(report.points())
+  crowd = Crowd(report.points(:recent), report.points(:earlier))
   plotted = report.sellers.map(seller => seller.standing).filter(has_dot)
   for seller in report.sellers {
     svg = draw(seller, report.terms, crowd)
     expect_own_marks(svg, seller.standing)
     expect_band_agrees(svg, seller.standing)
+    expect_earlier_marks(svg, seller.earlier)
     if svg.contains("There&#39;s no band") {
       expect_band_would_mislead(svg, seller.standing, report.terms.odds, crowd.axes)
     }
@@ -99,7 +108,7 @@ fn expect_all_in_place(report: Report) {
     dots = picture.dots(svg, "crowd")
     expect are_near(dots, plotted.map(one => position_of(svg, one.returns, one.expected)), 2.2)
     expect dots.all(dot => dot.x.floor_mod(4.0) == 0.0 and dot.y.floor_mod(4.0) == 0.0)
-    expect_round_axis_around(svg, dots + own_dots(svg))
+    expect_round_axis_around(svg, dots + own_dots(svg) + hollow_dots(svg))
   }
 }
 
@@ -145,12 +154,13 @@ fn expect_band_agrees(svg: Str, standing: Standing) {
   expect svg.contains("Usual for a mix like yours") == has_band
   expect svg.contains("There&#39;s no band") == (has_dot(standing) and not has_band)
   if has_band {
-    dot = own_dots(svg)[0]
-
-    // The band is cut off at the top of the plot.
-    edge = max(picture.funnel_top(svg, "band", dot.x), position_of(svg, 3, 1.0).y)
-    expect (dot.y < edge - 1e-9) == (standing.verdict == :flagged)
+    expect is_above_band(svg, own_dots(svg)[0]) == (standing.verdict == :flagged)
   }
+}
+
+// The band is cut off at the top of the plot.
+fn is_above_band(svg: Str, dot: Position) -> Bool {
+  dot.y < max(picture.funnel_top(svg, "band", dot.x), position_of(svg, 3, 1.0).y) - 1e-9
 }
 
 fn expect_band_would_mislead(svg: Str, standing: Standing, odds: Odds, axes: Axes) {
@@ -164,6 +174,36 @@ fn expect_band_would_mislead(svg: Str, standing: Standing, odds: Odds, axes: Axe
       >= edge - 1e-9
   } else {
     expect dot.y < max(edge, top)
+  }
+}
+
+// An earlier dot is in place, with a key and a line to any present dot, or the copy says why not.
+fn expect_earlier_marks(svg: Str, earlier: Standing) {
+  (dots, links) = (hollow_dots(svg), picture.paths(svg, "link"))
+  is_left_out = svg.contains("Your earlier dot is left out")
+  expect dots.size == if has_dot(earlier) and not is_left_out { 1 } else { 0 }
+  expect svg.count(">You before 2026-11-01<") == dots.size
+  expect links.size == dots.size * own_dots(svg).size
+  if is_left_out { expect_dot_would_mislead(svg, earlier) }
+
+  dot = dots.first() else return
+  expect dot.is_near(position_of(svg, earlier.returns, earlier.expected))
+  for now in own_dots(svg) { expect links[0] == [dot.x, dot.y, now.x, now.y] }
+  if svg.contains("<polygon") {
+    expect is_above_band(svg, dot) == (earlier.verdict == :flagged)
+  }
+}
+
+// The dot's place is read from the axes, so the edge is looked at just to either side of it.
+fn expect_dot_would_mislead(svg: Str, earlier: Standing) {
+  dot = position_of(svg, earlier.returns, earlier.expected)
+  (top, bottom) = (position_of(svg, 3, 1.0).y, position_of(svg, 0, 1.0).y)
+  edges = [-0.2, 0.2].map(aside => picture.funnel_top(svg, "band", dot.x + aside))
+  if earlier.verdict == :flagged {
+    y = bottom + (top - bottom) * F64(earlier.returns) / earlier.expected / 3.0
+    expect edges.any(edge => px(y) >= edge - 1e-9)
+  } else {
+    expect edges.any(edge => px(dot.y) < max(edge, top))
   }
 }
 
@@ -186,13 +226,23 @@ test "so does each seller of any report" (sales: List<Sale>) {
 
 type Power = Int where 0 <= it <= 6
 
-test "however their sizes differ, and at any odds" (sales: List<(Sale, Power)>, odds: Odds) {
-  rows = sales.map(((sale, power)) => {
+fn scaled_rows(sales: [(Sale, Power)]) -> List<Row> {
+  sales.map(((sale, power)) => {
     (kept, returned) = (Int(sale.kept) * 10.pow(power), Int(sale.returned) * 10.pow(power))
     row(sale.seller.name, sale.category.name, kept + returned, returned)
   })
+}
 
-  expect_all_in_place(report_on(rows, odds))
+test "however their sizes differ, and at any odds" (sales: List<(Sale, Power)>, odds: Odds) {
+  expect_all_in_place(report_on(scaled_rows(sales), odds))
+}
+
+test "and with any earlier period" (
+  earlier: List<(Sale, Power)>,
+  recent: List<(Sale, Power)>,
+  odds: Odds,
+) {
+  expect_all_in_place(report_across(scaled_rows(earlier), scaled_rows(recent), odds))
 }
 
 test "and so does a seller who is on their limit, or one return past it" {
@@ -304,7 +354,7 @@ test "the axis holds the least and the most expected returns that there can be" 
 fn copy_across(earlier: [Row], recent: [Row]) -> Text {
   rest = row("rest", "toys", 99_000, 9900)
   report = report_across(earlier + [rest], recent + [rest])
-  draw(find(report, "own"), report.terms, Crowd(report.points()))
+  draw(find(report, "own"), report.terms, Crowd(report.points(:recent), report.points(:earlier)))
 }
 
 fn toys(orders: Int, returns: Int) -> List<Row> { [row("own", "toys", orders, returns)] }
@@ -344,4 +394,42 @@ test "only a seller who lost their flag without getting better is told that they
   expect not copy_across(flagged, toys(1000, 100)).contains(words)
   expect not copy_across(flagged, flagged).contains(words)
   expect not copy_across(toys(10, 2), toys(10, 2)).contains(words)
+}
+
+test "each kind of seller finds their earlier dot, whatever kind they've become" {
+  rows = varied_rows()
+  shift = each(0..rows.size)
+  earlier = List.filled_by(rows.size, index => {
+    Row { ..rows[index], seller_id: rows[(index + shift) % rows.size].seller_id }
+  })
+
+  expect_all_in_place(report_across(earlier, rows))
+}
+
+test "an earlier flag isn't drawn inside the band" {
+  svg = copy_across(
+    [row("own", "gowns", 9000, 2700), row("rival", "gowns", 300, 30)],
+    toys(100, 10),
+  )
+  expect svg.contains("<polygon") and hollow_dots(svg).is_empty()
+  expect svg.contains("would suggest that you were within your limit then.")
+}
+
+test "the label doesn't hide an earlier dot that's beside the present one" {
+  svg = copy_across(toys(200, each(19, 20, 21)), toys(100, 10))
+  baseline = own_dots(svg)[0].y + picture.numbers(picture.tags(svg, "bold halo ")[0], "y")[0]
+  expect baseline <= hollow_dots(svg)[0].y - 15.0
+}
+
+test "a copy is the same to the byte, whatever the others of either period are called" (
+  earlier: List<Sale>,
+  recent: List<Sale>,
+) {
+  (before, now) = (rows_of(earlier), rows_of(recent))
+  expect copy_across(toys(50, 20) + before, toys(50, 5) + now)
+    == copy_across(toys(50, 20) + before.map(as_rival), toys(50, 5) + now.map(as_rival))
+}
+
+fn as_rival(one: Row) -> Row {
+  Row { ..one, seller_id: "{255 - one.seller_id[0]}", seller_name: "Rival" }
 }

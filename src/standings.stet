@@ -147,7 +147,9 @@ fn Report.new(terms: Terms, take sellers: List<Seller>) -> Report {
   Report { terms, sellers }
 }
 
-pub fn Report.points(self) -> List<Point> { @sellers.filter_map(seller => seller.standing.point()) }
+pub fn Report.points(self, period: Period) -> List<Point> {
+  @sellers.filter_map(seller => seller.standing_in(period).point())
+}
 
 pub fn Report.count(self, wanted: Verdict) -> Int {
   @sellers.count(seller => seller.standing.verdict == wanted)

@@ -14,26 +14,37 @@ pub proof fn others_are_nameless(a: Ledger, b: Ledger, odds: Odds, own_id: Text)
   }
 
   require compare(a, odds) returns _, compare(b, odds) returns _
-  require Crowd(first.points()) returns _, Crowd(second.points()) returns _
+  require Crowd(first.points(:recent), first.points(:earlier)) returns _,
+    Crowd(second.points(:recent), second.points(:earlier)) returns _
 
   claim every x in first.sellers {
     every y in second.sellers {
       if x.id == own_id and y.id == own_id {
-        draw(x, first.terms, Crowd(first.points())) == draw(y, second.terms, Crowd(second.points()))
+        draw(x, first.terms, Crowd(first.points(:recent), first.points(:earlier)))
+          == draw(y, second.terms, Crowd(second.points(:recent), second.points(:earlier)))
       }
     }
   }
 
-  standings.renaming_keeps_points(a, b, odds)
-  standings.renaming_keeps_points(b, a, odds)
-  same_crowd(first.points(), second.points())
+  standings.renaming_keeps_points(a, b, odds, :recent)
+  standings.renaming_keeps_points(b, a, odds, :recent)
+  standings.renaming_keeps_points(a, b, odds, :earlier)
+  standings.renaming_keeps_points(b, a, odds, :earlier)
+  same_crowd(
+    first.points(:recent),
+    first.points(:earlier),
+    second.points(:recent),
+    second.points(:earlier),
+  )
   standings.renaming_keeps_seller(a, b, odds, own_id)
 }
 
-proof fn same_crowd(a: [Point], b: [Point]) {
-  require plot.are_among(a, b), plot.are_among(b, a), Crowd(a) returns _, Crowd(b) returns _
-  claim identical(Crowd(a), Crowd(b))
+proof fn same_crowd(a: [Point], a_earlier: [Point], b: [Point], b_earlier: [Point]) {
+  require plot.are_among(a, b), plot.are_among(b, a)
+  require plot.are_among(a_earlier, b_earlier), plot.are_among(b_earlier, a_earlier)
+  require Crowd(a, a_earlier) returns _, Crowd(b, b_earlier) returns _
+  claim identical(Crowd(a, a_earlier), Crowd(b, b_earlier))
 
-  plot.same_axes(a, b)  // So they round to the same ends.
-  plot.same_dots(Axes(a).rounded(), a, b, crowd_grid, "crowd")
+  plot.same_axes(a + a_earlier, b + b_earlier)  // So they round to the same ends.
+  plot.same_dots(Axes(a + a_earlier).rounded(), a, b, crowd_grid, "crowd")
 }

@@ -15,32 +15,32 @@ pub spec fn is_renaming(a: [Row], b: [Row]) -> Bool {
     }
 }
 
-pub proof fn renaming_keeps_points(a: Ledger, b: Ledger, odds: Odds) {
+pub proof fn renaming_keeps_points(a: Ledger, b: Ledger, odds: Odds, period: Period) {
   spec first = compare(a, odds)
   spec second = compare(b, odds)
 
   require a.window == b.window, is_renaming(a.rows, b.rows)
   require compare(a, odds) returns _, compare(b, odds) returns _
 
-  claim plot.are_among(first.points(), second.points())
+  claim plot.are_among(first.points(period), second.points(period))
 
   prove every x in first.sellers {
-    any y in second.sellers { identical(x.standing, y.standing) }
+    any y in second.sellers { identical(x.standing_in(period), y.standing_in(period)) }
   } by {
     if a.rows.find_where(row => row.seller_id == x.id) is some(index) {
-      renaming_keeps_standing(a, b, odds, index, :recent)
+      renaming_keeps_standing(a, b, odds, index, period)
     }
   }
 
-  same_points(first, second)
+  same_points(first, second, period)
 }
 
-proof fn same_points(a: Report, b: Report) {
+proof fn same_points(a: Report, b: Report, period: Period) {
   require every x in a.sellers {
-    any y in b.sellers { identical(x.standing, y.standing) }
+    any y in b.sellers { identical(x.standing_in(period), y.standing_in(period)) }
   }
 
-  claim plot.are_among(a.points(), b.points())
+  claim plot.are_among(a.points(period), b.points(period))
 }
 
 // A seller whose own rows aren't renamed is just as they were.
