@@ -28,6 +28,10 @@ pub fn Axes.new(points: [Point]) -> Axes {
   Axes { low: low / 1.3, high: high * 1.5 }
 }
 
+pub fn Axes.union(self, other: Axes) -> Axes {
+  Axes { low: min(@low, other.low), high: max(@high, other.high) }
+}
+
 // 1, 2 and 5 times each power of ten, to beyond any end that a trillion orders could give an axis.
 const round_numbers: List<F64> =
   List.filled_by(27 * 3, index => F64.from_decimal([1, 2, 5][index % 3], index / 3 - 13))

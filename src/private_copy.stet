@@ -24,7 +24,7 @@ pub type Crowd { axes: Axes, dots: Html }
 
 // The earlier points aren't drawn, but each copy needs room for its own.
 pub fn Crowd.new(points: [Point], earlier: [Point]) -> Crowd {
-  axes = Axes(points + earlier).rounded()
+  axes = Axes(points).union(Axes(earlier)).rounded()
   Crowd { axes, dots: axes.dots(points, crowd_grid, "crowd") }
 }
 

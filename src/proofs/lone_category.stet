@@ -36,33 +36,22 @@ pub proof fn lone_category_changes_no_flag(
       }
     }
   } by {
-    same_totals_elsewhere(a.rows, b.rows, a.window.span(period), lone, x.id)
-    only_seller_is_lone(
-      x.standing_in(period).lines,
-      x.id,
-      a.rows,
-      a.window.span(period),
-      lone,
-      owner,
-    )
-    only_seller_is_lone(
-      y.standing_in(period).lines,
-      y.id,
-      b.rows,
-      b.window.span(period),
-      lone,
-      owner,
-    )
-    same_shared_lines(
-      x.standing_in(period).lines,
-      a.rows,
-      y.standing_in(period).lines,
-      b.rows,
-      x.id,
-      a.window.span(period),
-      lone,
-    )
+    spec span = a.window.span(period)
+    spec first = x.standing_in(period)
+    spec second = y.standing_in(period)
+    same_totals_elsewhere(a.rows, b.rows, span, lone, x.id)
+    only_seller_is_lone(first.lines, x.id, a.rows, span, lone, owner)
+    only_seller_is_lone(second.lines, y.id, b.rows, span, lone, owner)
+    same_shared_lines(first.lines, a.rows, second.lines, b.rows, x.id, span, lone)
+    same_flag(first, second, odds)
   }
+}
+
+proof fn same_flag(x: Standing, y: Standing, odds: Odds) {
+  require x.lines.all(line => line.own.orders > 0), y.lines.all(line => line.own.orders > 0)
+  require x.is_judged_on(shared_lines(x.lines), odds), y.is_judged_on(shared_lines(y.lines), odds)
+  require identical(shared_lines(x.lines), shared_lines(y.lines))
+  claim (x.verdict == :flagged) == (y.verdict == :flagged)
 }
 
 // A seller isn't compared exactly when they have settled orders, and nobody else has any in those

@@ -45,6 +45,7 @@ proof fn same_crowd(a: [Point], a_earlier: [Point], b: [Point], b_earlier: [Poin
   require Crowd(a, a_earlier) returns _, Crowd(b, b_earlier) returns _
   claim identical(Crowd(a, a_earlier), Crowd(b, b_earlier))
 
-  plot.same_axes(a + a_earlier, b + b_earlier)  // So they round to the same ends.
-  plot.same_dots(Axes(a + a_earlier).rounded(), a, b, crowd_grid, "crowd")
+  plot.same_axes(a, b)
+  plot.same_axes(a_earlier, b_earlier)  // So they round to the same ends.
+  plot.same_dots(Axes(a).union(Axes(a_earlier)).rounded(), a, b, crowd_grid, "crowd")
 }

@@ -23,8 +23,8 @@ spec fn settled_rows(ledger: Ledger) -> [Row] {
   ledger.rows.filter(row => row.is_settled(ledger.window))
 }
 
-// Two ledgers with the same settled rows give a seller the same counts, rates, limits and verdicts,
-// whatever open rows each has, and whatever order the rows are in.
+// Two ledgers with the same settled rows give a seller the same counts, rates, limits, verdicts and
+// trend, whatever open rows each has, and whatever order the rows are in.
 pub proof fn only_settled_rows_matter(a: Ledger, b: Ledger, odds: Odds) {
   require a.window == b.window, is_permutation(settled_rows(a), settled_rows(b))
   require compare(a, odds) returns _, compare(b, odds) returns _
@@ -32,7 +32,7 @@ pub proof fn only_settled_rows_matter(a: Ledger, b: Ledger, odds: Odds) {
   claim every x in compare(a, odds).sellers {
     every y in compare(b, odds).sellers {
       if x.id == y.id {
-        identical(x.standing, y.standing) and identical(x.earlier, y.earlier)
+        identical(x.standing, y.standing) and identical(x.earlier, y.earlier) and x.trend == y.trend
       }
     }
   } by {
