@@ -14,12 +14,12 @@ from collections import defaultdict
 from xml.etree import ElementTree
 
 
-def run(rows, folder):
+def run(rows, folder, *options):
     with open("orders.csv", "w", newline="", encoding="utf-8") as file:
         writer = csv.writer(file)
         writer.writerow(["seller_id", "seller_name", "category", "date", "orders", "returns"])
         writer.writerows(rows)
-    command = [os.environ["PROGRAM"], "orders.csv", "--as-of", "2026-12-31", "--out", folder]
+    command = [os.environ["PROGRAM"], "orders.csv", "--as-of", "2026-12-31", "--out", folder, *options]
     subprocess.run(command, check=True, stdout=subprocess.DEVNULL)
     ElementTree.parse(f"{folder}/overview.svg")
     with open(f"{folder}/sellers.csv", encoding="utf-8-sig") as file:
@@ -35,11 +35,23 @@ def dealt(n, returns, orders):
     return counts[0], [math.exp(ways(n, k) + ways(orders - n, returns - k) - ways(orders, returns)) for k in counts]
 
 
-def limits(batches):
+def dealt_given_total(total, earlier, recent):
+    """The same for recent returns, among the deals of both periods that give this total."""
+    def log_ways(count, n, returns, orders):
+        cells = [count, n - count, returns - count, orders - n - returns + count]
+        return -sum(math.lgamma(cell + 1) for cell in cells) if min(cells) >= 0 else -math.inf
+
+    logs = [log_ways(k, *recent) + log_ways(total - k, *earlier) for k in range(total + 1)]
+    top = max(logs)
+    weights = {k: math.exp(log - top) for k, log in enumerate(logs) if log > top - 40}
+    whole = sum(weights.values())
+    return min(weights), [weight / whole for weight in weights.values()]
+
+
+def limits(deals):
     """Multiplies the categories' chances out, and walks in from each end."""
     first, chances = 0, [1.0]
-    for batch in batches:
-        start, more = dealt(*batch)
+    for start, more in deals:
         product = [0.0] * (len(chances) + len(more) - 1)
         for i, a in enumerate(chances):
             for j, b in enumerate(more):
@@ -56,6 +68,10 @@ def limits(batches):
     return first + rare(chances), first + len(chances) - 1 - rare(chances[::-1])
 
 
+def returns_around(mean, orders, rng):
+    return min(orders, max(0, round(rng.gauss(mean, math.sqrt(mean * 0.8)))))
+
+
 def check_marketplace(size):
     rng = random.Random(1)
     rates = {f"Kategori {i}": rng.uniform(0.02, 0.4) for i in range(40)}
@@ -65,8 +81,7 @@ def check_marketplace(size):
         volume, habit = math.exp(rng.uniform(0, 10)), rng.choice([1] * 30 + [0.6, 1.6])
         for category in rng.sample(sorted(rates), rng.randint(1, 4)):
             orders = 1 + int(volume * rng.random())
-            mean = orders * rates[category] * habit
-            returns = min(orders, max(0, round(rng.gauss(mean, math.sqrt(mean * 0.8)))))
+            returns = returns_around(orders * rates[category] * habit, orders, rng)
             rows.append([seller, name, category, "2026-12-16", orders, returns])
             rows.append([seller, name, category, "2026-12-17", 9, 9])
             mixes[seller].append((category, orders, returns))
@@ -88,7 +103,43 @@ def check_marketplace(size):
         assert ("Flagged for coaching" in svg) == (row["verdict"] == "flagged"), seller
         if number < 100:
             ElementTree.fromstring(svg)
-            assert (int(row["lower_limit"]), int(row["upper_limit"])) == limits(batches), row
+            assert (int(row["lower_limit"]), int(row["upper_limit"])) == limits(dealt(*batch) for batch in batches), row
+
+
+def check_trends(size):
+    rng = random.Random(2)
+    dates = ["2026-10-31", "2026-11-01"]
+    rates = {(i, date): (i + 1) / 100 * rng.uniform(0.8, 1.2) for i in range(40) for date in dates}
+    rows, mixes, totals = [], defaultdict(dict), defaultdict(lambda: [0, 0])
+    for number in range(size):
+        seller, volume = f"ID{number}Z", math.exp(rng.uniform(0, 10))
+        habits = {date: rng.choice([1] * 6 + [0.6, 1.6]) for date in dates}
+        for category in rng.sample(range(40), rng.randint(1, 4)):
+            for date in dates:
+                orders = 1 + int(volume * rng.random())
+                returns = returns_around(orders * rates[category, date] * habits[date], orders, rng)
+                rows.append([seller, "", category, date, orders, returns])
+                mixes[seller].setdefault(category, []).append((orders, returns))
+                totals[category, date][0] += returns
+                totals[category, date][1] += orders
+
+    table = run(rows, "trends", "--since", dates[1])
+    for number, (seller, mix) in enumerate(mixes.items()):
+        row = table[seller]
+        returns, low, high = int(row["returns"]), int(row["steady_low"]), int(row["steady_high"])
+        assert row["trend"] == ("better" if returns < low else "worse" if returns > high else "no clear change"), row
+        with open(f"trends/private/{seller}.svg", encoding="utf-8") as file:
+            svg = file.read()
+        assert set(re.findall(r"ID(\d+)", svg)) == {str(number)}, seller
+        assert f"Your trend: {row['trend']}." in svg and f"{low:,} to {high:,}." in svg, seller
+        if number < 100:
+            ElementTree.fromstring(svg)
+            alone = limits(dealt(now[0], then[1] + now[1], then[0] + now[0]) for then, now in mix.values())
+            with_season = limits(
+                dealt_given_total(then[1] + now[1], [then[0], *totals[i, dates[0]]], [now[0], *totals[i, dates[1]]])
+                for i, (then, now) in mix.items()
+            )
+            assert (low, high) == (min(alone[0], with_season[0]), max(alone[1], with_season[1])), row
 
 
 def check_a_trillion_orders():
@@ -118,6 +169,15 @@ def check_a_shop_in_many_categories():
         low, tail = low + 1, tail + ways
     assert (int(table["a"]["lower_limit"]), int(table["a"]["upper_limit"])) == (low, size - low)
 
+    # So is the period that each return falls in, by either way of dealing.
+    table = run([
+        [seller, "", category, date, 1, int(seller == returner)]
+        for category in range(size) for seller in "ab" for date, returner in [("2026-01-01", "a"), ("2026-02-01", "b")]
+    ], "many-trends", "--since", "2026-02-01")
+    for seller, trend in [("a", "better"), ("b", "worse")]:
+        row = table[seller]
+        assert (int(row["steady_low"]), int(row["steady_high"]), row["trend"]) == (low, size - low, trend)
+
 
 def check_a_huge_copy():
     """A copy of over 10 MB reaches the disk whole."""
@@ -127,7 +187,9 @@ def check_a_huge_copy():
     assert categories <= {element.text for element in ElementTree.parse("huge/private/wide.svg").iter()}
 
 
-check_marketplace(int(sys.argv[1]) if len(sys.argv) > 1 else 3000)
+sellers = int(sys.argv[1]) if len(sys.argv) > 1 else 3000
+check_marketplace(sellers)
+check_trends(sellers)
 check_a_trillion_orders()
 check_a_shop_in_many_categories()
 check_a_huge_copy()
