@@ -247,6 +247,11 @@ pub fn compare(ledger: Ledger, odds: Odds) -> Report {
 
     standing = Standing(lines_of(account.recent, recent_totals), odds)
     earlier = Standing(lines_of(account.earlier, earlier_totals), odds)
+
+    // The proof is much quicker if it takes one period at a time.
+    prove are_lines_of(standing.lines, id, ledger.rows, ledger.window.span(:recent))
+    prove are_lines_of(earlier.lines, id, ledger.rows, ledger.window.span(:earlier))
+
     trend = Trend(earlier, standing, odds)
     sellers.push(Seller {
       id,

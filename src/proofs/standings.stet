@@ -38,6 +38,8 @@ pub proof fn only_settled_rows_matter(a: Ledger, b: Ledger, odds: Odds) {
   } by {
     same_settled_rows(a, b, x.id, :recent)
     same_standing(a, x.id, b, x.id, odds, :recent)
+
+    // The same goes for the earlier period, and a trend comes from the two standings alone.
     same_settled_rows(a, b, x.id, :earlier)
     same_standing(a, x.id, b, x.id, odds, :earlier)
   }
