@@ -1,6 +1,5 @@
 // How many of one category's returns land on a seller's orders, when they're dealt at random among
 // all its orders. That's the hypergeometric distribution.
-import arrays
 import ./ledger { Counts }
 import ./search { first_where }
 
@@ -130,8 +129,9 @@ fn stride_ratio<n>(gained: [Int; n], lost: [Int; n], stride: Int) -> F64 {
 
 fn least(counts: [Int]) -> Int { counts.min() else panic("there are some counts") }
 
-fn shifted<n>(counts: [Int; n], steps: Int) -> [Int; n] {
-  arrays.map(counts, count => count + steps)
+fn shifted<n>(take counts: [Int; n], steps: Int) -> [Int; n] {
+  for edit count in counts { count += steps }
+  counts
 }
 
 fn product<n>(factors: [Int; n]) -> F64 {
