@@ -263,6 +263,9 @@ pub fn compare(ledger: Ledger, odds: Odds) -> Report {
     })
   }
 
+  // Without this, the search for why sorting loses nobody is a long one.
+  prove sellers.map(seller => seller.id) == ledger.accounts.keys()
+
   Report(terms, sellers)
 }
 
