@@ -1,8 +1,12 @@
 # Notes
 
 ## Open questions about the spec
-- **Can a band's lower edge contradict an earlier verdict?** Only the upper edge is taken to, as with
-  the present dot. So a seller who was `below limits` may see their hollow dot inside the band.
+- **Should the margin cover a category that nobody else sells?** The ticket takes it of all of a
+  seller's expected returns, but that would break rule 7. A seller with 90 returned books where 1 was
+  expected would lose their flag at 20%, just by also having 3,000 returned gowns that nobody else
+  sells. So rule 7 is kept: the margin is taken of the expected returns in categories with a rival, and
+  the other returns are added as they are. That seller's limit stays at 3,005, where the ticket's words
+  give 3,601. A seller who is `not compared` has no flag to lose, so their limit is as the ticket says.
 
 ## Rules that must always hold
 1. I'm flagged only if my whole number of returns is above the limit for my own volume and product
@@ -22,13 +26,21 @@
 10. Earlier orders never change my recent verdict, nor recent orders my earlier one. Orders that can
     still be returned change neither, nor my trend. A trend never changes a verdict.
 11. My copy gives the same trend as the staff see, and names no other seller of either period.
+12. A margin never gets me flagged: if I'm flagged with one, I'm also flagged with any smaller one, or
+    none.
+13. A margin never changes my trend.
 
 ## Other rules
 - The return window runs from each row's date, which should be the day of delivery. It's 14 days for
   every category, unless `--window` says otherwise.
-- The odds are 1 in 1,000, unless `--one-in` says otherwise. The limits allow for luck and product mix,
-  and for nothing else. So a very large seller can be flagged for being a few percent over, and a
-  category that's too broad (gowns with socks) is unfair to those who sell its riskier goods.
+- The odds are 1 in 1,000, unless `--one-in` says otherwise. The limits allow for luck, product mix and
+  any margin, and for nothing else. So with no margin a very large seller can be flagged for being a few
+  percent over. A category that's too broad (gowns with socks) is unfair to those who sell its riskier
+  goods.
+- `--margin` raises an upper limit, in either period, to the expected returns plus that percent. That's
+  worked out in exact fractions and rounded down once, and may be more than the seller's orders.
+- With a margin above 0, the headline gives it, every picture has a note on it, and a band's upper edge
+  is raised to it wherever it was lower.
 - A seller's own orders count in their category's rate.
 - A chance of exactly 1 in 1,000, or one that's too close for floats to call, doesn't flag a seller.
 - Identifiers and categories match if they're the same text, apart from spaces around them and how an
@@ -57,6 +69,7 @@
   copy has no band and says why. It keeps the seller's own limit. A dot in the "over 3×" strip, under
   a higher edge, gets no band either.
 - A copy leaves out the earlier dot by that same rule, and says why. A copy with no band always shows it.
+  Only the upper edge counts, so a seller who was `below limits` may see their hollow dot inside the band.
 - With `--since`, all copies share an axis that has room for every seller's earlier dot, though each
   shows only its own. The overview's plot and a copy's table of categories are of recent orders alone.
 - A seller who was flagged, and now has no settled orders or isn't compared, is also told that no
