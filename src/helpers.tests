@@ -2,6 +2,7 @@
 import time
 import ./ledger { Count, Counts, Ledger, Row, Window }
 import ./luck { Odds }
+import ./margins { Margin }
 import ./standings { Report, Seller }
 
 pub fn day(text: Str) -> time.Date { time.Date.read(text) else panic("not a date") }
@@ -28,16 +29,26 @@ pub fn row(
   }
 }
 
-pub fn report_on(rows: [Row], odds: Odds = 1000, window: Window = year_end()) -> Report {
+pub fn report_on(
+  rows: [Row],
+  odds: Odds = 1000,
+  window: Window = year_end(),
+  margin: Margin = 0,
+) -> Report {
   var ledger = Ledger.new(window)
   for one in rows { ledger.add(one) }
-  standings.compare(ledger, odds)
+  standings.compare(ledger, odds, margin)
 }
 
 // The earlier rows are moved to the last day of October.
-pub fn report_across(earlier: [Row], recent: [Row], odds: Odds = 1000) -> Report {
+pub fn report_across(
+  earlier: [Row],
+  recent: [Row],
+  odds: Odds = 1000,
+  margin: Margin = 0,
+) -> Report {
   moved = earlier.map(one => Row { ..one, date: day("2026-10-31") })
-  report_on(moved + recent, odds, since_november())
+  report_on(moved + recent, odds, since_november(), margin)
 }
 
 pub fn find(report: Report, id: Str) -> Seller {

@@ -10,6 +10,7 @@ import ./file_names
 import ./input
 import ./ledger { Window }
 import ./luck { Odds }
+import ./margins { Margin }
 import ./overview
 import ./private_copy { Crowd }
 import ./standings { Report }
@@ -23,6 +24,7 @@ data Options {
   out: cli.File,        // a new or empty folder for the report
   window: Size = 14,    // how many days a buyer has to return an order
   one_in: Odds = 1000,  // flag a count that luck reaches less than 1 time in N
+  margin: Margin = 0,   // flag nobody who is at most this far over their expected returns
   since: time.Date?,    // judge the orders from this day on, and compare them with earlier ones
 }
 
@@ -32,6 +34,7 @@ Options is cli.Cli {
   out as "-o --out FOLDER",
   window as "--window DAYS",
   one_in as "--one-in N",
+  margin as "--margin PERCENT",
   since as "--since DATE"
 }
 
@@ -44,7 +47,7 @@ fn read_report(options: Options) -> Report {
     fail Failure { exit_code: 1, message: "line {e.line}: {e.message}" }
   }
 
-  report = standings.compare(ledger, options.one_in)
+  report = standings.compare(ledger, options.one_in, options.margin)
   if report.count(:too_early) == report.sellers.size {
     scope = if window.since is some(since) { " with --since {since}" } else { "" }
     order = if window.since is none { "order" } else { "recent order" }
@@ -130,8 +133,11 @@ fn run(options: Options) {
       and contents == text
   }
 
-  claim before standings.compare(ledger, odds) {
-    odds == options.one_in and last input.read_ledger returned whole and identical(whole, ledger)
+  claim before standings.compare(ledger, odds, margin) {
+    odds == options.one_in
+      and margin == options.margin
+      and last input.read_ledger returned whole
+      and identical(whole, ledger)
   }
 
   claim before save(saved, _) {

@@ -23,7 +23,7 @@ fn line(orders: Int, percent: Int) -> Line {
 
 test "a mix's funnel passes within a pixel of the counts on either side of its own limit" {
   scale = each(1, 10, 1000)
-  standing = Standing([line(30 * scale, each(20, 45)), line(100 * scale, 3)], 1000)
+  standing = Standing([line(30 * scale, each(20, 45)), line(100 * scale, 3)], 1000, margin: 0)
   rate = standing.mix_rate() else panic("returns are expected")
   sections = Axes { low: standing.expected, high: standing.expected }.sections(rate, 1000)
   (on_limit, past_limit) = (F64(standing.limits.high), F64(standing.limits.high + 1))

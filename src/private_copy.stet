@@ -6,6 +6,7 @@ import time
 import ./labels { Spot }
 import ./ledger { Ledger }
 import ./luck { Odds }
+import ./margins { Margin }
 import ./page { KeyEntry, Page }
 import ./plot { Axes, Funnel, Point, Side, px }
 import ./standings { Seller, Standing, Terms, compare, is_renaming }

@@ -6,6 +6,7 @@ import ./ledger {
   market_total, open_total, own_total,
 }
 import ./luck { Batch, Limits, Luck, Odds }
+import ./margins { Margin }
 import ./plot { Point }
 import ./trends { Trend }
 
@@ -44,7 +45,7 @@ pub data Seller {
 }
 
 // How the sellers were judged. This is the same for all of them.
-pub data Terms { window: Window, odds: Odds }
+pub data Terms { window: Window, odds: Odds, margin: Margin }
 
 // Among the flagged sellers, and among the rest, the most returns beyond expected come first.
 pub type Report { pub readonly terms: Terms, pub readonly sellers: List<Seller> }
@@ -70,20 +71,33 @@ fn dealt_limits(lines: [Line], odds: Odds) -> Limits {
   Luck(lines.map(line => line.batch())).limits(odds)
 }
 
+// An upper limit for these lines, or their expected returns plus the margin if that's more.
+fn raised(limit: Int, lines: [Line], margin: Margin) -> Int {
+  if margin == 0 { return limit }
+  max(limit, margins.allowance(lines.map(line => line.batch()), margin))
+}
+
 spec fn shared_lines(lines: [Line]) -> [Line] { lines.filter(line => not line.is_lone()) }
 
-// The seller is as far from each limit as they'd be with these lines alone.
-spec fn Standing.is_judged_on(self, lines: [Line], odds: Odds) -> Bool {
+// The seller is as far from each limit as they'd be with these lines alone. If there are none,
+// they're on both limits, until a margin raises the upper one.
+spec fn Standing.is_judged_on(self, lines: [Line], odds: Odds, margin: Margin) -> Bool {
   total = lines.sum(line => line.own.returns)
   dealt_limits(lines, odds) returns _
     and @limits.low - @returns == dealt_limits(lines, odds).low - total
-    and @limits.high - @returns == dealt_limits(lines, odds).high - total
+    and if lines.is_empty() {
+      raised(@returns, @lines, margin) returns _
+        and @limits.high == raised(@returns, @lines, margin)
+    } else {
+      raised(dealt_limits(lines, odds).high, lines, margin) returns _
+        and @limits.high - @returns == raised(dealt_limits(lines, odds).high, lines, margin) - total
+    }
 }
 
-pub fn Standing.new(take lines: List<Line>, odds: Odds) -> Standing {
+pub fn Standing.new(take lines: List<Line>, odds: Odds, margin: Margin) -> Standing {
   claim result.lines == old lines
   claim result.orders == (old lines).sum(line => line.own.orders)
-  claim result.is_judged_on(shared_lines(old lines), odds)
+  claim result.is_judged_on(shared_lines(old lines), odds, margin)
 
   orders = lines.sum(line => line.own.orders)
   returns = lines.sum(line => line.own.returns)
@@ -94,7 +108,15 @@ pub fn Standing.new(take lines: List<Line>, odds: Odds) -> Standing {
   with_rivals = lines.filter(line => not line.is_lone())
   certain = returns - with_rivals.sum(line => line.own.returns)
   dealt = dealt_limits(with_rivals, odds)
-  limits = Limits { low: certain + dealt.low, high: certain + dealt.high }
+
+  // Nor do they get a margin, which would hide returns elsewhere, unless there's no elsewhere.
+  high = if with_rivals.is_empty() {
+    raised(certain, lines, margin)
+  } else {
+    certain + raised(dealt.high, with_rivals, margin)
+  }
+
+  limits = Limits { low: certain + dealt.low, high }
   Standing {
     lines,
     orders,
@@ -195,8 +217,8 @@ pub fn Seller.standing_in(self, period: Period) -> read Standing {
   }
 }
 
-pub fn compare(ledger: Ledger, odds: Odds) -> Report {
-  claim result.terms.window == ledger.window and result.terms.odds == odds
+pub fn compare(ledger: Ledger, odds: Odds, margin: Margin) -> Report {
+  claim result.terms == Terms { window: ledger.window, odds, margin }
 
   // Each seller who has a row is in the report once, and nobody else is.
   claim is_permutation(result.sellers.map(seller => seller.id), ledger.accounts.keys())
@@ -207,13 +229,13 @@ pub fn compare(ledger: Ledger, odds: Odds) -> Report {
   // They have their own name and counts, and are judged on those counts at everyone's rates.
   claim every seller in result.sellers { seller.is_from(ledger.rows, result.terms) }
   claim every seller in result.sellers {
-    identical(seller.standing, Standing(seller.standing.lines, odds))
-      and identical(seller.earlier, Standing(seller.earlier.lines, odds))
+    identical(seller.standing, Standing(seller.standing.lines, odds, margin))
+      and identical(seller.earlier, Standing(seller.earlier.lines, odds, margin))
   }
 
   claim every seller in result.sellers {
-    seller.standing.is_judged_on(shared_lines(seller.standing.lines), odds)
-      and seller.earlier.is_judged_on(shared_lines(seller.earlier.lines), odds)
+    seller.standing.is_judged_on(shared_lines(seller.standing.lines), odds, margin)
+      and seller.earlier.is_judged_on(shared_lines(seller.earlier.lines), odds, margin)
   }
 
   // Their trend comes from those same counts.
@@ -221,7 +243,7 @@ pub fn compare(ledger: Ledger, odds: Odds) -> Report {
     identical(seller.trend, Trend(seller.earlier, seller.standing, odds))
   }
 
-  terms = Terms { window: ledger.window, odds }
+  terms = Terms { window: ledger.window, odds, margin }
   recent_totals = category_totals(ledger, :recent)
   earlier_totals = category_totals(ledger, :earlier)
   var sellers = List<Seller>()
@@ -232,21 +254,21 @@ pub fn compare(ledger: Ledger, odds: Odds) -> Report {
 
     invariant every seller in sellers { seller.is_from(ledger.rows, terms) }
     invariant every seller in sellers {
-      identical(seller.standing, Standing(seller.standing.lines, odds))
-        and identical(seller.earlier, Standing(seller.earlier.lines, odds))
+      identical(seller.standing, Standing(seller.standing.lines, odds, margin))
+        and identical(seller.earlier, Standing(seller.earlier.lines, odds, margin))
     }
 
     invariant every seller in sellers {
-      seller.standing.is_judged_on(shared_lines(seller.standing.lines), odds)
-        and seller.earlier.is_judged_on(shared_lines(seller.earlier.lines), odds)
+      seller.standing.is_judged_on(shared_lines(seller.standing.lines), odds, margin)
+        and seller.earlier.is_judged_on(shared_lines(seller.earlier.lines), odds, margin)
     }
 
     invariant every seller in sellers {
       identical(seller.trend, Trend(seller.earlier, seller.standing, odds))
     }
 
-    standing = Standing(lines_of(account.recent, recent_totals), odds)
-    earlier = Standing(lines_of(account.earlier, earlier_totals), odds)
+    standing = Standing(lines_of(account.recent, recent_totals), odds, margin)
+    earlier = Standing(lines_of(account.earlier, earlier_totals), odds, margin)
 
     // The proof is much quicker if it takes one period at a time.
     prove are_lines_of(standing.lines, id, ledger.rows, ledger.window.span(:recent))

@@ -144,3 +144,18 @@ test "a flagged shop comes before a giant that has more returns beyond expected"
     == ["worst", "twin a", "twin b", "giant", "rest", "rival"]
   expect report.flagged().map(seller => seller.id) == ["worst", "twin a", "twin b"]
 }
+
+test "a margin is taken of the categories with a rival, or of all if there are none" {
+  rows = [
+    row("both", "books", 8000, 921),
+    row("both", "gowns", 1000, 300),
+    row("rival", "books", 16_000, 1479),
+    row("alone", "pianos", 50, 49),
+  ]
+
+  report = report_on(rows, margin: 15)
+  expect find(report, "both").standing.limits.high == 920 + 300
+  expect find(report, "both").standing.verdict == :flagged
+  expect find(report, "alone").standing.limits == Limits { low: 49, high: 56 }
+  expect find(report, "alone").standing.verdict == :not_compared
+}

@@ -67,7 +67,9 @@ fn ratio_cell(standing: Standing) -> Text {
 
 pub fn headline(report: Report) -> Text {
   judged = report.sellers.size - report.count(:too_early) - report.count(:not_compared)
-  "{report.count(:flagged).with_commas()} of {counted(judged, "seller")} flagged for coaching"
+  margin = report.terms.margin
+  ending = if margin > 0 { ", with a margin of {margin}%" } else { "" }
+  "{report.count(:flagged).with_commas()} of {counted(judged, "seller")} flagged for coaching{ending}"
 }
 
 pub fn coverage(report: Report) -> Text {

@@ -19,6 +19,7 @@ pub proof fn lone_category_changes_no_flag(
   a: Ledger,
   b: Ledger,
   odds: Odds,
+  margin: Margin,
   period: Period,
   lone: Text,
   owner: Text,
@@ -27,10 +28,10 @@ pub proof fn lone_category_changes_no_flag(
   require is_permutation(rows_outside(a.rows, lone), rows_outside(b.rows, lone))
   require has_one_seller(a.rows, a.window.span(period), lone, owner),
     has_one_seller(b.rows, b.window.span(period), lone, owner)
-  require compare(a, odds) returns _, compare(b, odds) returns _
+  require compare(a, odds, margin) returns _, compare(b, odds, margin) returns _
 
-  claim every x in compare(a, odds).sellers {
-    every y in compare(b, odds).sellers {
+  claim every x in compare(a, odds, margin).sellers {
+    every y in compare(b, odds, margin).sellers {
       if x.id == y.id {
         (x.standing_in(period).verdict == :flagged) == (y.standing_in(period).verdict == :flagged)
       }
@@ -43,23 +44,29 @@ pub proof fn lone_category_changes_no_flag(
     only_seller_is_lone(first.lines, x.id, a.rows, span, lone, owner)
     only_seller_is_lone(second.lines, y.id, b.rows, span, lone, owner)
     same_shared_lines(first.lines, a.rows, second.lines, b.rows, x.id, span, lone)
-    same_flag(first, second, odds)
+    same_flag(first, second, odds, margin)
   }
 }
 
-proof fn same_flag(x: Standing, y: Standing, odds: Odds) {
+proof fn same_flag(x: Standing, y: Standing, odds: Odds, margin: Margin) {
   require x.lines.all(line => line.own.orders > 0), y.lines.all(line => line.own.orders > 0)
-  require x.is_judged_on(shared_lines(x.lines), odds), y.is_judged_on(shared_lines(y.lines), odds)
+  require x.is_judged_on(shared_lines(x.lines), odds, margin),
+    y.is_judged_on(shared_lines(y.lines), odds, margin)
   require identical(shared_lines(x.lines), shared_lines(y.lines))
   claim (x.verdict == :flagged) == (y.verdict == :flagged)
 }
 
 // A seller isn't compared exactly when they have settled orders, and nobody else has any in those
 // categories.
-pub proof fn only_lone_sellers_go_uncompared(ledger: Ledger, odds: Odds, period: Period) {
-  require compare(ledger, odds) returns _
+pub proof fn only_lone_sellers_go_uncompared(
+  ledger: Ledger,
+  odds: Odds,
+  margin: Margin,
+  period: Period,
+) {
+  require compare(ledger, odds, margin) returns _
 
-  claim every seller in compare(ledger, odds).sellers {
+  claim every seller in compare(ledger, odds, margin).sellers {
     (seller.standing_in(period).verdict == :not_compared)
       == (seller.standing_in(period).orders > 0 and every line in seller.standing_in(period).lines {
         has_one_seller(ledger.rows, ledger.window.span(period), line.category, seller.id)

@@ -4,16 +4,16 @@ part of private_copy
 
 // Give the other sellers any names and identifiers, and a seller's copy is the same to the byte,
 // even if that puts the report in another order.
-pub proof fn others_are_nameless(a: Ledger, b: Ledger, odds: Odds, own_id: Text) {
-  spec first = compare(a, odds)
-  spec second = compare(b, odds)
+pub proof fn others_are_nameless(a: Ledger, b: Ledger, odds: Odds, margin: Margin, own_id: Text) {
+  spec first = compare(a, odds, margin)
+  spec second = compare(b, odds, margin)
 
   require a.window == b.window, is_renaming(a.rows, b.rows)
   require every i in 0..a.rows.size {
     if a.rows[i].seller_id == own_id { identical(a.rows[i], b.rows[i]) }
   }
 
-  require compare(a, odds) returns _, compare(b, odds) returns _
+  require compare(a, odds, margin) returns _, compare(b, odds, margin) returns _
   require Crowd(first.points(:recent), first.points(:earlier)) returns _,
     Crowd(second.points(:recent), second.points(:earlier)) returns _
 
@@ -26,17 +26,17 @@ pub proof fn others_are_nameless(a: Ledger, b: Ledger, odds: Odds, own_id: Text)
     }
   }
 
-  standings.renaming_keeps_points(a, b, odds, :recent)
-  standings.renaming_keeps_points(b, a, odds, :recent)
-  standings.renaming_keeps_points(a, b, odds, :earlier)
-  standings.renaming_keeps_points(b, a, odds, :earlier)
+  standings.renaming_keeps_points(a, b, odds, margin, :recent)
+  standings.renaming_keeps_points(b, a, odds, margin, :recent)
+  standings.renaming_keeps_points(a, b, odds, margin, :earlier)
+  standings.renaming_keeps_points(b, a, odds, margin, :earlier)
   same_crowd(
     first.points(:recent),
     first.points(:earlier),
     second.points(:recent),
     second.points(:earlier),
   )
-  standings.renaming_keeps_seller(a, b, odds, own_id)
+  standings.renaming_keeps_seller(a, b, odds, margin, own_id)
 }
 
 proof fn same_crowd(a: [Point], a_earlier: [Point], b: [Point], b_earlier: [Point]) {

@@ -15,12 +15,18 @@ pub spec fn is_renaming(a: [Row], b: [Row]) -> Bool {
     }
 }
 
-pub proof fn renaming_keeps_points(a: Ledger, b: Ledger, odds: Odds, period: Period) {
-  spec first = compare(a, odds)
-  spec second = compare(b, odds)
+pub proof fn renaming_keeps_points(
+  a: Ledger,
+  b: Ledger,
+  odds: Odds,
+  margin: Margin,
+  period: Period,
+) {
+  spec first = compare(a, odds, margin)
+  spec second = compare(b, odds, margin)
 
   require a.window == b.window, is_renaming(a.rows, b.rows)
-  require compare(a, odds) returns _, compare(b, odds) returns _
+  require compare(a, odds, margin) returns _, compare(b, odds, margin) returns _
 
   claim plot.are_among(first.points(period), second.points(period))
 
@@ -28,7 +34,7 @@ pub proof fn renaming_keeps_points(a: Ledger, b: Ledger, odds: Odds, period: Per
     any y in second.sellers { identical(x.standing_in(period), y.standing_in(period)) }
   } by {
     if a.rows.find_where(row => row.seller_id == x.id) is some(index) {
-      renaming_keeps_standing(a, b, odds, index, period)
+      renaming_keeps_standing(a, b, odds, margin, index, period)
     }
   }
 
@@ -44,40 +50,47 @@ proof fn same_points(a: Report, b: Report, period: Period) {
 }
 
 // A seller whose own rows aren't renamed is just as they were.
-pub proof fn renaming_keeps_seller(a: Ledger, b: Ledger, odds: Odds, id: Text) {
+pub proof fn renaming_keeps_seller(a: Ledger, b: Ledger, odds: Odds, margin: Margin, id: Text) {
   require a.window == b.window, is_renaming(a.rows, b.rows)
   require every i in 0..a.rows.size {
     if a.rows[i].seller_id == id { identical(a.rows[i], b.rows[i]) }
   }
 
-  require compare(a, odds) returns _, compare(b, odds) returns _
-  claim every x in compare(a, odds).sellers {
-    every y in compare(b, odds).sellers {
+  require compare(a, odds, margin) returns _, compare(b, odds, margin) returns _
+  claim every x in compare(a, odds, margin).sellers {
+    every y in compare(b, odds, margin).sellers {
       if x.id == id and y.id == id { identical(x, y) }
     }
   } by {
     if a.rows.find_where(row => row.seller_id == id) is some(index) {
-      renaming_keeps_standing(a, b, odds, index, :recent)
-      renaming_keeps_standing(a, b, odds, index, :earlier)
+      renaming_keeps_standing(a, b, odds, margin, index, :recent)
+      renaming_keeps_standing(a, b, odds, margin, index, :earlier)
       renaming_keeps_totals(a.rows, b.rows, a.window.span(:recent), index)
     }
   }
 }
 
 // This and the next are about the seller of the row at `index`.
-proof fn renaming_keeps_standing(a: Ledger, b: Ledger, odds: Odds, index: Int, period: Period) {
+proof fn renaming_keeps_standing(
+  a: Ledger,
+  b: Ledger,
+  odds: Odds,
+  margin: Margin,
+  index: Int,
+  period: Period,
+) {
   require a.window == b.window, is_renaming(a.rows, b.rows), 0 <= index < a.rows.size
-  require compare(a, odds) returns _, compare(b, odds) returns _
+  require compare(a, odds, margin) returns _, compare(b, odds, margin) returns _
   claim have_same_standing(
-    compare(a, odds),
+    compare(a, odds, margin),
     a.rows[index].seller_id,
-    compare(b, odds),
+    compare(b, odds, margin),
     b.rows[index].seller_id,
     period,
   )
 
   renaming_keeps_totals(a.rows, b.rows, a.window.span(period), index)
-  same_standing(a, a.rows[index].seller_id, b, b.rows[index].seller_id, odds, period)
+  same_standing(a, a.rows[index].seller_id, b, b.rows[index].seller_id, odds, margin, period)
 }
 
 proof fn renaming_keeps_totals(a: [Row], b: [Row], span: Span, index: Int) {

@@ -7,15 +7,21 @@ spec fn rows_in(ledger: Ledger, period: Period) -> [Row] {
 
 // Two ledgers with the same settled rows in one period give a seller the same counts, rates, limits
 // and verdict for it, whatever rows each has in the other.
-pub proof fn only_its_own_period_matters(a: Ledger, b: Ledger, odds: Odds, period: Period) {
+pub proof fn only_its_own_period_matters(
+  a: Ledger,
+  b: Ledger,
+  odds: Odds,
+  margin: Margin,
+  period: Period,
+) {
   require a.window == b.window, is_permutation(rows_in(a, period), rows_in(b, period))
-  require compare(a, odds) returns _, compare(b, odds) returns _
+  require compare(a, odds, margin) returns _, compare(b, odds, margin) returns _
 
   claim every id: Text {
-    have_same_standing(compare(a, odds), id, compare(b, odds), id, period)
+    have_same_standing(compare(a, odds, margin), id, compare(b, odds, margin), id, period)
   } by {
     same_rows_in(a, b, id, period)
-    same_standing(a, id, b, id, odds, period)
+    same_standing(a, id, b, id, odds, margin, period)
   }
 }
 
@@ -25,31 +31,31 @@ spec fn settled_rows(ledger: Ledger) -> [Row] {
 
 // Two ledgers with the same settled rows give a seller the same counts, rates, limits, verdicts and
 // trend, whatever open rows each has, and whatever order the rows are in.
-pub proof fn only_settled_rows_matter(a: Ledger, b: Ledger, odds: Odds) {
+pub proof fn only_settled_rows_matter(a: Ledger, b: Ledger, odds: Odds, margin: Margin) {
   require a.window == b.window, is_permutation(settled_rows(a), settled_rows(b))
-  require compare(a, odds) returns _, compare(b, odds) returns _
+  require compare(a, odds, margin) returns _, compare(b, odds, margin) returns _
 
-  claim every x in compare(a, odds).sellers {
-    every y in compare(b, odds).sellers {
+  claim every x in compare(a, odds, margin).sellers {
+    every y in compare(b, odds, margin).sellers {
       if x.id == y.id {
         identical(x.standing, y.standing) and identical(x.earlier, y.earlier) and x.trend == y.trend
       }
     }
   } by {
     same_settled_rows(a, b, x.id, :recent)
-    same_standing(a, x.id, b, x.id, odds, :recent)
+    same_standing(a, x.id, b, x.id, odds, margin, :recent)
 
     // The same goes for the earlier period, and a trend comes from the two standings alone.
     same_settled_rows(a, b, x.id, :earlier)
-    same_standing(a, x.id, b, x.id, odds, :earlier)
+    same_standing(a, x.id, b, x.id, odds, margin, :earlier)
   }
 }
 
 // A seller whose orders can all still be returned isn't judged at all.
-pub proof fn open_rows_flag_nobody(ledger: Ledger, odds: Odds) {
-  require compare(ledger, odds) returns _
+pub proof fn open_rows_flag_nobody(ledger: Ledger, odds: Odds, margin: Margin) {
+  require compare(ledger, odds, margin) returns _
 
-  claim every seller in compare(ledger, odds).sellers {
+  claim every seller in compare(ledger, odds, margin).sellers {
     if every row in ledger.rows {
       row.seller_id != seller.id or not row.is_settled(ledger.window)
     } {
@@ -104,13 +110,21 @@ spec fn have_same_standing(a: Report, a_id: Text, b: Report, b_id: Text, period:
 }
 
 // A standing depends on nothing but the seller's settled totals and the marketplace's.
-proof fn same_standing(a: Ledger, a_id: Text, b: Ledger, b_id: Text, odds: Odds, period: Period) {
+proof fn same_standing(
+  a: Ledger,
+  a_id: Text,
+  b: Ledger,
+  b_id: Text,
+  odds: Odds,
+  margin: Margin,
+  period: Period,
+) {
   require a.window == b.window, have_same_totals(a.rows, a_id, b.rows, b_id, a.window.span(period))
-  require compare(a, odds) returns _, compare(b, odds) returns _
-  claim have_same_standing(compare(a, odds), a_id, compare(b, odds), b_id, period)
+  require compare(a, odds, margin) returns _, compare(b, odds, margin) returns _
+  claim have_same_standing(compare(a, odds, margin), a_id, compare(b, odds, margin), b_id, period)
 
-  prove every x in compare(a, odds).sellers {
-    every y in compare(b, odds).sellers {
+  prove every x in compare(a, odds, margin).sellers {
+    every y in compare(b, odds, margin).sellers {
       if x.id == a_id and y.id == b_id {
         identical(x.standing_in(period).lines, y.standing_in(period).lines)
       }
