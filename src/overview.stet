@@ -43,7 +43,7 @@ pub fn draw(report: Report) -> Text {
     ],
     remarks: if has_periods { ["{summary.trend_counts(report)}."] } else { [] },
     table: table_of(named, has_periods),
-    notes,
+    notes: notes + summary.margin_notes(report.terms),
   }.svg()
 }
 
@@ -54,8 +54,8 @@ fn draw_plot(report: Report, named: [Seller]) -> Html {
   rates = report.sellers.filter_map(seller => seller.standing.mix_rate())
   var funnels: Html = ""
   if rates.min() is some(lowest) and rates.max() is some(highest) {
-    funnels.add(axes.funnel(lowest, report.terms.odds).draw("wide"))
-    funnels.add(axes.funnel(highest, report.terms.odds).draw("band"))
+    funnels.add(axes.funnel(lowest, report.terms.odds, report.terms.margin).draw("wide"))
+    funnels.add(axes.funnel(highest, report.terms.odds, report.terms.margin).draw("band"))
   }
 
   var picture = axes.frame(funnels)

@@ -1,4 +1,5 @@
 import ./helpers { Sale, report_across, report_on, row, varied_rows }
+import ./margins { Margin }
 import ./picture { Position, are_near, position_of }
 
 test "only flagged sellers are named, and a name can't add markup" {
@@ -137,4 +138,16 @@ test "with two periods, it gives the date, the four counts and each named seller
     "1. slipped / Trend: worse (80 returns, steady range 37 to 63)",
     "2. new / Trend: not comparable",
   ]
+}
+
+test "with a margin, both funnels level off at it, and a note says what it means" {
+  (margin, ratio) = each((5, 1.05), (20, 1.2), (100, 2.0))
+  (svg, plain) = (draw(report_on(varied_rows(), margin: margin)), draw(report_on(varied_rows())))
+  for class in ["wide", "band"] { picture.expect_raised(svg, plain, class, ratio) }
+  expect svg.contains("a margin of {margin}%: a seller is flagged only if")
+  expect svg.contains("more than {margin}% above expected.")
+}
+
+test "with any margin, the bars are at the limits that decide" (sales: List<Sale>, margin: Margin) {
+  expect_all_in_place(report_on(sales.map(sale => sale.row()), margin: margin))
 }

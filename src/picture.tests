@@ -90,6 +90,16 @@ pub fn funnel_top(svg: Str, class: Str, x: F64) -> F64 {
   left.y + (right.y - left.y) * (x - left.x) / (right.x - left.x)
 }
 
+// All across the plot, a funnel's top is that of a plain one, or the ratio if that's higher.
+pub fn expect_raised(svg: Str, plain: Str, class: Str, ratio: F64) {
+  for x in 91..920 by 7 {
+    wanted = min(funnel_top(plain, class, F64(x)), y_of(svg, ratio))
+    expect funnel_top(svg, class, F64(x)).is_near(wanted, 0.1)
+  }
+
+  expect funnel_top(svg, class, 919.0).is_near(y_of(svg, ratio), 0.01)
+}
+
 pub fn remarks(svg: Str) -> List<Text> { tags(svg, "remark").map(tag => words(tag)) }
 
 // The markup of each row of the table under the plot, without its header.

@@ -5,6 +5,7 @@ import markup
 import ./labels { Spot }
 import ./ledger { Counts }
 import ./luck { Batch, Luck, Odds }
+import ./margins { Margin }
 
 const left = 90.0
 const right = 920.0
@@ -104,16 +105,34 @@ pub type Funnel { upper: List<Spot>, lower: List<Spot> }
 
 // The band that sellers stay within, if their mix has this rate (see `Standing.mix_rate`). One who
 // has much of a category has tighter limits.
-pub fn Axes.funnel(self, rate: F64, odds: Odds) -> Funnel {
+pub fn Axes.funnel(self, rate: F64, odds: Odds, margin: Margin) -> Funnel {
   var sections = @sections(rate, odds)
 
   // One order of this mix may already be to the right of the axis.
   sections.insert(0, Section { ..sections[0], expected: min(@low, sections[0].expected) })
 
+  upper = sections.map(section => @spot(section.expected, section.high))
   Funnel {
-    upper: sections.map(section => @spot(section.expected, section.high)),
+    upper: if margin > 0 { raised_to(upper, 1.0 + F64(margin) / 100.0) } else { upper },
     lower: sections.map(section => @spot(section.expected, section.low)),
   }
+}
+
+// Lifts an edge to a ratio wherever it's lower. It gains a corner where it crosses that ratio, so
+// the rest stays in place.
+fn raised_to(edge: [Spot], ratio: F64) -> List<Spot> {
+  level = px(y_in_plot(ratio))
+  var corners = List<Spot>()
+  for index, corner in edge {
+    if edge.get(index - 1) is some(before) and (before.y - level) * (corner.y - level) < 0.0 {
+      share = (level - before.y) / (corner.y - before.y)
+      corners.push(Spot { x: px(before.x + (corner.x - before.x) * share), y: level })
+    }
+
+    corners.push(Spot { x: corner.x, y: min(corner.y, level) })
+  }
+
+  corners
 }
 
 // Where a ratio would be drawn if the plot had no top.

@@ -44,3 +44,22 @@ test "dots that share a cell are drawn once, and those over 3× are in the strip
   expect axes.dots(points, 5, "usual").text()
     == "<path class='dots usual' d='M90 560h0M505 430h0M920 150h0'/>\n"
 }
+
+test "an edge is raised only where it's lower, from the very place where it crosses" {
+  edge = [(100.0, 200.0), (200.0, 400.0), (300.0, 300.0), (400.0, 350.0), (500.0, 250.0)]
+  expect raised_to(edge.map(((x, y)) => Spot { x, y }), 2.0).map(corner => (corner.x, corner.y))
+    == [
+      (100.0, 200.0),
+      (150.0, 300.0),
+      (200.0, 300.0),
+      (300.0, 300.0),
+      (400.0, 300.0),
+      (450.0, 300.0),
+      (500.0, 250.0),
+    ]
+}
+
+test "a margin leaves a funnel's lower edge alone" (margin: Margin) {
+  axes = Axes { low: 0.1, high: 1e6 }
+  expect axes.funnel(0.2, 1000, margin).lower == axes.funnel(0.2, 1000, 0).lower
+}

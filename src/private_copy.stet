@@ -32,7 +32,7 @@ pub fn Crowd.new(points: [Point], earlier: [Point]) -> Crowd {
 pub fn draw(seller: Seller, terms: Terms, crowd: Crowd) -> Text {
   standing = seller.standing
   window = terms.window
-  band = band_for(standing, terms.odds, crowd.axes)
+  band = band_for(standing, terms, crowd.axes)
   var notes: List<Text> = [
     "Your expected returns are your orders in each category at that category's rate across the marketplace.",
     "Luck alone takes a seller past their limit less than 1 time in {terms.odds.with_commas()}."
@@ -74,7 +74,7 @@ pub fn draw(seller: Seller, terms: Terms, crowd: Crowd) -> Text {
     key,
     remarks: if window.since is some(since) { progress(seller, since) } else { [] },
     table: table_of(standing),
-    notes,
+    notes: notes + summary.margin_notes(terms),
   }.svg()
 }
 
@@ -125,8 +125,8 @@ fn trend_finding(seller: Seller) -> Text {
 }
 
 // A funnel is only a guide, so it's left out if the seller's dot would contradict their verdict.
-fn band_for(standing: Standing, odds: Odds, axes: Axes) -> Funnel? {
-  funnel = axes.funnel(try standing.mix_rate(), odds)
+fn band_for(standing: Standing, terms: Terms, axes: Axes) -> Funnel? {
+  funnel = axes.funnel(try standing.mix_rate(), terms.odds, terms.margin)
   if agrees_with(funnel, standing, axes) { funnel } else { none }
 }
 

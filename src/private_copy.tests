@@ -3,8 +3,8 @@ import ./ledger { Row }
 import ./picture { Position, are_near, position_of }
 import ./standings { Report }
 
-fn copy_for(id: Str, rows: [Row]) -> Text {
-  report = report_on(rows)
+fn copy_for(id: Str, rows: [Row], margin: Margin = 0) -> Text {
+  report = report_on(rows, margin: margin)
   draw(find(report, id), report.terms, Crowd(report.points(:recent), report.points(:earlier)))
 }
 
@@ -101,7 +101,7 @@ fn expect_all_in_place(report: Report) {
     expect_band_agrees(svg, seller.standing)
     expect_earlier_marks(svg, seller.earlier)
     if svg.contains("There&#39;s no band") {
-      expect_band_would_mislead(svg, seller.standing, report.terms.odds, crowd.axes)
+      expect_band_would_mislead(svg, seller.standing, report.terms, crowd.axes)
     }
 
     // The crowd is all there, and rounded to 4 pixels so that exact counts can't be read from it.
@@ -163,10 +163,11 @@ fn is_above_band(svg: Str, dot: Position) -> Bool {
   dot.y < max(picture.funnel_top(svg, "band", dot.x), position_of(svg, 3, 1.0).y) - 1e-9
 }
 
-fn expect_band_would_mislead(svg: Str, standing: Standing, odds: Odds, axes: Axes) {
+fn expect_band_would_mislead(svg: Str, standing: Standing, terms: Terms, axes: Axes) {
   rate = standing.mix_rate() else panic("the seller has a dot")
   dot = own_dots(svg)[0]
-  edge = picture.funnel_top(axes.funnel(rate, odds).draw("band").text(), "band", dot.x)
+  funnel = axes.funnel(rate, terms.odds, terms.margin)
+  edge = picture.funnel_top(funnel.draw("band").text(), "band", dot.x)
   (top, bottom) = (position_of(svg, 3, 1.0).y, position_of(svg, 0, 1.0).y)
   if standing.verdict == :flagged {
     // A dot in the strip stands for a ratio that's further up.
@@ -432,4 +433,52 @@ test "a copy is the same to the byte, whatever the others of either period are c
 
 fn as_rival(one: Row) -> Row {
   Row { ..one, seller_id: "{255 - one.seller_id[0]}", seller_name: "Rival" }
+}
+
+test "with a margin, a copy's band levels off at it" {
+  id = each("just over", "mixed", "boutique", "giant")
+  picture.expect_raised(copy_for(id, varied_rows(), 20), copy_for(id, varied_rows()), "band", 1.2)
+}
+
+test "every kind of seller is told what the margin means" {
+  for one in varied_rows() {
+    svg = copy_for(one.seller_id, varied_rows(), 20)
+    expect svg.contains("a margin of 20%: a seller is flagged only if")
+    expect svg.contains("more than 20% above expected.")
+  }
+}
+
+test "with any margin, all is in place, and no band contradicts either verdict" (
+  earlier: List<(Sale, Power)>,
+  recent: List<(Sale, Power)>,
+  odds: Odds,
+  margin: Margin,
+) {
+  expect_all_in_place(report_across(scaled_rows(earlier), scaled_rows(recent), odds, margin))
+}
+
+test "nor for a seller who is on the margin, or one return past it, in either period" {
+  (orders, margin) = (10.pow(each(5, 9)), each(7, 15, 100))
+  on_margin = orders / 1000 * (100 + margin)
+  (before, now) = (on_margin + each(0, 1), on_margin + each(0, 1))
+  report = report_across(
+    split_toys(orders, before, orders * 10),
+    split_toys(orders, now, orders * 10),
+    margin: margin,
+  )
+
+  own = find(report, "own")
+  expect own.earlier.limits.high == on_margin and own.standing.limits.high == on_margin
+  expect_all_in_place(report)
+}
+
+test "a flagged seller whose lone category brings their dot under the margin isn't drawn inside a band" {
+  rows = [
+    row("own", "toys", 10_000, 2000),
+    row("own", "gowns", 20_000, 6000),
+    row("rest", "toys", 90_000, 8000),
+  ]
+  svg = copy_for("own", rows, 20)
+  expect svg.contains("over your limit of 7,200") and svg.contains(">You: 1.14×<")
+  expect picture.tags(svg, "band").is_empty() and svg.contains("There&#39;s no band")
 }

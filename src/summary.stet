@@ -2,7 +2,7 @@
 import csv
 import printf
 import ./luck { Limits }
-import ./standings { Report, Seller, Standing }
+import ./standings { Report, Seller, Standing, Terms }
 import ./trends { Direction }
 
 const columns: List<Text> = [
@@ -70,6 +70,15 @@ pub fn headline(report: Report) -> Text {
   margin = report.terms.margin
   ending = if margin > 0 { ", with a margin of {margin}%" } else { "" }
   "{report.count(:flagged).with_commas()} of {counted(judged, "seller")} flagged for coaching{ending}"
+}
+
+// For the small print of every picture.
+pub fn margin_notes(terms: Terms) -> List<Text> {
+  if terms.margin == 0 { return [] }
+  [
+    "There's a margin of {terms.margin}%: a seller is flagged only if their returns are both beyond luck and more than {terms.margin}% above expected.",
+    "A category that nobody else sells is left out of that comparison.",
+  ]
 }
 
 pub fn coverage(report: Report) -> Text {
