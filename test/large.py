@@ -11,6 +11,7 @@ import re
 import subprocess
 import sys
 from collections import defaultdict
+from fractions import Fraction
 from xml.etree import ElementTree
 
 
@@ -105,6 +106,15 @@ def check_marketplace(size):
             ElementTree.fromstring(svg)
             assert (int(row["lower_limit"]), int(row["upper_limit"])) == limits(dealt(*batch) for batch in batches), row
 
+    # A margin changes upper limits and flags, and nothing else in the table.
+    for seller, row in run(rows, "margin", "--margin", "15").items():
+        expected = sum(Fraction(n * totals[category][1], totals[category][0]) for category, n, _ in mixes[seller])
+        plain = table[seller]
+        limit = max(int(plain["upper_limit"]), expected * 115 // 100)
+        is_cleared = plain["verdict"] == "flagged" and int(plain["returns"]) <= limit
+        verdict = "within limits" if is_cleared else plain["verdict"]
+        assert row == {**plain, "upper_limit": str(limit), "verdict": verdict}, row
+
 
 def check_trends(size):
     rng = random.Random(2)
@@ -179,6 +189,18 @@ def check_a_shop_in_many_categories():
         assert (int(row["steady_low"]), int(row["steady_high"]), row["trend"]) == (low, size - low, trend)
 
 
+def check_a_margin_over_many_categories():
+    """A seller has a third of each. No two have the same size, so the exact sum is a huge fraction."""
+    size = 15_000
+    table = run([
+        row for i in range(size) for row in [
+            ["a", "", i, "2026-01-01", 10_000_000 + i, 1],
+            ["b", "", i, "2026-01-01", 2 * (10_000_000 + i), 0],
+        ]
+    ], "many-margin", "--margin", "15")
+    assert (table["a"]["upper_limit"], table["b"]["upper_limit"]) == ("5750", "11500")
+
+
 def check_a_huge_copy():
     """A copy of over 10 MB reaches the disk whole."""
     categories = {f"Kategori {i}" for i in range(40_000)}
@@ -192,4 +214,5 @@ check_marketplace(sellers)
 check_trends(sellers)
 check_a_trillion_orders()
 check_a_shop_in_many_categories()
+check_a_margin_over_many_categories()
 check_a_huge_copy()
