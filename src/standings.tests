@@ -159,3 +159,40 @@ test "a margin is taken of the categories with a rival, or of all if there are n
   expect find(report, "alone").standing.limits == Limits { low: 49, high: 56 }
   expect find(report, "alone").standing.verdict == :not_compared
 }
+
+// What a margin makes of a standing that had none, over a common denominator.
+fn plain_with_margin(plain: Standing, margin: Margin) -> Standing {
+  var numerator: i128 = 0, denominator: i128 = 1, added = 0
+  for line in plain.lines {
+    all = line.marketplace
+    if line.own.orders == all.orders and plain.verdict != :not_compared {
+      added += all.returns
+    } else {
+      numerator = numerator * all.orders + denominator * line.own.orders * all.returns
+      denominator *= all.orders
+    }
+  }
+
+  high = max(plain.limits.high, added + Int(numerator * (100 + margin) / (denominator * 100)))
+  is_cleared = plain.verdict == :flagged and plain.returns <= high
+  Standing {
+    ..plain,
+    limits: Limits { ..plain.limits, high },
+    verdict: if is_cleared { :within_limits } else { plain.verdict },
+  }
+}
+
+test "a margin raises both periods' upper limits as a plain model does, and changes nothing else" (
+  earlier: List<Sale>,
+  recent: List<Sale>,
+  margin: Margin,
+) {
+  report = report_across(rows_of(earlier), rows_of(recent), margin: margin)
+  for plain in report_across(rows_of(earlier), rows_of(recent)).sellers {
+    expect find(report, plain.id) == Seller {
+      ..plain,
+      standing: plain_with_margin(plain.standing, margin),
+      earlier: plain_with_margin(plain.earlier, margin),
+    }
+  }
+}
