@@ -1,5 +1,5 @@
 // Compares each seller's returns with what their own orders would give at the marketplace's rates.
-part proofs/lone_category, proofs/renaming, proofs/standings
+part proofs/lone_category, proofs/margin, proofs/renaming, proofs/standings
 
 import ./ledger {
   Account, Count, Counts, Ledger, Period, Row, Span, Window, accounts_total, counts_in, is_name_of,

@@ -1,0 +1,77 @@
+// Compares the reports on one ledger with two margins.
+part of standings
+
+// Whoever is flagged with one margin, in either period, is flagged with any smaller one, or none.
+pub proof fn margin_flags_nobody(
+  ledger: Ledger,
+  odds: Odds,
+  smaller: Margin,
+  larger: Margin,
+  period: Period,
+) {
+  require smaller <= larger
+  require compare(ledger, odds, smaller) returns _, compare(ledger, odds, larger) returns _
+
+  claim every x in compare(ledger, odds, smaller).sellers {
+    every y in compare(ledger, odds, larger).sellers {
+      if x.id == y.id and y.standing_in(period).verdict == :flagged {
+        x.standing_in(period).verdict == :flagged
+      }
+    }
+  } by {
+    spec first = x.standing_in(period)
+    spec second = y.standing_in(period)
+    same_lines(
+      first.lines,
+      ledger.rows,
+      x.id,
+      second.lines,
+      ledger.rows,
+      y.id,
+      ledger.window.span(period),
+    )
+    flag_stays(first, second, odds, smaller, larger)
+  }
+}
+
+proof fn flag_stays(x: Standing, y: Standing, odds: Odds, smaller: Margin, larger: Margin) {
+  require smaller <= larger, identical(x.lines, y.lines), y.verdict == :flagged
+  require x.is_judged_on(shared_lines(x.lines), odds, smaller),
+    y.is_judged_on(shared_lines(y.lines), odds, larger)
+  claim x.verdict == :flagged
+
+  if smaller > 0 {
+    margins.larger_allows_more(shared_lines(x.lines).map(line => line.batch()), smaller, larger)
+  }
+}
+
+// With any two margins, a seller has the same trend and the same steady range.
+pub proof fn margin_changes_no_trend(ledger: Ledger, odds: Odds, one: Margin, other: Margin) {
+  require compare(ledger, odds, one) returns _, compare(ledger, odds, other) returns _
+
+  claim every x in compare(ledger, odds, one).sellers {
+    every y in compare(ledger, odds, other).sellers {
+      if x.id == y.id { x.trend == y.trend }
+    }
+  } by {
+    spec rows = ledger.rows
+    same_lines(
+      x.standing.lines,
+      rows,
+      x.id,
+      y.standing.lines,
+      rows,
+      y.id,
+      ledger.window.span(:recent),
+    )
+    same_lines(
+      x.earlier.lines,
+      rows,
+      x.id,
+      y.earlier.lines,
+      rows,
+      y.id,
+      ledger.window.span(:earlier),
+    )
+  }
+}
