@@ -60,3 +60,82 @@ These follow the rules as they're written, but could hurt a user. The worst is f
   kill leaves no report, only a hidden `.partial-tree-of-NAME`, which the next run to that folder removes.
 - With `--since` and `--margin`, 20,000 sellers took 16 s and saved 1.1 GB. 200,000 took 122 s and saved
   16 GB.
+
+## 2027-01-08, a second review, at bf2db1d
+Three small bugs were found, all in how results are shown. None changes a limit, a verdict or a trend.
+The code hasn't changed since the review above, so its bug is still open. Every run has
+`--as-of 2026-12-31`.
+
+### Bug 1: expected returns over 100,000 can be rounded the wrong way
+
+    seller_id,category,date,orders,returns
+    A,G,2026-11-01,480000,110000
+    B,G,2026-11-01,520000,98351
+
+**The right answer** is 100,008, since A's expected returns are exactly 100,008.48, as sellers.csv says.
+
+**The program** prints `expected 100,009`, and A's copy says "We expected 100,009."
+
+### Bug 2: in the overview, a name in capitals runs into the number of orders
+
+    seller_id,seller_name,category,date,orders,returns
+    17,MARMARA HOME MODA DEKORASYON PAZARLAMA A.Ş.,Giyim,2026-11-01,125000,40000
+    18,Bora,Giyim,2026-11-01,1000000,100000
+
+**The right answer** keeps the name clear of the count, so that both can be read. Trade names are often
+in capitals.
+
+**The program** draws the name's `…` over the count's first digit, so the row looks like
+`PAZARLAM.125,000`. That was seen in Chromium with Liberation Sans, one of the fonts that the picture
+asks for.
+
+### Bug 3: a ratio of exactly 3 can be drawn as "over 3×"
+
+    seller_id,category,date,orders,returns
+    A,G,2026-11-01,100,87
+    B,G,2026-11-01,900,203
+
+**The right answer** puts A on the 3× line, with 87 returns where 29 are expected. NOTES.md keeps the
+strip for "ratios over 3".
+
+**The program** puts the dot in A's copy in the "over 3×" strip, labelled `You: 3.00×`.
+
+### For the owner to decide
+These follow the written rules, or look deliberate, but could hurt a user. The first three matter more
+than the bugs do.
+
+1. **One large seller with no returns gets everyone else flagged.** 100 sellers each have 200 returns on
+   1,000 orders. One more has 100,000 orders and no returns, as when theirs are recorded elsewhere. All
+   100 are flagged, even at `--margin 30`, and the printout doesn't mention the large one. Should it
+   warn when one seller moves a category's rate that far?
+2. **`better` can make coaching look as if it worked when nothing changed.** 20,000 simulated sellers
+   all had a true rate of 20%, on 200 earlier orders and 1,000 recent ones. Luck flagged 20 in the
+   earlier period, and 7 of those were then `better`. The bad luck that flagged them is also what their
+   trend starts from. Should the report say so?
+3. **A trend can come from a small part of a seller's orders, and their copy doesn't say so.** A's books
+   go from 30 returns on 100 orders to 5 on 100, against a rival's steady 50 on 1,000. A also starts on
+   clothes, with 900 returns on 1,000, against 1,000 on 10,000. A's ratio rises from 4.13 to 5.09, yet
+   the copy says "Your trend: better. You had 905 recent returns, and your steady range is 908 to 926."
+4. **A misspelling that two sellers share gets no warning.** A has 270 returns on 300 orders in `giyim`,
+   and C has one order there, which was kept. Two rivals each have 100 on 1,000 in `Giyim`. A is
+   `within limits`, and no category is named. With the spelling mended, A is flagged.
+5. **A placeholder date counts as settled.** A has 40 returns on 100 orders, and B has 100 on 1,000. Add
+   1,000 undelivered orders of A's, dated `0001-01-01` or `1970-01-01`, and B is flagged in place of A.
+   Should the printout give the first date that was counted?
+6. **Long identifiers are cut, so two sellers can look the same.** Take
+   `KARADENİZ MOBİLYA DEKORASYON SANAYİ VE TİCARET ANONİM ŞİRKETİ ANKARA`, and the same with `İZMİR`.
+   Their copies have the same heading, and the overview's label doesn't say which is flagged. After a
+   UUID, the overview has room for three letters of a name.
+7. **Two orders can remove the overview's inner band.** Among 300 ordinary sellers, add two who each sold
+   one gown and had it returned. "Usual for any mix" shrinks to the line at 1×.
+
+### What else was tried, with no bug found
+- About 14,000 random marketplaces of three sellers, with up to 3 billion orders in a row or up to 200
+  categories, rates near 0 and 100%, and odds from 10 to a million. Every recent limit and steady range
+  matched a separate calculation that multiplies the chances out in floats.
+- With `--since` and `--margin`, 10 million rows took 5 s, 500 sellers in 2,000 categories took 8 s, and
+  3 sellers in 200,000 categories took 9 s. The last row of a 4.5 GB file was counted.
+- Identifiers that look like numbers, formulas or paths; characters that XML forbids; repeated and empty
+  headings; tabs and bars; an error's line number after blank lines and a note; and repeated options.
+- Saving with too low a limit on file size or open files exits with 3 and leaves nothing. A long or
+  non-UTF-8 folder name works. A folder or link of the user's own, named `.partial-tree-of-NAME`, is kept.
