@@ -708,6 +708,45 @@ test "a margin doesn't let a seller hide behind a category that nobody else sell
   with_tool(() => expect_with_margin(books_and_gowns, 20, printout))
 }
 
+test "nor behind their own returns, at nine times their rival's rate" with scenarios {
+  rows = """
+    S-1,Ada,Giyim,2026-11-01,9000,8100
+    S-2,Bora,Giyim,2026-11-01,1000,100
+    """
+  printout = """
+    10,000 settled orders as of 2026-12-31, leaving out 0 still within the 14-day return window.
+    1 of 2 sellers flagged for coaching, with a margin of 20%.
+      S-1 Ada: 8,100 returns, expected 7,380.0, limit 7,416
+    """
+  with_tool(() => expect_with_margin(rows, 20, printout))
+}
+
+test "nor behind a category where a rival has only three of the returns" with scenarios {
+  rows = "{books_and_gowns}\nS-3,Cem,Abiye,2026-11-01,10,3"
+  printout = """
+    20,010 settled orders as of 2026-12-31, leaving out 0 still within the 14-day return window.
+    1 of 3 sellers flagged for coaching, with a margin of 20%.
+      S-1 Ada: 3,090 returns, expected 3,001.0, limit 3,007
+    """
+  with_tool(() => expect_with_margin(rows, 20, printout))
+}
+
+test "a margin of 20 allows a rate that's 20% above a rival's, and not one return more"
+    with scenarios {
+  rows = """
+    S-1,Ada,Kitap,2026-11-01,8000,960
+    S-2,Bora,Kitap,2026-11-01,8000,800
+    S-3,Cem,Ev,2026-11-01,8000,961
+    S-4,Defne,Ev,2026-11-01,8000,800
+    """
+  printout = """
+    32,000 settled orders as of 2026-12-31, leaving out 0 still within the 14-day return window.
+    1 of 4 sellers flagged for coaching, with a margin of 20%.
+      S-3 Cem: 961 returns, expected 880.5, limit 960
+    """
+  with_tool(() => expect_with_margin(rows, 20, printout))
+}
+
 test "a margin that isn't a whole number from 0 to 100 is named, and nothing is saved"
     with scenarios {
   with_tool(() => {
