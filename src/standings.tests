@@ -196,3 +196,25 @@ test "a margin raises both periods' upper limits as a plain model does, and chan
     }
   }
 }
+
+test "a margin clears a flagged seller of one category just when they're that near their rivals" (
+  orders: u16,
+  rivals: List<(u16, u8)>,
+  margin: Margin,
+) {
+  var rows: List<Row> = [row("steady", "toys", 1000, 100)]
+  for index, (kept, returned) in rivals {
+    rows.push(row("{index}", "toys", Int(kept) + 20 * Int(returned), 20 * Int(returned)))
+  }
+
+  rival_orders = rows.sum(one => one.counts.orders)
+  rival_returns = rows.sum(one => one.counts.returns)
+  allowed = Int(orders) * rival_returns * (100 + margin) / (rival_orders * 100)
+  for returns in [allowed, allowed + 1, Int(orders)].filter(count => count <= orders) {
+    market = rows + [row("own", "toys", orders, returns)]
+    if find(report_on(market), "own").is_flagged() {
+      own = find(report_across(market, market, margin: margin), "own")
+      expect own.is_flagged() == (returns > allowed) and own.earlier == own.standing
+    }
+  }
+}

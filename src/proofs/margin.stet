@@ -45,6 +45,29 @@ proof fn flag_stays(x: Standing, y: Standing, odds: Odds, smaller: Margin, large
   }
 }
 
+// The seller's rate is at most this percent above that of all the other sellers together.
+spec fn Line.is_near_rivals(self, percent: Int) -> Bool {
+  rival_orders = @marketplace.orders - @own.orders
+  rival_returns = @marketplace.returns - @own.returns
+  100 * @own.returns * rival_orders <= (100 + percent) * rival_returns * @own.orders
+}
+
+// A margin clears a flagged seller of one category exactly when their rate is that near their
+// rivals', in either period.
+pub proof fn margin_is_against_rivals(ledger: Ledger, odds: Odds, margin: Margin, period: Period) {
+  require margin > 0
+  require compare(ledger, odds, 0) returns _, compare(ledger, odds, margin) returns _
+
+  claim every x in compare(ledger, odds, 0).sellers {
+    every y in compare(ledger, odds, margin).sellers {
+      plain = x.standing_in(period)
+      if x.id == y.id and plain.verdict == :flagged and plain.lines.size == 1 {
+        (y.standing_in(period).verdict != :flagged) == plain.lines[0].is_near_rivals(margin)
+      }
+    }
+  }
+}
+
 // With any two margins, a seller has the same trend and the same steady range.
 pub proof fn margin_changes_no_trend(ledger: Ledger, odds: Odds, one: Margin, other: Margin) {
   require compare(ledger, odds, one) returns _, compare(ledger, odds, other) returns _
