@@ -1,12 +1,7 @@
 # Notes
 
 ## Open questions about the spec
-- **Should the margin cover a category that nobody else sells?** The ticket takes it of all of a
-  seller's expected returns, but that would break rule 7. A seller with 90 returned books where 1 was
-  expected would lose their flag at 20%, just by also having 3,000 returned gowns that nobody else
-  sells. So rule 7 is kept: the margin is taken of the expected returns in categories with a rival, and
-  the other returns are added as they are. That seller's limit stays at 3,005, where the ticket's words
-  give 3,601. A seller who is `not compared` has no flag to lose, so their limit is as the ticket says.
+None.
 
 ## Rules that must always hold
 1. I'm flagged only if my whole number of returns is above the limit for my own volume and product
@@ -29,6 +24,8 @@
 12. A margin never gets me flagged: if I'm flagged with one, I'm also flagged with any smaller one, or
     none.
 13. A margin never changes my trend.
+14. If I sell in one category, and I'm flagged with no margin, a margin clears me exactly when my rate
+    is at most that percent above all the other sellers' combined rate there.
 
 ## Other rules
 - The return window runs from each row's date, which should be the day of delivery. It's 14 days for
@@ -37,10 +34,10 @@
   any margin, and for nothing else. So with no margin a very large seller can be flagged for being a few
   percent over. A category that's too broad (gowns with socks) is unfair to those who sell its riskier
   goods.
-- `--margin` raises an upper limit, in either period, to the expected returns plus that percent. That's
-  worked out in exact fractions and rounded down once, and may be more than the seller's orders.
-- With a margin above 0, the headline gives it, every picture has a note on it, and a band's upper edge
-  is raised to it wherever it was lower.
+- A limit that `--margin` has raised is worked out in exact fractions, and may be more than the seller's
+  orders.
+- With a margin above 0, the headline gives it, every picture notes that it's measured against other
+  sellers, and a band's upper edge is raised to it wherever it was lower.
 - A seller's own orders count in their category's rate.
 - A chance of exactly 1 in 1,000, or one that's too close for floats to call, doesn't flag a seller.
 - Identifiers and categories match if they're the same text, apart from spaces around them and how an

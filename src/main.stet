@@ -24,7 +24,7 @@ data Options {
   out: cli.File,        // a new or empty folder for the report
   window: Size = 14,    // how many days a buyer has to return an order
   one_in: Odds = 1000,  // flag a count that luck reaches less than 1 time in N
-  margin: Margin = 0,   // flag nobody who is at most this far over their expected returns
+  margin: Margin = 0,   // how far over other sellers' return rates anyone may be
   since: time.Date?,    // judge the orders from this day on, and compare them with earlier ones
 }
 

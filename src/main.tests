@@ -602,16 +602,16 @@ test "a margin clears a large seller who is a little over, and leaves a small on
   printout = """
     15,000 settled orders as of 2026-12-31, leaving out 0 still within the 14-day return window.
     2 of 5 sellers flagged for coaching, with a margin of 20%.
-      S-2 Bora: 600 returns, expected 400.0, limit 480
+      S-2 Bora: 600 returns, expected 400.0, limit 464
       S-3 Cem: 11 returns, expected 4.0, limit 10
     """
   with_tool(() => {
     expect_with_margin(large_and_small, 20, printout)
     expect saved("report/sellers.csv")
-      .contains("\nS-1,Ada,within limits,5000,1100,1000.00,1.10,929,1200,0\n")
+      .contains("\nS-1,Ada,within limits,5000,1100,1000.00,1.10,929,1126,0\n")
     expect saved("report/overview.svg")
       .contains(">2 of 5 sellers flagged for coaching, with a margin of 20%.<")
-    expect saved("report/private/S-1.svg").contains("within your limit of 1,200.")
+    expect saved("report/private/S-1.svg").contains("within your limit of 1,126.")
   })
 }
 
@@ -633,7 +633,8 @@ test "a margin of 0 is the same as none" with scenarios {
   })
 }
 
-test "with 800 expected and a margin of 15, 920 returns are allowed and 921 aren't" with scenarios {
+test "of two sellers with 800 expected, the one whose rivals had more returns has more margin"
+    with scenarios {
   rows = """
     S-1,Ada,Kitap,2026-11-01,8000,920
     S-2,Bora,Kitap,2026-11-01,8000,921
@@ -641,8 +642,9 @@ test "with 800 expected and a margin of 15, 920 returns are allowed and 921 aren
     """
   printout = """
     24,000 settled orders as of 2026-12-31, leaving out 0 still within the 14-day return window.
-    1 of 3 sellers flagged for coaching, with a margin of 15%.
-      S-2 Bora: 921 returns, expected 800.0, limit 920
+    2 of 3 sellers flagged for coaching, with a margin of 15%.
+      S-2 Bora: 921 returns, expected 800.0, limit 873
+      S-1 Ada: 920 returns, expected 800.0, limit 874
     """
   with_tool(() => expect_with_margin(rows, 15, printout))
 }
@@ -658,8 +660,9 @@ test "a limit with a margin is rounded down once, and not in each category" with
     """
   printout = """
     6,000 settled orders as of 2026-12-31, leaving out 0 still within the 14-day return window.
-    1 of 3 sellers flagged for coaching, with a margin of 20%.
-      S-1 Ada: 602 returns, expected 501.3, limit 601
+    2 of 3 sellers flagged for coaching, with a margin of 20%.
+      S-1 Ada: 602 returns, expected 501.3, limit 561
+      S-2 Bora: 601 returns, expected 501.3, limit 561
     """
   with_tool(() => expect_with_margin(rows, 20, printout))
 }
@@ -689,11 +692,12 @@ test "a margin applies to both periods" with scenarios {
     """
   printout = """
     10,000 settled orders since 2026-11-01, as of 2026-12-31, leaving out 500 still within the 14-day return window.
-    1 of 3 sellers flagged for coaching, with a margin of 25%.
-      S-2 Bora: 501 returns, expected 400.0, limit 500
+    2 of 3 sellers flagged for coaching, with a margin of 25%.
+      S-2 Bora: 501 returns, expected 400.0, limit 474
+      S-1 Ada: 480 returns, expected 400.0, limit 476
     Compared with 10,000 earlier orders: 1 better, 0 worse, 2 no clear change, 0 not comparable.
-      S-2 Bora: within limits before, flagged now; no clear change (501 returns, steady range 448 to 533)
-      S-1 Ada: flagged before, within limits now; better (480 returns, steady range 497 to 583)
+      S-2 Bora: flagged before, flagged now; no clear change (501 returns, steady range 448 to 533)
+      S-1 Ada: flagged before, flagged now; better (480 returns, steady range 497 to 583)
     """
   with_tool(() => expect_since(rows, printout, "--margin 25"))
 }

@@ -144,8 +144,8 @@ test "with a margin, both funnels level off at it, and a note says what it means
   (margin, ratio) = each((5, 1.05), (20, 1.2), (100, 2.0))
   (svg, plain) = (draw(report_on(varied_rows(), margin: margin)), draw(report_on(varied_rows())))
   for class in ["wide", "band"] { picture.expect_raised(svg, plain, class, ratio) }
-  expect svg.contains("a margin of {margin}%: a seller is flagged only if")
-  expect svg.contains("more than {margin}% above expected.")
+  expect svg.contains("a margin of {margin}%, measured against other sellers")
+  expect svg.contains("both beyond luck and more than that margin above expected.")
 }
 
 test "with any margin, the bars are at the limits that decide" (sales: List<Sale>, margin: Margin) {

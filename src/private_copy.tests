@@ -443,8 +443,8 @@ test "with a margin, a copy's band levels off at it" {
 test "every kind of seller is told what the margin means" {
   for one in varied_rows() {
     svg = copy_for(one.seller_id, varied_rows(), 20)
-    expect svg.contains("a margin of 20%: a seller is flagged only if")
-    expect svg.contains("more than 20% above expected.")
+    expect svg.contains("a margin of 20%, measured against other sellers")
+    expect svg.contains("both beyond luck and more than that margin above expected.")
   }
 }
 
@@ -458,14 +458,14 @@ test "with any margin, all is in place, and no band contradicts either verdict" 
 }
 
 test "nor for a seller who is on the margin, or one return past it, in either period" {
-  (orders, margin) = (10.pow(each(5, 9)), each(7, 15, 100))
-  on_margin = orders / 1000 * (100 + margin)
+  (orders, times_as_many) = each((100_000, 10), (1_000_000_000, 10), (100_000, 1_000_000))
+  (all, margin) = (orders * times_as_many, each(7, 15, 100))
+
+  // Their share of the category's returns, if their rate is that percent above the rest's.
+  on_margin = all / 10 * (100 + margin) / (100 * times_as_many + margin)
   (before, now) = (on_margin + each(0, 1), on_margin + each(0, 1))
-  report = report_across(
-    split_toys(orders, before, orders * 10),
-    split_toys(orders, now, orders * 10),
-    margin: margin,
-  )
+  report =
+    report_across(split_toys(orders, before, all), split_toys(orders, now, all), margin: margin)
 
   own = find(report, "own")
   expect own.earlier.limits.high == on_margin and own.standing.limits.high == on_margin
@@ -479,6 +479,6 @@ test "a flagged seller whose lone category brings their dot under the margin isn
     row("rest", "toys", 90_000, 8000),
   ]
   svg = copy_for("own", rows, 20)
-  expect svg.contains("over your limit of 7,200") and svg.contains(">You: 1.14×<")
+  expect svg.contains("over your limit of 7,160") and svg.contains(">You: 1.14×<")
   expect picture.tags(svg, "band").is_empty() and svg.contains("There&#39;s no band")
 }

@@ -63,6 +63,8 @@ pub fn Line.batch(self) -> Batch {
   Batch { orders: @own.orders, category: @marketplace }
 }
 
+pub fn Line.rivals(self) -> Counts { @marketplace.minus(@own) }
+
 // Nobody else has settled orders in this category.
 pub fn Line.is_lone(self) -> Bool { @own == @marketplace }
 
@@ -74,24 +76,19 @@ fn dealt_limits(lines: [Line], odds: Odds) -> Limits {
 // An upper limit for these lines, or their expected returns plus the margin if that's more.
 fn raised(limit: Int, lines: [Line], margin: Margin) -> Int {
   if margin == 0 { return limit }
-  max(limit, margins.allowance(lines.map(line => line.batch()), margin))
+  max(limit, margins.allowance(lines, margin))
 }
 
 spec fn shared_lines(lines: [Line]) -> [Line] { lines.filter(line => not line.is_lone()) }
 
 // The seller is as far from each limit as they'd be with these lines alone. If there are none,
-// they're on both limits, until a margin raises the upper one.
+// they're on both limits.
 spec fn Standing.is_judged_on(self, lines: [Line], odds: Odds, margin: Margin) -> Bool {
   total = lines.sum(line => line.own.returns)
   dealt_limits(lines, odds) returns _
     and @limits.low - @returns == dealt_limits(lines, odds).low - total
-    and if lines.is_empty() {
-      raised(@returns, @lines, margin) returns _
-        and @limits.high == raised(@returns, @lines, margin)
-    } else {
-      raised(dealt_limits(lines, odds).high, lines, margin) returns _
-        and @limits.high - @returns == raised(dealt_limits(lines, odds).high, lines, margin) - total
-    }
+    and raised(dealt_limits(lines, odds).high, lines, margin) returns _
+    and @limits.high - @returns == raised(dealt_limits(lines, odds).high, lines, margin) - total
 }
 
 pub fn Standing.new(take lines: List<Line>, odds: Odds, margin: Margin) -> Standing {
@@ -108,14 +105,7 @@ pub fn Standing.new(take lines: List<Line>, odds: Odds, margin: Margin) -> Stand
   with_rivals = lines.filter(line => not line.is_lone())
   certain = returns - with_rivals.sum(line => line.own.returns)
   dealt = dealt_limits(with_rivals, odds)
-
-  // Nor do they get a margin, which would hide returns elsewhere, unless there's no elsewhere.
-  high = if with_rivals.is_empty() {
-    raised(certain, lines, margin)
-  } else {
-    certain + raised(dealt.high, with_rivals, margin)
-  }
-
+  high = certain + raised(dealt.high, with_rivals, margin)
   limits = Limits { low: certain + dealt.low, high }
   Standing {
     lines,

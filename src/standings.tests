@@ -145,7 +145,7 @@ test "a flagged shop comes before a giant that has more returns beyond expected"
   expect report.flagged().map(seller => seller.id) == ["worst", "twin a", "twin b"]
 }
 
-test "a margin is taken of the categories with a rival, or of all if there are none" {
+test "a category that nobody else sells gets no margin, even if its seller isn't compared" {
   rows = [
     row("both", "books", 8000, 921),
     row("both", "gowns", 1000, 300),
@@ -154,26 +154,23 @@ test "a margin is taken of the categories with a rival, or of all if there are n
   ]
 
   report = report_on(rows, margin: 15)
-  expect find(report, "both").standing.limits.high == 920 + 300
+  expect find(report, "both").standing.limits.high == 873 + 300
   expect find(report, "both").standing.verdict == :flagged
-  expect find(report, "alone").standing.limits == Limits { low: 49, high: 56 }
+  expect find(report, "alone").standing.limits == Limits { low: 49, high: 49 }
   expect find(report, "alone").standing.verdict == :not_compared
 }
 
 // What a margin makes of a standing that had none, over a common denominator.
 fn plain_with_margin(plain: Standing, margin: Margin) -> Standing {
-  var numerator: i128 = 0, denominator: i128 = 1, added = 0
+  var expected: i128 = 0, from_others: i128 = 0, denominator: i128 = 1
   for line in plain.lines {
-    all = line.marketplace
-    if line.own.orders == all.orders and plain.verdict != :not_compared {
-      added += all.returns
-    } else {
-      numerator = numerator * all.orders + denominator * line.own.orders * all.returns
-      denominator *= all.orders
-    }
+    (own, all) = (line.own, line.marketplace)
+    expected = expected * all.orders + denominator * own.orders * all.returns
+    from_others = from_others * all.orders + denominator * own.orders * (all.returns - own.returns)
+    denominator *= all.orders
   }
 
-  high = max(plain.limits.high, added + Int(numerator * (100 + margin) / (denominator * 100)))
+  high = max(plain.limits.high, Int((100 * expected + margin * from_others) / (denominator * 100)))
   is_cleared = plain.verdict == :flagged and plain.returns <= high
   Standing {
     ..plain,

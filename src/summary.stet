@@ -76,8 +76,8 @@ pub fn headline(report: Report) -> Text {
 pub fn margin_notes(terms: Terms) -> List<Text> {
   if terms.margin == 0 { return [] }
   [
-    "There's a margin of {terms.margin}%: a seller is flagged only if their returns are both beyond luck and more than {terms.margin}% above expected.",
-    "A category that nobody else sells is left out of that comparison.",
+    "There's a margin of {terms.margin}%, measured against other sellers: it's {terms.margin}% of the part of a seller's expected returns that comes from other sellers' returns.",
+    "A seller is flagged only if their returns are both beyond luck and more than that margin above expected. A category that nobody else sells gets no margin.",
   ]
 }
 

@@ -59,9 +59,7 @@ fn comparable(earlier: [Line], recent: [Line]) -> List<TwoPeriods> {
     .map(line => TwoPeriods { earlier: before[line.category], recent: split(line) })
 }
 
-fn split(line: Line) -> Split {
-  Split { own: line.own, rivals: line.marketplace.minus(line.own) }
-}
+fn split(line: Line) -> Split { Split { own: line.own, rivals: line.rivals() } }
 
 // A seller is steady if they kept their own rates, or if they moved just as their rivals did.
 fn steady_range(categories: [TwoPeriods], odds: Odds) -> Limits {

@@ -109,8 +109,9 @@ def check_marketplace(size):
     # A margin changes upper limits and flags, and nothing else in the table.
     for seller, row in run(rows, "margin", "--margin", "15").items():
         expected = sum(Fraction(n * totals[category][1], totals[category][0]) for category, n, _ in mixes[seller])
+        from_others = sum(Fraction(n * (totals[category][1] - k), totals[category][0]) for category, n, k in mixes[seller])
         plain = table[seller]
-        limit = max(int(plain["upper_limit"]), expected * 115 // 100)
+        limit = max(int(plain["upper_limit"]), math.floor(expected + from_others * 15 / 100))
         is_cleared = plain["verdict"] == "flagged" and int(plain["returns"]) <= limit
         verdict = "within limits" if is_cleared else plain["verdict"]
         assert row == {**plain, "upper_limit": str(limit), "verdict": verdict}, row
@@ -195,10 +196,10 @@ def check_a_margin_over_many_categories():
     table = run([
         row for i in range(size) for row in [
             ["a", "", i, "2026-01-01", 10_000_000 + i, 1],
-            ["b", "", i, "2026-01-01", 2 * (10_000_000 + i), 0],
+            ["b", "", i, "2026-01-01", 2 * (10_000_000 + i), 1],
         ]
     ], "many-margin", "--margin", "15")
-    assert (table["a"]["upper_limit"], table["b"]["upper_limit"]) == ("5750", "11500")
+    assert (table["a"]["upper_limit"], table["b"]["upper_limit"]) == ("10750", "21500")
 
 
 def check_a_huge_copy():

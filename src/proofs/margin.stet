@@ -41,12 +41,12 @@ proof fn flag_stays(x: Standing, y: Standing, odds: Odds, smaller: Margin, large
   claim x.verdict == :flagged
 
   if smaller > 0 {
-    margins.larger_allows_more(shared_lines(x.lines).map(line => line.batch()), smaller, larger)
+    margins.larger_allows_more(shared_lines(x.lines), smaller, larger)
   }
 }
 
 // The seller's rate is at most this percent above that of all the other sellers together.
-spec fn Line.is_near_rivals(self, percent: Int) -> Bool {
+pub spec fn Line.is_near_rivals(self, percent: Int) -> Bool {
   rival_orders = @marketplace.orders - @own.orders
   rival_returns = @marketplace.returns - @own.returns
   100 * @own.returns * rival_orders <= (100 + percent) * rival_returns * @own.orders
@@ -65,7 +65,24 @@ pub proof fn margin_is_against_rivals(ledger: Ledger, odds: Odds, margin: Margin
         (y.standing_in(period).verdict != :flagged) == plain.lines[0].is_near_rivals(margin)
       }
     }
+  } by {
+    spec first = x.standing_in(period)
+    spec second = y.standing_in(period)
+    spec span = ledger.window.span(period)
+    same_lines(first.lines, ledger.rows, x.id, second.lines, ledger.rows, y.id, span)
+    cleared_if_near(first, second, odds, margin)
   }
+}
+
+proof fn cleared_if_near(x: Standing, y: Standing, odds: Odds, margin: Margin) {
+  require margin > 0, identical(x.lines, y.lines), x.lines.size == 1, x.verdict == :flagged
+  require x.is_judged_on(shared_lines(x.lines), odds, 0),
+    y.is_judged_on(shared_lines(y.lines), odds, margin)
+  claim (y.verdict != :flagged) == x.lines[0].is_near_rivals(margin)
+
+  prove identical(shared_lines(x.lines), x.lines)
+
+  margins.one_category_allows(shared_lines(x.lines), margin)
 }
 
 // With any two margins, a seller has the same trend and the same steady range.
