@@ -504,6 +504,51 @@ test "sellers who came, went or changed category stay in the report, and aren't 
   })
 }
 
+test "a category that's misspelled in an earlier row is named" with scenarios {
+  rows = """
+    S-1,Ada,Giyim,2026-10-01,100,10
+    S-1,Ada,giyim,2026-10-02,300,270
+    S-2,Bora,Giyim,2026-10-01,1000,100
+    S-1,Ada,Giyim,2026-11-01,100,40
+    S-2,Bora,Giyim,2026-11-01,1000,100
+    """
+  printout = """
+    1,100 settled orders since 2026-11-01, as of 2026-12-31, leaving out 0 still within the 14-day return window.
+    1 of 2 sellers flagged for coaching.
+      S-1 Ada: 40 returns, expected 12.7, limit 23
+    Only one seller has settled orders in "giyim" before 2026-11-01, so nothing is compared there.
+    Compared with 1,400 earlier orders: 0 better, 1 worse, 1 no clear change, 0 not comparable.
+      S-1 Ada: within limits before, flagged now; worse (40 returns, steady range 16 to 36)
+    """
+  with_tool(() => expect_since(rows, printout))
+}
+
+test "the earlier period's lone categories come second, sorted, and none is named twice"
+    with scenarios {
+  rows = """
+    S-1,Ada,Saat,2026-10-01,50,5
+    S-1,Ada,Saat,2026-11-01,50,5
+    S-2,Bora,Kitap,2026-10-01,200,10
+    S-1,Ada,Kitap,2026-10-01,0,0
+    S-2,Bora,Kitap,2026-11-01,200,10
+    S-1,Ada,Kitap,2026-11-01,100,5
+    S-2,Bora,Abiye,2026-10-01,30,9
+    S-1,Ada,Ev,2026-10-01,100,8
+    S-2,Bora,Ev,2026-10-01,100,8
+    S-2,Bora,Ev,2026-11-01,100,8
+    """
+  printout = """
+    450 settled orders since 2026-11-01, as of 2026-12-31, leaving out 0 still within the 14-day return window.
+    0 of 2 sellers flagged for coaching.
+    Only one seller has settled orders in "Ev", so nothing is compared there.
+    Only one seller has settled orders in "Saat", so nothing is compared there.
+    Only one seller has settled orders in "Abiye" before 2026-11-01, so nothing is compared there.
+    Only one seller has settled orders in "Kitap" before 2026-11-01, so nothing is compared there.
+    Compared with 480 earlier orders: 0 better, 0 worse, 0 no clear change, 2 not comparable.
+    """
+  with_tool(() => expect_since(rows, printout))
+}
+
 test "having no earlier orders is fine" with scenarios {
   rows = """
     S-1,Ada,Kitap,2026-11-01,100,30
