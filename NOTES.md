@@ -26,6 +26,7 @@ None.
 13. A margin never changes my trend.
 14. If I sell in one category, and I'm flagged with no margin, a margin clears me exactly when my rate
     is at most that percent above all the other sellers' combined rate there.
+15. Every category that has only one seller, in either period, is named to the staff.
 
 ## Other rules
 - The return window runs from each row's date, which should be the day of delivery. It's 14 days for
@@ -42,7 +43,8 @@ None.
 - A chance of exactly 1 in 1,000, or one that's too close for floats to call, doesn't flag a seller.
 - Identifiers and categories match if they're the same text, apart from spaces around them and how an
   accent is encoded. Case counts, and so do invisible characters. The command names each category that
-  has only one seller, which is where a misspelling shows up.
+  has only one seller, which is where a misspelling shows up. With `--since`, the recent period's come
+  first, and then the earlier period's that weren't named yet. Each group is sorted.
 - A file is refused for one bad row, even one that would be left out, for two names under one
   identifier, for two columns with one heading, even if they're ignored, or for more than a trillion
   orders in all. A row of empty cells is a bad row.

@@ -1,6 +1,7 @@
 // The report in words and as a table, for the marketplace's own staff.
 import csv
 import printf
+import ./ledger { Period }
 import ./luck { Limits }
 import ./standings { Report, Seller, Standing, Terms }
 import ./trends { Direction }
@@ -142,13 +143,7 @@ pub fn to_lines(report: Report) -> List<Text> {
     )
   }
 
-  // A misspelled category shows up here too.
-  for category in lone_categories(report) {
-    lines.push(
-      "Only one seller has settled orders in \"{category}\", so nothing is compared there."
-    )
-  }
-
+  lines += lone_category_lines(report)
   if report.terms.has_periods() { lines += trend_lines(report) }
   lines.map(line => printf.replace_control_chars(line))
 }
@@ -165,9 +160,25 @@ fn trend_lines(report: Report) -> List<Text> {
   lines
 }
 
-fn lone_categories(report: Report) -> List<Text> {
+// A misspelled category shows up here too.
+fn lone_category_lines(report: Report) -> List<Text> {
+  recent = lone_categories(report, :recent)
+  var places = recent.map(category => "\"{category}\"")
+  if report.terms.window.since is some(since) {
+    named = Set.of(recent)
+    for category in lone_categories(report, :earlier) {
+      if not named.has(category) { places.push("\"{category}\" before {since}") }
+    }
+  }
+
+  places.map(
+    place => "Only one seller has settled orders in {place}, so nothing is compared there."
+  )
+}
+
+fn lone_categories(report: Report, period: Period) -> List<Text> {
   report.sellers
-    .flat_map(seller => seller.standing.lines.filter(line => line.is_lone()))
+    .flat_map(seller => seller.standing_in(period).lines.filter(line => line.is_lone()))
     .map(line => line.category)
     .sorted()
 }
