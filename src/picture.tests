@@ -7,6 +7,8 @@ pub fn Position.is_near(self, other: Position, pixels: F64 = 0.2) -> Bool {
   (@x - other.x).abs() <= pixels and (@y - other.y).abs() <= pixels
 }
 
+pub fn Position.distance(self, other: Position) -> F64 { (@x - other.x).hypot(@y - other.y) }
+
 // The tags that have this class, each with the text that follows it.
 pub fn tags(svg: Str, class: Str) -> List<Text> {
   svg.split('<').filter(tag => tag.contains(" class='{class}'")).map(tag => copy tag)
@@ -24,6 +26,11 @@ pub fn words(tag: Str) -> Text { tag.cut('>').1 else panic("not a tag") }
 
 pub fn position(tag: Str, x: Str, y: Str) -> Position {
   Position { x: numbers(tag, x)[0], y: numbers(tag, y)[0] }
+}
+
+pub fn origin_of(group: Str) -> Position {
+  shift = numbers(group, "transform")
+  Position { x: shift[0], y: shift[1] }
 }
 
 fn value_of(label: Str) -> F64 {

@@ -1,6 +1,7 @@
 import ./helpers { Sale, find, report_across, report_on, row, rows_of, varied_rows }
 import ./ledger { Row }
-import ./picture { Position, are_near, position_of }
+import ./lettering { Lettering }
+import ./picture { Position, are_near, origin_of, position_of }
 import ./standings { Report }
 
 fn copy_for(id: Str, rows: [Row], margin: Margin = 0) -> Text {
@@ -81,11 +82,6 @@ fn hollow_dots(svg: Str) -> List<Position> {
   svg.split_text("<g")
     .filter(group => group.contains("class='earlier'") and not group.contains(">You before "))
     .map(origin_of)
-}
-
-fn origin_of(group: Str) -> Position {
-  shift = picture.numbers(group, "transform")
-  Position { x: shift[0], y: shift[1] }
 }
 
 fn has_dot(standing: Standing) -> Bool {
@@ -420,6 +416,30 @@ test "the label doesn't hide an earlier dot that's beside the present one" {
   svg = copy_across(toys(200, each(19, 20, 21)), toys(100, 10))
   baseline = own_dots(svg)[0].y + picture.numbers(picture.tags(svg, "bold halo ")[0], "y")[0]
   expect baseline <= hollow_dots(svg)[0].y - 15.0
+}
+
+fn own_label(texts: [Lettering]) -> Lettering {
+  texts.first_where(text => text.words.starts_with("You: ")) else panic("the seller has a dot")
+}
+
+test "the label doesn't sit right above an earlier dot that's a little lower" {
+  report = report_across(
+    [row("S-1", "Giyim", 2000, 600), row("S-2", "Giyim", 20_000, 3200)],
+    [row("S-1", "Giyim", 1000, 320, name: "Ada"), row("S-2", "Giyim", 10_000, 1600)],
+  )
+
+  expect summary.to_lines(report)[1..] == [
+    "1 of 2 sellers flagged for coaching.",
+    "  S-1 Ada: 320 returns, expected 174.5, limit 211",
+    "Compared with 22,000 earlier orders: 0 better, 0 worse, 2 no clear change, 0 not comparable.",
+    "  S-1 Ada: flagged before, flagged now; no clear change (320 returns, steady range 270 to 344)",
+  ]
+
+  crowd = Crowd(report.points(:recent), report.points(:earlier))
+  svg = draw(find(report, "S-1"), report.terms, crowd)
+  label = own_label(lettering.all_in(svg))
+  expect label.words == "You: 1.83×"
+  expect label.distance(own_dots(svg)[0]) < label.distance(hollow_dots(svg)[0])
 }
 
 test "a copy is the same to the byte, whatever the others of either period are called" (
