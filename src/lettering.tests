@@ -94,3 +94,7 @@ pub fn Lettering.middle(self) -> Position {
 pub fn Lettering.distance(self, to: Position) -> F64 {
   to.distance(Position { x: to.x.clamp(@left, @right), y: to.y.clamp(@top, @bottom) })
 }
+
+pub fn Lettering.touches(self, other: Lettering) -> Bool {
+  @left < other.right + 2.0 and other.left < @right + 2.0 and @top < other.bottom and other.top < @bottom
+}

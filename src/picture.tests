@@ -9,6 +9,15 @@ pub fn Position.is_near(self, other: Position, pixels: F64 = 0.2) -> Bool {
 
 pub fn Position.distance(self, other: Position) -> F64 { (@x - other.x).hypot(@y - other.y) }
 
+// The positions along a straight line, less than a pixel apart.
+pub fn Position.steps_to(self, end: Position) -> List<Position> {
+  steps = (@distance(end).to_int() else panic("both are on the page")) + 1
+  List.filled_by(steps + 1, step => {
+    share = F64(step) / F64(steps)
+    Position { x: @x + (end.x - @x) * share, y: @y + (end.y - @y) * share }
+  })
+}
+
 // The tags that have this class, each with the text that follows it.
 pub fn tags(svg: Str, class: Str) -> List<Text> {
   svg.split('<').filter(tag => tag.contains(" class='{class}'")).map(tag => copy tag)

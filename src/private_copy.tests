@@ -96,6 +96,7 @@ fn expect_all_in_place(report: Report) {
     expect_own_marks(svg, seller.standing)
     expect_band_agrees(svg, seller.standing)
     expect_earlier_marks(svg, seller.earlier)
+    expect_label_names_own_dot(svg)
     if svg.contains("There&#39;s no band") {
       expect_band_would_mislead(svg, seller.standing, report.terms, crowd.axes)
     }
@@ -202,6 +203,35 @@ fn expect_dot_would_mislead(svg: Str, earlier: Standing) {
   } else {
     expect edges.any(edge => px(dot.y) < max(edge, top))
   }
+}
+
+fn own_label(texts: [Lettering]) -> Lettering {
+  texts.first_where(text => text.words.starts_with("You: ")) else panic("the seller has a dot")
+}
+
+fn expect_label_names_own_dot(svg: Str) {
+  now = own_dots(svg).first() else return
+  texts = lettering.all_in(svg)
+  label = own_label(texts)
+  before = hollow_dots(svg).first() else {
+    aside = if now.x < 740.0 { 18.0 } else { -18.0 }
+    expect label.anchor == Position { x: now.x + aside, y: now.y + 5.0 }
+    return
+  }
+
+  expect label.distance(now) <= label.distance(before)
+  expect label.middle().distance(now) <= label.middle().distance(before)
+
+  // Its white outline reaches 2 pixels further than its letters.
+  expect label.distance(now) >= 8.5 + 2.0 and label.distance(before) >= 11.0 + 2.0
+  expect now.steps_to(before).all(on_line => label.distance(on_line) >= 1.0 + 2.0)
+  for bar in picture.bars(svg) {
+    expect [-12.0, 12.0].all(end => label.distance(Position { ..bar, x: bar.x + end }) >= 1.0 + 2.0)
+  }
+
+  // It's on the page, between the heading and the key, and touches no text but itself.
+  expect 0.0 <= label.left and label.right <= 960.0 and 110.0 <= label.top and label.bottom <= 629.0
+  expect texts.count(text => text.touches(label)) == 1
 }
 
 test "21 returns and a limit of 20, with 10 expected, are drawn at 2.1× and 2× over the 10" {
@@ -418,10 +448,6 @@ test "the label doesn't hide an earlier dot that's beside the present one" {
   expect baseline <= hollow_dots(svg)[0].y - 15.0
 }
 
-fn own_label(texts: [Lettering]) -> Lettering {
-  texts.first_where(text => text.words.starts_with("You: ")) else panic("the seller has a dot")
-}
-
 test "the label doesn't sit right above an earlier dot that's a little lower" {
   report = report_across(
     [row("S-1", "Giyim", 2000, 600), row("S-2", "Giyim", 20_000, 3200)],
@@ -440,6 +466,47 @@ test "the label doesn't sit right above an earlier dot that's a little lower" {
   label = own_label(lettering.all_in(svg))
   expect label.words == "You: 1.83×"
   expect label.distance(own_dots(svg)[0]) < label.distance(hollow_dots(svg)[0])
+}
+
+const nudges: List<F64> = [-300.0, -60.0, -20.0, -9.0, -2.0, 0.0, 2.0, 9.0, 20.0, 60.0, 300.0]
+
+// At a rate of 1%, these orders and returns are at the left edge, in the middle and at the right.
+const edges_and_middle: List<(Int, Int)> = [
+  (3, 0),
+  (3, 1),
+  (3, 3),
+  (66, 0),
+  (66, 1),
+  (68, 2),
+  (66, 3),
+  (10_000, 0),
+  (10_000, 100),
+  (10_000, 120),
+  (10_000, 400),
+  (1_300_000, 0),
+  (1_300_000, 1),
+  (1_300_000, 11_000),
+  (1_300_000, 13_000),
+  (1_300_000, 15_000),
+  (1_300_000, 39_000),
+  (1_300_000, 50_000),
+]
+
+test "the label names the present dot in any part of the plot, wherever the earlier one is" {
+  (orders, returns) = each(edges_and_middle)
+  marketplace = ledger.Counts { orders: 100_000_000, returns: 1_000_000 }
+  line = standings.Line { category: "toys", own: ledger.Counts { orders, returns }, marketplace }
+  standing = Standing([line], 1000, margin: 0)
+  now = standing.point() else panic("returns are expected")
+  (least, most) = each((1.0, 13_000.0), (1e-12, 13_000.0), (1.0, 1e6))
+  crowd = Crowd([now], [least, most].map(expected => Point { expected, ratio: 1.0 }))
+  alone = draw_plot(standing, none, none, crowd).text()
+  for x in nudges.map(nudge => (own_dots(alone)[0].x + nudge).clamp(94.0, 914.0)) {
+    for ratio in nudges.map(nudge => max(min(now.ratio, 3.01) + nudge / 130.0, 0.0)) {
+      earlier = Point { expected: picture.expected_at(alone, x), ratio }
+      expect_label_names_own_dot(draw_plot(standing, earlier, none, crowd).text())
+    }
+  }
 }
 
 test "a copy is the same to the byte, whatever the others of either period are called" (
