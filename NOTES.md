@@ -27,6 +27,7 @@ None.
 14. If I sell in one category, and I'm flagged with no margin, a margin clears me exactly when my rate
     is at most that percent above all the other sellers' combined rate there.
 15. Every category that has only one seller, in either period, is named to the staff.
+16. No label in a picture makes a number unreadable, or gives my present ratio to my earlier dot.
 
 ## Other rules
 - The return window runs from each row's date, which should be the day of delivery. It's 14 days for
@@ -69,6 +70,9 @@ None.
   a higher edge, gets no band either.
 - A copy leaves out the earlier dot by that same rule, and says why. A copy with no band always shows it.
   Only the upper edge counts, so a seller who was `below limits` may see their hollow dot inside the band.
+- In a copy with an earlier dot, the label goes on the far side of the present one. Where the page's
+  edge or an axis's text leaves no room, it goes above or below, again away from the earlier dot, and as
+  far as it takes to clear the limit's bar and that text.
 - With `--since`, all copies share an axis that has room for every seller's earlier dot, though each
   shows only its own. The overview's plot and a copy's table of categories are of recent orders alone.
 - A seller who was flagged, and now has no settled orders or isn't compared, is also told that no

@@ -1,14 +1,16 @@
-// Finds room for round labels beside the dots that they name.
+// Finds room for labels beside the dots that they name.
 
 pub data Spot { x: F64, y: F64 }
+pub data Area { middle: Spot, width: F64, height: F64 }
 
+const page_width = 960.0
 const spacing = 19.0
 
 fn Spot.distance(self, other: Spot) -> F64 { (@x - other.x).hypot(@y - other.y) }
 
 fn Spot.is_on_plot(self) -> Bool { 95.0 <= @x <= 935.0 and 125.0 <= @y <= 560.0 }
 
-// Returns a spot for each dot's label, clear of the dots and of the other labels. Earlier dots get
+// Returns a spot for each dot's badge, clear of the dots and of the other badges. Earlier dots get
 // nearer spots, and above is better than below, where the funnel is. There's room for 20 anywhere.
 pub fn place(dots: [Spot]) -> List<Spot> {
   var taken = copy dots
@@ -33,6 +35,81 @@ pub fn place(dots: [Spot]) -> List<Spot> {
   }
 
   taken.split_off(dots.size)
+}
+
+// Which part of a line of text is put at its position.
+pub table Anchor | class: Str | share_to_middle: F64 {
+  start          | ""         | 0.5
+  middle         | "middle"   | 0.0
+  end            | "end"      | -0.5
+}
+
+// Where a line of text goes, measured from the dot that it names.
+pub data Placement { across: F64, down: F64 = 0.0, anchor: Anchor }
+
+const on_right = Placement { across: 18.0, anchor: :start }
+const on_left = Placement { across: -18.0, anchor: :end }
+
+// A label that's this far above or below its dot is clear of another dot that's level with it.
+const clearance = 22
+
+// On the right, unless it might run off the page.
+pub fn beside(dot: Spot) -> Placement {
+  if dot.x < 740.0 { on_right } else { on_left }
+}
+
+// Places a label on the far side of its dot from another one. So it's no nearer that one, and
+// covers neither of them nor a line between them. If there's no room beside the dot, it goes above
+// or below.
+pub fn away_from(other: Spot, dot: Spot, label: Str, taken: [Area]) -> Placement {
+  width = bold_width(label)
+  side = if other.x == dot.x { beside(dot) } else if other.x < dot.x { on_right } else { on_left }
+  downward = if other.y < dot.y { 1.0 } else { -1.0 }
+
+  // A label that's level with two dots that touch could be taken for either's.
+  var choices: List<Placement> = [side]
+  if other.y != dot.y and dot.distance(other) < F64(clearance) {
+    choices.insert(0, Placement { ..side, down: 9.0 * downward })
+  }
+
+  // Above or below, it leans to that same side as far as the page allows, or else is centered.
+  (least, most) = (-slack(dot.x, width), slack(page_width - dot.x, width))
+  leanings = [(width - 16.0) * side.anchor.share_to_middle, 0.0].map(one => one.clamp(least, most))
+  for reach in clearance..150 by 4 {
+    for across in leanings {
+      choices.push(Placement { across, down: F64(reach) * downward, anchor: :middle })
+    }
+  }
+
+  found = choices.first_where(choice => {
+    across = choice.across + width * choice.anchor.share_to_middle
+    middle = Spot { x: dot.x + across, y: dot.y + choice.down }
+    with_outline = Area { middle, width: width + 4.0, height: 20.0 }
+    least <= across <= most and not taken.any(area => area.overlaps(with_outline))
+  })
+
+  found else panic("there's room")
+}
+
+// How far a label's middle may go from its dot toward an edge of the page. It leaves a border
+// there, unless it needs that to be centered on the dot.
+fn slack(to_edge: F64, width: F64) -> F64 {
+  room = to_edge - width / 2.0
+  min(room, max(room - 16.0, 0.0))
+}
+
+fn Area.overlaps(self, other: Area) -> Bool {
+  (@middle.x - other.middle.x).abs() < (@width + other.width) / 2.0
+    and (@middle.y - other.middle.y).abs() < (@height + other.height) / 2.0
+}
+
+// A little more than a few English words and a number take.
+fn bold_width(label: Str) -> F64 {
+  label.char_list().sum(character => match character {
+    ' ' | '.' | ',' | ':' | 'i' | 'l' | 'r' | 't' => 4.5
+    '0'..='9' => 7.8
+    else => 9.0
+  })
 }
 
 expect place([Spot { x: 300.0, y: 300.0 }]) == [Spot { x: 300.0, y: 280.0 }]

@@ -3,14 +3,7 @@
 import unicode
 import ./picture { Position, numbers }
 
-pub data Lettering {
-  words: Text,
-  anchor: Position,
-  left: F64,
-  right: F64,
-  top: F64,
-  bottom: F64,
-}
+pub data Lettering { words: Text, anchor: Position, left: F64, right: F64, top: F64, bottom: F64 }
 
 // From the space to the tilde, in thousandths of the font's size.
 const regular_widths: List<Int> = [
@@ -96,5 +89,8 @@ pub fn Lettering.distance(self, to: Position) -> F64 {
 }
 
 pub fn Lettering.touches(self, other: Lettering) -> Bool {
-  @left < other.right + 2.0 and other.left < @right + 2.0 and @top < other.bottom and other.top < @bottom
+  @left < other.right + 2.0
+    and other.left < @right + 2.0
+    and @top < other.bottom
+    and other.top < @bottom
 }

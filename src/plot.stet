@@ -2,7 +2,7 @@
 part proofs/plot
 
 import markup
-import ./labels { Spot }
+import ./labels { Area, Spot }
 import ./ledger { Counts }
 import ./luck { Batch, Luck, Odds }
 import ./margins { Margin }
@@ -174,6 +174,21 @@ pub fn Axes.frame(self, funnels: Html) -> Html {
     """
 }
 
+// Where the frame has its numbers and words, which no label may cover.
+pub fn lettered_areas() -> List<Area> {
+  center = (left + right) / 2.0
+  ratios = List.filled_by(7, halves => {
+    Area { middle: Spot { x: left - 20.0, y: y(F64(halves) / 2.0) }, width: 26.0, height: 12.0 }
+  })
+
+  ratios + [
+    Area { middle: Spot { x: left - 28.0, y: strip }, width: 42.0, height: 12.0 },
+    Area { middle: Spot { x: center, y: bottom + 16.0 }, width: right - left + 60.0, height: 12.0 },
+    Area { middle: Spot { x: center, y: bottom + 38.0 }, width: 360.0, height: 14.0 },
+    Area { middle: Spot { x: 38.0, y: (top + bottom) / 2.0 }, width: 16.0, height: 220.0 },
+  ]
+}
+
 fn ratio_grid() -> List<Html> {
   var lines = List<Html>()
   for halves in 0..=6 {
@@ -258,4 +273,11 @@ pub fn Axes.limit_bar(self, point: Point, limit: Int) -> Html {
     <path class='limit' d='M{px(x - 12.0)} {px(y(ratio))}h24'/>
 
     """
+}
+
+// The room that such a bar takes.
+pub fn Axes.limit_area(self, point: Point, limit: Int) -> Area? {
+  ratio = F64(limit) / point.expected
+  if ratio > top_ratio { return none }
+  Area { middle: @spot(point.expected, ratio), width: 24.0, height: 4.0 }
 }

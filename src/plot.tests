@@ -63,3 +63,23 @@ test "a margin leaves a funnel's lower edge alone" (margin: Margin) {
   axes = Axes { low: 0.1, high: 1e6 }
   expect axes.funnel(0.2, 1000, margin).lower == axes.funnel(0.2, 1000, 0).lower
 }
+
+test "a label has room between the heading and the key, wherever its dot and its limit are" {
+  (label, ratios) = each(
+    ("You: 1.83×", List.filled_by(61, step => F64(step) / 20.0)),
+    ("You: 999999.00×, within your limit", List.filled(1, 4.0)),
+  )
+  x = each(94.0, 110.0, 130.0, 170.0, 330.0, 505.0, 870.0, 914.0)
+  for ratio in ratios {
+    dot = Spot { x, y: y(ratio) }
+    for bar in 170..=560 by 10 {
+      taken =
+        lettered_areas() + [Area { middle: Spot { x, y: F64(bar) }, width: 24.0, height: 4.0 }]
+      for (across, down) in [(-5.0, -5.0), (-5.0, 5.0), (5.0, -5.0), (5.0, 5.0)] {
+        place =
+          labels.away_from(Spot { x: x + across, y: max(dot.y + down, strip) }, dot, label, taken)
+        expect 120.0 <= dot.y + place.down <= 620.0
+      }
+    }
+  }
+}

@@ -3,7 +3,7 @@ part proofs/private_copy
 
 import markup
 import time
-import ./labels { Spot }
+import ./labels { Area, Placement, Spot }
 import ./ledger { Ledger }
 import ./luck { Odds }
 import ./margins { Margin }
@@ -14,9 +14,6 @@ import ./summary { counted, decimal, estimate }
 
 // Dots are snapped to a grid this coarse, so that a rival's exact counts can't be read from them.
 const crowd_grid = 4
-
-// How many pixels from its dot the longest label ends.
-const label_reach = 340.0
 
 const own_color = "#134f85"
 
@@ -170,21 +167,19 @@ fn draw_plot(standing: Standing, earlier: Point?, band: Funnel?, crowd: Crowd) -
     label += ", within your limit"
   }
 
-  // The label goes on the right, unless it would run off the page.
-  (anchor, offset) = if now.x < 740.0 { ("", 18) } else { ("end", -18) }
+  place = place_label(label, now, before, axes.limit_area(point, standing.limits.high))
   """
     {axes.frame(funnel)}{crowd.dots}{draw_earlier(before, now)}{bar}<g transform='translate({now.x} {now.y})'>{own_symbol(standing)}
-    <text class='bold halo {anchor}' x='{offset}' y='{label_baseline(now, offset, before)}'>{label}</text></g>
+    <text class='bold halo {place.anchor.class}' x='{px(place.across)}' y='{place.down + 5.0}'>{label}</text></g>
 
     """
 }
 
-// The label is level with its dot, unless it would hide the earlier one. Then it goes above that.
-fn label_baseline(now: Spot, offset: Int, earlier: Spot?) -> F64 {
-  level = 5.0
-  before = earlier else return level
-  (along, down) = ((before.x - now.x) * F64(offset.sign()), before.y - now.y)
-  if 0.0 < along < label_reach and down.abs() < 22.0 { px(down - 16.0) } else { level }
+fn place_label(label: Str, now: Spot, earlier: Spot?, bar: Area?) -> Placement {
+  before = earlier else return labels.beside(now)
+  var taken = plot.lettered_areas()
+  if bar is some(area) { taken.push(area) }
+  labels.away_from(before, now, label, taken)
 }
 
 fn draw_earlier(earlier: Spot?, present: Spot?) -> Html {

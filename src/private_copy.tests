@@ -219,8 +219,13 @@ fn expect_label_names_own_dot(svg: Str) {
     return
   }
 
+  // Its nearest edge is at least as near the present dot as the earlier one.
   expect label.distance(now) <= label.distance(before)
-  expect label.middle().distance(now) <= label.middle().distance(before)
+
+  // So is its middle, unless the label is too long to be centered on a dot at the page's edge.
+  if (label.right - label.left) / 2.0 + 4.0 <= min(now.x, 960.0 - now.x) {
+    expect label.middle().distance(now) <= label.middle().distance(before)
+  }
 
   // Its white outline reaches 2 pixels further than its letters.
   expect label.distance(now) >= 8.5 + 2.0 and label.distance(before) >= 11.0 + 2.0
@@ -443,9 +448,7 @@ test "an earlier flag isn't drawn inside the band" {
 }
 
 test "the label doesn't hide an earlier dot that's beside the present one" {
-  svg = copy_across(toys(200, each(19, 20, 21)), toys(100, 10))
-  baseline = own_dots(svg)[0].y + picture.numbers(picture.tags(svg, "bold halo ")[0], "y")[0]
-  expect baseline <= hollow_dots(svg)[0].y - 15.0
+  expect_label_names_own_dot(copy_across(toys(200, each(19, 20, 21)), toys(100, 10)))
 }
 
 test "the label doesn't sit right above an earlier dot that's a little lower" {
