@@ -1,6 +1,7 @@
 import ./helpers { Sale, report_across, report_on, row, varied_rows }
 import ./margins { Margin }
 import ./picture { Position, are_near, position_of }
+import ./lettering
 
 test "only flagged sellers are named, and a name can't add markup" {
   svg = draw(report_on([
@@ -150,4 +151,19 @@ test "with a margin, both funnels level off at it, and a note says what it means
 
 test "with any margin, the bars are at the limits that decide" (sales: List<Sale>, margin: Margin) {
   expect_all_in_place(report_on(sales.map(sale => sale.row()), margin: margin))
+}
+
+test "a trade name in capitals doesn't run into the number of orders" {
+  name = "MARMARA HOME MODA DEKORASYON PAZARLAMA A.Ş."
+  report = report_on([
+    row("17", "Giyim", 125_000, 40_000, name: name),
+    row("18", "Giyim", 1_000_000, 100_000),
+  ])
+
+  expect summary.to_lines(report)[2]
+    == "  17 {name}: 40,000 returns, expected 15,555.6, limit 15,896"
+  texts = lettering.all_in(picture.table_rows(draw(report))[0])
+  orders = texts.find_where(text => text.words == "125,000") else panic("the orders are shown")
+  expect texts[..orders].all(line => line.right + 8.0 <= texts[orders].left)
+  expect texts[..orders].map(line => line.words).join(" ") == "1. 17 {name}"
 }
