@@ -94,3 +94,31 @@ pub fn Lettering.touches(self, other: Lettering) -> Bool {
     and @top < other.bottom
     and other.top < @bottom
 }
+
+pub fn expect_readable(svg: Str) {
+  texts = all_in(svg)
+  for index, text in texts {
+    expect texts[..index].filter(other => other.touches(text)) == []
+  }
+}
+
+// Pieces of names, narrow and wide.
+pub const pieces: List<Text> = [" ", "ı", "-", "ş", "a", "7", "Ğ", "m", "Щ", "W", "服", "@", "👗"]
+
+pub fn name_from(choices: [u8]) -> Text {
+  choices.map(choice => pieces[Int(choice) % pieces.size]).join("")
+}
+
+// The first row of the table has all of this text, and each line of it ends before the numbers.
+pub fn expect_whole_and_clear(svg: Str, label: Str) {
+  texts = all_in(picture.table_rows(svg)[0])
+  count = picture.tags(picture.table_rows(svg)[0], "").size
+  lines = texts[..count].filter(line => not line.words.starts_with("Trend: "))
+  expect lines.map(line => line.words).join("").replace(" ", "") == label.replace(" ", "")
+  for line in lines { expect line.right + 8.0 <= texts[count].left }
+
+  // Nor does it run into what's beneath it.
+  column = all_in(picture.table_rows(svg).join("")).filter(text => text.left == lines[0].left)
+  baselines = column.map(text => text.anchor.y) + numbers(svg, "height")
+  for i in 1..baselines.size { expect baselines[i] >= baselines[i - 1] + 16.0 }
+}

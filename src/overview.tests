@@ -52,6 +52,7 @@ fn expect_all_in_place(report: Report) {
   flagged = report.sellers.filter(seller => seller.standing.verdict == :flagged)
   expect_badges(svg, flagged.first_items(20))
   expect_bars(svg, flagged.first_items(20))
+  lettering.expect_readable(svg)
 }
 
 // Follows each seller's number from the table to its badge, and along the line to their dot.
@@ -166,4 +167,42 @@ test "a trade name in capitals doesn't run into the number of orders" {
   orders = texts.find_where(text => text.words == "125,000") else panic("the orders are shown")
   expect texts[..orders].all(line => line.right + 8.0 <= texts[orders].left)
   expect texts[..orders].map(line => line.words).join(" ") == "1. 17 {name}"
+}
+
+fn expect_whole_and_clear(id: Str, name: Str) {
+  for orders in [100, 200_000_000_000] {
+    rows = [
+      row(id, "toys", orders, orders, name: name),
+      row("next", "toys", 50, 50),
+      row("rest", "toys", orders, 0),
+    ]
+    for svg in [draw(report_on(rows)), draw(report_across(rows, rows))] {
+      lettering.expect_whole_and_clear(svg, "1. {id} {name}")
+      lettering.expect_readable(svg)
+    }
+  }
+}
+
+test "any identifier and name are whole, and clear of the numbers and the trend" (
+  id: List<u8>,
+  name: List<u8>,
+) {
+  for times in [1, 9] {
+    expect_whole_and_clear("a{lettering.name_from(id)}", lettering.name_from(name).repeat(times))
+  }
+}
+
+test "so are those that are one long word" {
+  word = lettering.pieces[each(1..lettering.pieces.size)].repeat(200)
+  expect_whole_and_clear(word, word)
+}
+
+test "no number runs into another, however long they are or however wide the axis is" {
+  (orders, large) = (10.pow(each(3..=11)), 10.pow(each(1..=11)))
+  lettering.expect_readable(draw(report_on([
+    row("tiny", "bread", 2, 2),
+    row("baker", "bread", orders, 0),
+    row("large", "toys", large, large),
+    row("rest", "toys", large, 0),
+  ])))
 }

@@ -97,6 +97,7 @@ fn expect_all_in_place(report: Report) {
     expect_band_agrees(svg, seller.standing)
     expect_earlier_marks(svg, seller.earlier)
     expect_label_names_own_dot(svg)
+    lettering.expect_readable(svg)
     if svg.contains("There&#39;s no band") {
       expect_band_would_mislead(svg, seller.standing, report.terms, crowd.axes)
     }
@@ -312,54 +313,22 @@ test "a copy's table has its seller's own counts, at the marketplace's rates" {
   ]
 }
 
-// Pieces of names, and how many pixels wide they are in Helvetica or the font that stands in for
-// it.
-const pieces: List<(Text, F64)> = [
-  (" ", 3.9),
-  ("ı", 3.9),
-  ("-", 4.7),
-  ("ş", 7.0),
-  ("a", 7.8),
-  ("7", 7.8),
-  ("Ğ", 10.9),
-  ("m", 11.7),
-  ("Щ", 13.2),
-  ("W", 13.3),
-  ("服", 14.0),
-  ("@", 14.3),
-  ("👗", 17.5),
-]
-
-fn pixels(text: Str) -> F64 {
-  pieces.sum(((piece, width)) => F64(text.count(piece)) * width)
-}
-
 fn expect_whole_and_clear(category: Str) {
-  // The longest number that there can be is beside it. Digits take 7.8 pixels and commas 3.9.
-  svg = copy_for("own", [row("own", category, 1_000_000_000_000, 1)])
-  [own_row, next_row] = picture.table_rows(svg) else panic("there's a category and a total")
-  numbers_start = picture.numbers(picture.tags(own_row, "end ")[0], "x")[0] - 13.0 * 7.8 - 4.0 * 3.9
-  lines = picture.tags(own_row, "")
-  expect lines.map(line => picture.words(line)).join("").replace(" ", "")
-    == category.replace(" ", "")
-  for line in lines {
-    expect picture.numbers(line, "x")[0] + pixels(picture.words(line)) + 8.0 <= numbers_start
+  // The longest numbers that there can be are beside it.
+  for returns in [1, 1_000_000_000_000] {
+    svg = copy_for("own", [row("own", category, 1_000_000_000_000, returns)])
+    lettering.expect_whole_and_clear(svg, category)
+    lettering.expect_readable(svg)
   }
-
-  // Nor does it run into what's beneath it.
-  baselines = (lines + picture.tags(next_row, "") + picture.tags(next_row, "note")).map(
-    tag => picture.numbers(tag, "y")[0]
-  ) + picture.numbers(svg, "height")
-  for i in 1..baselines.size { expect baselines[i] >= baselines[i - 1] + 16.0 }
 }
 
 test "a category's whole name is shown, clear of the numbers" (choices: List<u8>) {
-  name = choices.map(choice => pieces[Int(choice) % pieces.size].0).join("")
+  name = lettering.name_from(choices)
   for times in [1, 9] { expect_whole_and_clear("a{name.repeat(times)}a") }
 }
 
 test "so is a name that's one long word" {
-  expect_whole_and_clear(pieces[each(1..pieces.size)].0.repeat(200))
+  expect_whole_and_clear(lettering.pieces[each(1..lettering.pieces.size)].repeat(200))
 }
 
 test "the axis doesn't tell a rival with 1,530 expected returns from one with 1,531" {
