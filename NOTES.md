@@ -80,7 +80,9 @@ None.
 - A private copy rounds the other dots' positions, and doesn't say who is flagged. Both ends of its
   axis are 1, 2 or 5 times a power of ten, with every dot inside. It does give its categories' rates,
   so in a category of two sellers, each can estimate the other's.
-- A copy shows each category's whole name, over several lines if need be, clear of the numbers.
+- A copy shows each category's whole name, and the overview each named seller's whole identifier and
+  name, over several lines if need be, clear of the numbers. A trend has its own line beneath them. A
+  copy's heading is cut at 60 characters.
 - In a copy's file name, any character but an ASCII letter, a digit, `-` or `_` is percent-encoded. So
   are capitals, if two identifiers differ only in case. A name over 255 bytes is cut short, and ends
   in `~` and the identifier's SHA-256.

@@ -1,8 +1,7 @@
 // The picture of all the sellers, for the marketplace's own staff. It names those who are flagged.
 import markup
-import unicode
 import ./labels
-import ./page { KeyEntry, Page }
+import ./page { KeyEntry, Page, TableRow }
 import ./plot { Axes, Point, px }
 import ./standings { Report, Seller, Verdict }
 import ./summary
@@ -97,23 +96,23 @@ fn badges(axes: Axes, named: [Seller]) -> Html {
   "{leaders}{numbers}"
 }
 
-fn table_of(named: [Seller], has_periods: Bool) -> List<List<Text>> {
+fn table_of(named: [Seller], has_periods: Bool) -> List<TableRow> {
   if named.is_empty() { return [] }
-  var table: List<List<Text>> = [
-    ["Flagged seller", "Orders", "Expected", "Own limit", "Returns", "÷ expected"],
-  ]
+  headings: List<Text> = ["Orders", "Expected", "Own limit", "Returns", "÷ expected"]
+  var table: List<TableRow> = [TableRow { label: "Flagged seller", numbers: headings }]
   for index, seller in named {
     standing = seller.standing
-    var label: Text = unicode.truncate("{index + 1}. {seller.label()}", 44)
-    if has_periods { label += "\nTrend: {summary.trend_of(seller)}" }
-    table.push([
-      label,
-      standing.orders.with_commas(),
-      summary.estimate(standing.expected),
-      standing.limits.high.with_commas(),
-      standing.returns.with_commas(),
-      "{flagged_point(seller).ratio.to_fixed(2)}×",
-    ])
+    table.push(TableRow {
+      label: "{index + 1}. {seller.label()}",
+      numbers: [
+        standing.orders.with_commas(),
+        summary.estimate(standing.expected),
+        standing.limits.high.with_commas(),
+        standing.returns.with_commas(),
+        "{flagged_point(seller).ratio.to_fixed(2)}×",
+      ],
+      detail: if has_periods { "Trend: {summary.trend_of(seller)}" } else { none },
+    })
   }
 
   table

@@ -9,11 +9,16 @@ const below_key = 690
 const row_height = 24
 const line_height = 18
 
-// The pixels that a label has beside four columns, even if the first of them holds a trillion.
-const label_room = 415.0
+const column_width = 115
+
+// The pixels that a label has, unless the numbers beside it leave fewer.
+const widest_label = 415
 
 // An entry in the key. Its symbol is drawn around the origin.
 pub data KeyEntry { symbol: Html, meaning: Text }
+
+// The label takes as many lines as it needs. Any detail has one more, beneath them and the numbers.
+pub data TableRow { label: Text, numbers: List<Text>, detail: Text? = none }
 
 pub data Page {
   title: Text,
@@ -22,9 +27,7 @@ pub data Page {
   plot: Html,
   key: List<KeyEntry>,
   remarks: List<Text> = [],  // Each has a line to itself.
-  // The first row is the header, and all columns but the first are numbers. The first is a label,
-  // which may have several lines.
-  table: List<List<Text>>,
+  table: List<TableRow>,     // The first row is the header.
   notes: List<Text>,
 }
 
@@ -77,10 +80,14 @@ fn draw_remarks(remarks: [Text]) -> (List<Html>, Int) {
 }
 
 // Also returns the y at which another row would go.
-fn draw_table(table: [List<Text>], top: Int) -> (List<Html>, Int) {
+fn draw_table(table: [TableRow], top: Int) -> (List<Html>, Int) {
+  if table.is_empty() { return ([], top) }
+  ends = column_ends(table)
+  label_room = F64(min(widest_label, ends[0] - widest_number(table, 0) - 13 - 30))
   var parts = List<Html>(), y = top
   for index, row in table {
-    lines = row[0].split('\n').list()
+    var lines = wrapped(row.label, label_room)
+    if row.detail is some(detail) { lines.push(detail) }
     last_y = y + (lines.size - 1) * line_height
     weight = if index == 0 { "bold" } else { "" }
     parts.push("<line class='grid' x1='30' x2='920' y1='{last_y + 7}' y2='{last_y + 7}'/>")
@@ -88,9 +95,8 @@ fn draw_table(table: [List<Text>], top: Int) -> (List<Html>, Int) {
       parts.push("<text class='{weight}' x='30' y='{y + down * line_height}'>{line}</text>")
     }
 
-    for column in 1..row.size {
-      x = 920 - (row.size - 1 - column) * 115
-      parts.push("<text class='end {weight}' x='{x}' y='{y}'>{row[column]}</text>\n")
+    for column, number in row.numbers {
+      parts.push("<text class='end {weight}' x='{ends[column]}' y='{y}'>{number}</text>\n")
     }
 
     y = last_y + row_height
@@ -99,27 +105,47 @@ fn draw_table(table: [List<Text>], top: Int) -> (List<Html>, Int) {
   (parts, y)
 }
 
-// Breaks a label into lines that stay clear of four columns of numbers.
-pub fn wrapped(label: Str) -> Text {
-  if most_pixels(label) <= label_room { return label }
-  wrapping.at_spaces(label, label_room, most_pixels).map(line => broken_to_fit(line)).join("\n")
+// The x at which each column of numbers ends. One is widened if its numbers would reach the next.
+fn column_ends(table: [TableRow]) -> List<Int> {
+  var ends = List.filled(table[0].numbers.size, 920)
+  for column in reverse 1..ends.size {
+    ends[column - 1] = ends[column] - max(column_width, widest_number(table, column) + 6)
+  }
+
+  ends
+}
+
+// In pixels. A digit takes 7.8, and a comma or a point takes half as many.
+fn widest_number(table: [TableRow], column: Int) -> Int {
+  var tenths = 0
+  for row in table[1..] {
+    number = row.numbers[column]
+    tenths = max(tenths, 78 * number.char_count() - 39 * (number.count(",") + number.count(".")))
+  }
+
+  tenths.ceil_div(10)
+}
+
+fn wrapped(label: Str, room: F64) -> List<Text> {
+  if most_pixels(label) <= room { return [label] }
+  wrapping.at_spaces(label, room, most_pixels).flat_map(line => broken_to_fit(line, room))
 }
 
 // A line that's one long word is still too wide, and has to be broken between its letters.
-fn broken_to_fit(line: Str) -> Text {
-  var broken = "", used = 0.0
+fn broken_to_fit(line: Str, room: F64) -> List<Text> {
+  var lines: List<Text> = [""], used = 0.0
   for letter in unicode.graphemes(line) {
     pixels = most_pixels(letter)
-    if used + pixels > label_room {
-      broken.push('\n')
+    if used + pixels > room {
+      lines.push("")
       used = 0.0
     }
 
-    broken.add(letter)
+    lines[lines.size - 1].add(letter)
     used += pixels
   }
 
-  broken
+  lines
 }
 
 // The viewer chooses the font, so this is generous. An accent takes no room of its own.

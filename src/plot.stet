@@ -205,12 +205,15 @@ fn ratio_grid() -> List<Html> {
 
 fn Axes.volume_grid(self) -> List<Html> {
   multiples: List<Int> = if @high / @low < 1e5 { [1, 2, 5] } else { [1] }
+
+  // On a very wide axis, long numbers would run into each other.
+  last_in_full = if @high / @low < 1e16 { 6 } else { 3 }
   var lines = List<Html>()
   for power in -12..=12 {
     for multiple in multiples {
       expected = F64.from_decimal(multiple, power)
       if expected < @low or expected > @high { continue }
-      label = if 0 <= power <= 6 {
+      label = if 0 <= power <= last_in_full {
         (multiple * 10.pow(power)).with_commas()
       } else if -3 <= power < 0 {
         "{expected}"

@@ -7,7 +7,7 @@ import ./labels { Area, Placement, Spot }
 import ./ledger { Ledger }
 import ./luck { Odds }
 import ./margins { Margin }
-import ./page { KeyEntry, Page }
+import ./page { KeyEntry, Page, TableRow }
 import ./plot { Axes, Funnel, Point, Side, px }
 import ./standings { Seller, Standing, Terms, compare, is_renaming }
 import ./summary { counted, decimal, estimate }
@@ -204,28 +204,31 @@ fn own_symbol(standing: Standing) -> Html {
   "<circle class='{class}' r='8'/>"
 }
 
-fn table_of(standing: Standing) -> List<List<Text>> {
+fn table_of(standing: Standing) -> List<TableRow> {
   if standing.lines.is_empty() { return [] }
-  var table: List<List<Text>> = [
-    ["Category", "Your orders", "Market rate", "Expected", "Your returns"],
-  ]
+  headings: List<Text> = ["Your orders", "Market rate", "Expected", "Your returns"]
+  var table: List<TableRow> = [TableRow { label: "Category", numbers: headings }]
   for line in standing.lines {
-    table.push([
-      page.wrapped(line.category),
-      line.own.orders.with_commas(),
-      percent(line.batch().rate()),
-      estimate(line.batch().expected()),
-      line.own.returns.with_commas(),
-    ])
+    table.push(TableRow {
+      label: line.category,
+      numbers: [
+        line.own.orders.with_commas(),
+        percent(line.batch().rate()),
+        estimate(line.batch().expected()),
+        line.own.returns.with_commas(),
+      ],
+    })
   }
 
-  table.push([
-    "In all",
-    standing.orders.with_commas(),
-    percent(standing.expected / F64(standing.orders)),
-    estimate(standing.expected),
-    standing.returns.with_commas(),
-  ])
+  table.push(TableRow {
+    label: "In all",
+    numbers: [
+      standing.orders.with_commas(),
+      percent(standing.expected / F64(standing.orders)),
+      estimate(standing.expected),
+      standing.returns.with_commas(),
+    ],
+  })
 
   table
 }
