@@ -299,6 +299,21 @@ test "two categories that differ only at the end can be told apart" with scenari
   })
 }
 
+test "100,008.48 expected returns are shown as 100,008" with scenarios {
+  rows = """
+    S-1,Ada,Giyim,2026-11-01,480000,110000
+    S-2,Bora,Giyim,2026-11-01,520000,98351
+    """
+  with_tool(() => {
+    expect_printout([header, rows], "1,000,000", [
+      "1 of 2 sellers flagged for coaching.",
+      "  S-1 Ada: 110,000 returns, expected 100,008, limit 100,636",
+    ])
+    expect saved("report/private/S-1.svg").contains("We expected 100,008.")
+    expect saved("report/sellers.csv").contains(",100008.48,")
+  })
+}
+
 test "a semicolon file may have many commas in a column that's ignored" with scenarios {
   file = """
     seller_id;seller_name;category;date;orders;returns;neden (renk, beden, kumaş, kalıp, kargo, hasar, eksik, diğer)
