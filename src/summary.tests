@@ -1,4 +1,7 @@
-import ./helpers { Aisle, Sale, report_across, rows_of }
+import ./helpers { Aisle, Sale, find, report_across, row, rows_of }
+import ./overview
+import ./picture
+import ./private_copy
 
 fn has_one_seller(sales: [Sale], aisle: Aisle) -> Bool {
   there = sales.filter(sale => sale.category == aisle and (sale.kept > 0 or sale.returned > 0))
@@ -21,4 +24,41 @@ test "each category that has one seller in either period is named once, and no o
 
   lines = to_lines(report_across(rows_of(earlier), rows_of(recent)))
   expect lines.filter(line => line.starts_with("Only one seller")) == now + before
+}
+
+// Both periods have this many, and a file may have a trillion.
+type ManyOrders = Int where 300_000 <= it <= 499_999_999_000
+
+// The seller has all but one of the gowns, and about half came back. So their expected returns are
+// near a half, and for the largest counts they're nearer than a float can tell.
+fn expect_nearest_everywhere(orders: ManyOrders, returns: Int) {
+  rows = [
+    row("own", "gowns", orders - 1, returns),
+    row("rival", "gowns", 1, 0),
+    row("own", "toys", 100, 90),
+    row("rival", "toys", 900, 10),
+  ]
+
+  nearest = Int((2 * i128(orders - 1) * returns + orders) / (2 * orders))
+  in_all = (nearest + 10).with_commas()
+  report = report_across(rows, rows)
+  expect to_lines(report)[2].contains(" expected {in_all}, ")
+  expect picture.table(overview.draw(report))[0][3] == in_all
+
+  crowd = private_copy.Crowd(report.points(:recent), report.points(:earlier))
+  svg = private_copy.draw(find(report, "own"), report.terms, crowd)
+  expect svg.contains("We expected {in_all}.") and svg.contains("then, and we expected {in_all}.")
+  expect picture.table(svg).map(cells => cells[3]) == [nearest.with_commas(), "10.0", in_all]
+}
+
+test "expected returns that are shown with no decimals are the nearest whole number" (
+  orders: ManyOrders,
+  past_half: i16,
+) {
+  expect_nearest_everywhere(orders, orders / 2 + past_half)
+}
+
+test "so are those that are just either side of a half, and a half itself goes up" {
+  orders = 4 * 10.pow(each(5..=11)) + each(0, 1)
+  expect_nearest_everywhere(orders, orders / 2 + each(-1..=1))
 }
