@@ -88,5 +88,7 @@ None.
   in `~` and the identifier's SHA-256.
 - In sellers.csv, an identifier or a name gets a `'` if a spreadsheet would run it as a formula or
   change it as a number, as it would `007`.
+- From 100,000 up, the printout and the pictures give expected returns as the nearest whole number to
+  their exact value. A half goes up.
 - The pictures are in English. Names keep their letters.
 - Only the user who ran the command can read the saved files.

@@ -79,7 +79,7 @@ fn finding(standing: Standing, terms: Terms) -> Text {
   recent = if terms.has_periods() { "recent " } else { "" }
   had = "You had {counted(standing.returns, "return")}"
   limit = "your limit of {standing.limits.high.with_commas()}"
-  expected = "We expected {estimate(standing.expected)}."
+  expected = "We expected {estimate(standing.lines)}."
   match standing.verdict {
     :flagged => "Flagged for coaching. {had}, over {limit}. {expected}"
     :too_early => "Not flagged. You have no {recent}orders whose return window has closed, so it's too early to compare."
@@ -109,7 +109,7 @@ fn is_cleared_without_improving(seller: Seller) -> Bool {
 fn earlier_finding(earlier: Standing, since: time.Date) -> Text {
   verb = if earlier.verdict == :too_early { "had" } else { "were" }
   "Before {since}, you {verb} {earlier.verdict.words}."
-    + " You had {counted(earlier.returns, "return")} then, and we expected {estimate(earlier.expected)}."
+    + " You had {counted(earlier.returns, "return")} then, and we expected {estimate(earlier.lines)}."
 }
 
 fn trend_finding(seller: Seller) -> Text {
@@ -214,7 +214,7 @@ fn table_of(standing: Standing) -> List<TableRow> {
       numbers: [
         line.own.orders.with_commas(),
         percent(line.batch().rate()),
-        estimate(line.batch().expected()),
+        estimate([line]),
         line.own.returns.with_commas(),
       ],
     })
@@ -225,7 +225,7 @@ fn table_of(standing: Standing) -> List<TableRow> {
     numbers: [
       standing.orders.with_commas(),
       percent(standing.expected / F64(standing.orders)),
-      estimate(standing.expected),
+      estimate(standing.lines),
       standing.returns.with_commas(),
     ],
   })

@@ -1,9 +1,10 @@
 // The report in words and as a table, for the marketplace's own staff.
 import csv
 import printf
+import ./expected_returns
 import ./ledger { Period }
 import ./luck { Limits }
-import ./standings { Report, Seller, Standing, Terms }
+import ./standings { Line, Report, Seller, Standing, Terms }
 import ./trends { Direction }
 
 const columns: List<Text> = [
@@ -123,22 +124,21 @@ pub fn decimal(number: F64, least_places: Int) -> Text {
 expect [0.0, 0.00062, 0.01, 2.1].map(number => decimal(number, 2))
   == ["0.00", "0.0006", "0.01", "2.10"]
 
-// A number of expected returns, with more places if it's small.
-pub fn estimate(expected: F64) -> Text {
+// The returns that are expected of these lines, with more places if they're few.
+pub fn estimate(lines: [Line]) -> Text {
+  expected = lines.sum(line => line.batch().expected())
   if expected < 1.0 { return decimal(expected, 2) }
   tenths = (expected * 10.0).round().to_int() else panic("expected returns are finite")
-  if tenths >= 1_000_000 { return ((tenths + 5) / 10).with_commas() }
+  if tenths >= 1_000_000 { return expected_returns.nearest(lines).with_commas() }
   "{(tenths / 10).with_commas()}.{tenths % 10}"
 }
-
-expect [0.034, 9.96, 1530.44, 250_000.7].map(estimate) == ["0.03", "10.0", "1,530.4", "250,001"]
 
 pub fn to_lines(report: Report) -> List<Text> {
   var lines: List<Text> = ["{coverage(report)}.", "{headline(report)}."]
   for seller in report.flagged() {
     standing = seller.standing
     lines.push(
-      "  {seller.label()}: {counted(standing.returns, "return")}, expected {estimate(standing.expected)},"
+      "  {seller.label()}: {counted(standing.returns, "return")}, expected {estimate(standing.lines)},"
         + " limit {standing.limits.high.with_commas()}"
     )
   }

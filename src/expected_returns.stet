@@ -1,0 +1,60 @@
+// A seller's expected returns as an exact fraction, for where a float could round the wrong way.
+import big { Integer }
+import ./standings { Line }
+
+// Expected returns, and the part of them that comes from other sellers, over one denominator.
+pub type Expected {
+  pub readonly all: Integer,
+  pub readonly from_rivals: Integer,
+  pub readonly denominator: Integer,
+}
+  claim @all.value() >= 0 and @from_rivals.value() >= 0 and @denominator.value() > 0
+
+// The denominator grows with each category, so adding them by halves is much quicker than in turn.
+pub fn exact_expected(lines: [Line]) -> Expected {
+  match lines {
+    [] => Expected(0, 0, 1)
+    [line] => Expected(
+      i128(line.own.orders) * line.marketplace.returns,
+      i128(line.own.orders) * line.rivals().returns,
+      line.marketplace.orders,
+    )
+    else => {
+      half = lines.size / 2
+      exact_expected(lines[..half]).plus(exact_expected(lines[half..]))
+    }
+  }
+}
+
+fn Expected.new(all: i128, from_rivals: i128, denominator: Int) -> Expected {
+  require all >= 0, from_rivals >= 0, denominator > 0
+
+  Expected {
+    all: Integer.from_i128(all),
+    from_rivals: Integer.from_i128(from_rivals),
+    denominator: Integer.from_int(denominator),
+  }
+}
+
+fn Expected.plus(self, other: Expected) -> Expected {
+  Expected {
+    all: @all.mul(other.denominator).add(other.all.mul(@denominator)),
+    from_rivals: @from_rivals.mul(other.denominator).add(other.from_rivals.mul(@denominator)),
+    denominator: @denominator.mul(other.denominator),
+  }
+}
+
+// The whole number nearest to the expected returns. A half goes up.
+pub fn nearest(lines: [Line]) -> Int {
+  // A fraction is slow for very many categories, so the float decides unless it's too near a half.
+  rough = lines.sum(line => line.batch().expected())
+  most_error = rough * F64.epsilon() * F64(lines.size + 2)
+  if (rough - rough.floor() - 0.5).abs() > most_error {
+    return rough.round().to_int() else panic("expected returns are finite")
+  }
+
+  exact = exact_expected(lines)
+  division = exact.all.mul_int(2).add(exact.denominator).div_rem_floor(exact.denominator.mul_int(2))
+    else panic("a category has orders")
+  division.quotient.to_int() else panic("it's at most the orders")
+}
