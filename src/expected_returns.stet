@@ -46,11 +46,13 @@ fn Expected.plus(self, other: Expected) -> Expected {
 
 // The whole number nearest to the expected returns. A half goes up.
 pub fn nearest(lines: [Line]) -> Int {
-  // A fraction is slow for very many categories, so the float decides unless it's too near a half.
-  rough = lines.sum(line => line.batch().expected())
-  most_error = rough * F64.epsilon() * F64(lines.size + 2)
-  if (rough - rough.floor() - 0.5).abs() > most_error {
-    return rough.round().to_int() else panic("expected returns are finite")
+  // A fraction is slow for very many categories, so floats decide unless they're too near a half.
+  // Their whole parts are added separately, which loses nothing.
+  terms = lines.map(line => line.batch().expected())
+  (whole, rest) = (terms.sum(term => term.floor()), terms.sum(term => term - term.floor()))
+  most_error = 2.0 * F64.epsilon() * (whole + F64(lines.size).powi(2))
+  if (rest - rest.floor() - 0.5).abs() > most_error {
+    return (whole + rest.round()).to_int() else panic("expected returns are finite")
   }
 
   exact = exact_expected(lines)
