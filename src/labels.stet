@@ -1,14 +1,12 @@
 // Finds room for labels beside the dots that they name.
+import ./layout { Area, Spot, bottom, left, page_width, right, strip }
 
-pub data Spot { x: F64, y: F64 }
-pub data Area { middle: Spot, width: F64, height: F64 }
-
-const page_width = 960.0
 const spacing = 19.0
 
-fn Spot.distance(self, other: Spot) -> F64 { (@x - other.x).hypot(@y - other.y) }
-
-fn Spot.is_on_plot(self) -> Bool { 95.0 <= @x <= 935.0 and 125.0 <= @y <= 560.0 }
+// A badge stays off the axes' numbers, but may be a little right of the plot, or above the strip.
+fn is_on_plot(badge: Spot) -> Bool {
+  left + 5.0 <= badge.x <= right + 15.0 and strip - 25.0 <= badge.y <= bottom
+}
 
 // Returns a spot for each dot's badge, clear of the dots and of the other badges. Earlier dots get
 // nearer spots, and above is better than below, where the funnel is. There's room for 20 anywhere.
@@ -23,7 +21,7 @@ pub fn place(dots: [Spot]) -> List<Spot> {
           y: dot.y + F64(down) * (spacing + 1.0),
         }
 
-        if spot.is_on_plot() and taken.all(other => spot.distance(other) >= spacing) {
+        if is_on_plot(spot) and taken.all(other => spot.distance(other) >= spacing) {
           free.push(spot)
         }
       }
@@ -53,9 +51,12 @@ const on_left = Placement { across: -18.0, anchor: :end }
 // A label that's this far above or below its dot is clear of another dot that's level with it.
 const clearance = 22
 
+// A dot's longest label takes about this much room beside it.
+const room_beside = 220.0
+
 // On the right, unless it might run off the page.
 pub fn beside(dot: Spot) -> Placement {
-  if dot.x < 740.0 { on_right } else { on_left }
+  if dot.x < page_width - room_beside { on_right } else { on_left }
 }
 
 // Places a label on the far side of its dot from another one. So it's no nearer that one, and
@@ -98,11 +99,6 @@ fn slack(to_edge: F64, width: F64) -> F64 {
   min(room, max(room - 16.0, 0.0))
 }
 
-fn Area.overlaps(self, other: Area) -> Bool {
-  (@middle.x - other.middle.x).abs() < (@width + other.width) / 2.0
-    and (@middle.y - other.middle.y).abs() < (@height + other.height) / 2.0
-}
-
 // A little more than a few English words and a number take.
 fn bold_width(label: Str) -> F64 {
   label.char_list().sum(character => match character {
@@ -119,7 +115,7 @@ test "twenty labels don't overlap, even if their dots are bunched in a corner" {
   dots = List.filled_by(20, i => Spot { x: 920.0 - gap * F64(i % 5), y: 150.0 + gap * F64(i / 5) })
   spots = place(dots)
   for i, spot in spots {
-    expect spot.is_on_plot() and dots.all(dot => spot.distance(dot) >= 18.0)
+    expect is_on_plot(spot) and dots.all(dot => spot.distance(dot) >= 18.0)
     expect spots[..i].all(other => spot.distance(other) >= 18.0)
   }
 }

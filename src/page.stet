@@ -2,6 +2,7 @@
 import markup
 import unicode
 import unicode/wrapping
+import ./layout { page_width, text_left, text_right }
 
 const style: Html = embed "style.html"
 
@@ -35,20 +36,22 @@ pub fn Page.svg(self) -> Text {
   (remarks, table_top) = draw_remarks(@remarks)
   (table, table_bottom) = draw_table(@table, table_top)
   notes_top = table_bottom + 12
-  height = notes_top + @notes.size * 18 + 16
+  height = notes_top + @notes.size * line_height + 16
   var notes = List<Html>()
   for index, note in @notes {
-    notes.push("<text class='note' x='30' y='{notes_top + index * 18}'>{note}</text>\n")
+    notes.push(
+      "<text class='note' x='{text_left}' y='{notes_top + index * line_height}'>{note}</text>\n"
+    )
   }
 
   svg: Html = """
-    <svg xmlns='http://www.w3.org/2000/svg' width='960' height='{height}' viewBox='0 0 960 {height}' role='img'>
+    <svg xmlns='http://www.w3.org/2000/svg' width='{page_width}' height='{height}' viewBox='0 0 {page_width} {height}' role='img'>
     <title>{@title}</title>
     <desc>{@lead}</desc>
-    {style}<rect width='960' height='{height}' fill='#fff'/>
-    <text class='title' x='30' y='52'>{unicode.truncate(@title, 60)}</text>
-    <text class='lead' x='30' y='82'>{@lead}</text>
-    <text class='note' x='30' y='106'>{@subtitle}</text>
+    {style}<rect width='{page_width}' height='{height}' fill='#fff'/>
+    <text class='title' x='{text_left}' y='52'>{unicode.truncate(@title, 60)}</text>
+    <text class='lead' x='{text_left}' y='82'>{@lead}</text>
+    <text class='note' x='{text_left}' y='106'>{@subtitle}</text>
     {@plot}{draw_key(@key)}{remarks}{table}{notes}</svg>
 
     """
@@ -72,7 +75,7 @@ fn draw_key(key: [KeyEntry]) -> List<Html> {
 fn draw_remarks(remarks: [Text]) -> (List<Html>, Int) {
   var lines = List<Html>(), y = below_key
   for remark in remarks {
-    lines.push("<text class='remark' x='30' y='{y}'>{remark}</text>\n")
+    lines.push("<text class='remark' x='{text_left}' y='{y}'>{remark}</text>\n")
     y += row_height
   }
 
@@ -83,16 +86,20 @@ fn draw_remarks(remarks: [Text]) -> (List<Html>, Int) {
 fn draw_table(table: [TableRow], top: Int) -> (List<Html>, Int) {
   if table.is_empty() { return ([], top) }
   ends = column_ends(table)
-  label_room = F64(min(widest_label, ends[0] - widest_number(table, 0) - 13 - 30))
+  label_room = F64(min(widest_label, ends[0] - widest_number(table, 0) - 13 - text_left))
   var parts = List<Html>(), y = top
   for index, row in table {
     var lines = wrapped(row.label, label_room)
     if row.detail is some(detail) { lines.push(detail) }
     last_y = y + (lines.size - 1) * line_height
     weight = if index == 0 { "bold" } else { "" }
-    parts.push("<line class='grid' x1='30' x2='920' y1='{last_y + 7}' y2='{last_y + 7}'/>")
+    parts.push(
+      "<line class='grid' x1='{text_left}' x2='{text_right}' y1='{last_y + 7}' y2='{last_y + 7}'/>"
+    )
     for down, line in lines {
-      parts.push("<text class='{weight}' x='30' y='{y + down * line_height}'>{line}</text>")
+      parts.push(
+        "<text class='{weight}' x='{text_left}' y='{y + down * line_height}'>{line}</text>"
+      )
     }
 
     for column, number in row.numbers {
@@ -107,7 +114,7 @@ fn draw_table(table: [TableRow], top: Int) -> (List<Html>, Int) {
 
 // The x at which each column of numbers ends. One is widened if its numbers would reach the next.
 fn column_ends(table: [TableRow]) -> List<Int> {
-  var ends = List.filled(table[0].numbers.size, 920)
+  var ends = List.filled(table[0].numbers.size, text_right)
   for column in reverse 1..ends.size {
     ends[column - 1] = ends[column] - max(column_width, widest_number(table, column) + 6)
   }

@@ -2,20 +2,14 @@
 part proofs/plot
 
 import markup
-import ./labels { Area, Spot }
+import ./layout { Area, Spot, bottom, left, right, strip, top }
 import ./ledger { Counts }
 import ./luck { Batch, Luck, Odds }
 import ./margins { Margin }
 
-const left = 90.0
-const right = 920.0
-const top = 170.0
-const bottom = 560.0
-
 // A shop with two orders can be at 20 times expected, which would flatten everyone else. So those
 // beyond this ratio go in a strip above the plot.
 pub const top_ratio = 3.0
-const strip = top - 20.0
 
 const curve_steps = 48
 

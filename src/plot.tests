@@ -1,3 +1,4 @@
+import ./labels
 import ./standings { Line, Standing }
 
 test "the funnel narrows as volume grows" {

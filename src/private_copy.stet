@@ -3,7 +3,8 @@ part proofs/private_copy
 
 import markup
 import time
-import ./labels { Area, Placement, Spot }
+import ./labels { Placement }
+import ./layout { Area, Spot }
 import ./ledger { Ledger }
 import ./luck { Odds }
 import ./margins { Margin }
