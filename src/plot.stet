@@ -155,41 +155,62 @@ pub fn Axes.side(self, point: Point, funnel: Funnel) -> Side {
   if point.ratio > top_ratio { :unclear } else { :on_or_below }
 }
 
+const grid_ratios: List<F64> = [0.0, 0.5, 1.0, 1.5, 2.0, 2.5, top_ratio]
+const center = Spot { x: (left + right) / 2.0, y: (top + bottom) / 2.0 }
+
+// The room that the frame's texts take. Each text is drawn where its area is.
+const strip_label = left_of_plot(strip, width: 42.0)
+const ratio_title = Area { middle: Spot { ..center, x: left - 52.0 }, width: 16.0, height: 220.0 }
+const volume_title = below_plot(38.0, width: 360.0, height: 14.0)
+
+// These share one area, since a number may be anywhere along the axis, or overhang either end.
+const volume_labels = below_plot(16.0, width: right - left + 60.0, height: 12.0)
+
+fn ratio_label(ratio: F64) -> Area { left_of_plot(y(ratio), width: 26.0) }
+
+fn left_of_plot(level: F64, width: F64) -> Area {
+  Area { middle: Spot { x: left - 7.0 - width / 2.0, y: level }, width, height: 12.0 }
+}
+
+fn below_plot(down: F64, width: F64, height: F64) -> Area {
+  Area { middle: Spot { ..center, y: bottom + down }, width, height }
+}
+
+// Where the frame has its numbers and words, which no label may cover.
+pub fn lettered_areas() -> List<Area> {
+  grid_ratios.map(ratio_label) + [strip_label, ratio_title, volume_labels, volume_title]
+}
+
+// How far a text's baseline is from its middle.
+const to_baseline = 4.0
+
+fn baseline(area: Area) -> F64 { area.middle.y + to_baseline }
+
+// A note that ends a pixel inside its area.
+fn right_aligned(note: Str, area: Area) -> Html {
+  end = area.middle.x + area.width / 2.0 - 1.0
+  "<text class='note end' x='{end}' y='{baseline(area)}'>{note}</text>"
+}
+
 // The grid and its labels, with the funnels beneath them.
 pub fn Axes.frame(self, funnels: Html) -> Html {
   """
     <clipPath id='plot'><rect x='{left}' y='{top}' width='{right - left}' height='{bottom - top}'/></clipPath>
     {funnels}<rect class='strip' x='{left}' y='{strip - 12.0}' width='{right - left}' height='24' rx='3'/>
-    <text class='note end' x='{left - 8.0}' y='{strip + 4.0}'>over {top_ratio}×</text>
+    {right_aligned("over {top_ratio}×", strip_label)}
     {ratio_grid()}{@volume_grid()}<line class='even' x1='{left}' x2='{right}' y1='{y(1.0)}' y2='{y(1.0)}'/>
-    <text class='middle' x='{(left + right) / 2.0}' y='{bottom + 42.0}'>Expected returns, which grow with the number of orders</text>
-    <text class='middle' transform='rotate(-90)' x='{-(top + bottom) / 2.0}' y='42'>Actual returns ÷ expected returns</text>
+    <text class='middle' x='{volume_title.middle.x}' y='{baseline(volume_title)}'>Expected returns, which grow with the number of orders</text>
+    <text class='middle' transform='rotate(-90)' x='{-ratio_title.middle.y}' y='{ratio_title.middle.x + to_baseline}'>Actual returns ÷ expected returns</text>
 
     """
 }
 
-// Where the frame has its numbers and words, which no label may cover.
-pub fn lettered_areas() -> List<Area> {
-  center = (left + right) / 2.0
-  ratios = List.filled_by(7, halves => {
-    Area { middle: Spot { x: left - 20.0, y: y(F64(halves) / 2.0) }, width: 26.0, height: 12.0 }
-  })
-
-  ratios + [
-    Area { middle: Spot { x: left - 28.0, y: strip }, width: 42.0, height: 12.0 },
-    Area { middle: Spot { x: center, y: bottom + 16.0 }, width: right - left + 60.0, height: 12.0 },
-    Area { middle: Spot { x: center, y: bottom + 38.0 }, width: 360.0, height: 14.0 },
-    Area { middle: Spot { x: 38.0, y: (top + bottom) / 2.0 }, width: 16.0, height: 220.0 },
-  ]
-}
-
 fn ratio_grid() -> List<Html> {
   var lines = List<Html>()
-  for halves in 0..=6 {
-    ratio = F64(halves) / 2.0
+  for ratio in grid_ratios {
     lines.push("""
       <line class='grid' x1='{left}' x2='{right}' y1='{y(ratio)}' y2='{y(ratio)}'/>
-      <text class='note end' x='{left - 8.0}' y='{y(ratio) + 4.0}'>{ratio}×</text>
+      {right_aligned("{ratio}×", ratio_label(ratio))}
 
       """)
   }
@@ -218,7 +239,7 @@ fn Axes.volume_grid(self) -> List<Html> {
       x = px(@x(expected))
       lines.push("""
         <line class='grid' x1='{x}' x2='{x}' y1='{top}' y2='{bottom}'/>
-        <text class='note middle' x='{x}' y='{bottom + 20.0}'>{label}</text>
+        <text class='note middle' x='{x}' y='{baseline(volume_labels)}'>{label}</text>
 
         """)
     }

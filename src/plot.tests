@@ -1,4 +1,5 @@
 import ./labels
+import ./lettering
 import ./standings { Line, Standing }
 
 test "the funnel narrows as volume grows" {
@@ -63,6 +64,18 @@ test "an edge is raised only where it's lower, from the very place where it cros
 test "a margin leaves a funnel's lower edge alone" (margin: Margin) {
   axes = Axes { low: 0.1, high: 1e6 }
   expect axes.funnel(0.2, 1000, margin).lower == axes.funnel(0.2, 1000, 0).lower
+}
+
+test "each of the frame's texts is in a lettered area, to within a pixel" {
+  (low, high) = each((1.0, 10.0), (0.001, 1e6), (1e-12, 1e12))
+  for text in lettering.all_in(Axes { low, high }.frame("").text()) {
+    expect lettered_areas().any(area => {
+      [text.left, text.right].all(edge => edge.is_near(area.middle.x, area.width / 2.0 + 1.0))
+        and [text.top, text.bottom].all(
+          edge => edge.is_near(area.middle.y, area.height / 2.0 + 1.0)
+        )
+    })
+  }
 }
 
 test "a label has room between the heading and the key, wherever its dot and its limit are" {
