@@ -62,7 +62,8 @@ fn draw_plot(report: Report, named: [Seller]) -> Html {
   picture.add(axes.dots(points_with(report, :below_limits), 1, "low"))
   picture.add(axes.dots(points_with(report, :flagged), 1, "high"))
   for seller in named {
-    picture.add(axes.limit_bar(flagged_point(seller), seller.standing.limits.high))
+    bar = axes.limit_bar(flagged_point(seller), seller.standing.limits.high) else continue
+    picture.add(bar.draw())
   }
 
   picture.add(badges(axes, named))

@@ -280,22 +280,26 @@ fn snap(position: F64, grid: Int) -> Int {
   grid * ((position / F64(grid)).round().to_int() else panic("a point is on the page"))
 }
 
-// A short bar at one seller's own limit, joined to their point. It's left out if it's above the
-// plot.
-pub fn Axes.limit_bar(self, point: Point, limit: Int) -> Html {
+const bar_width = 24.0
+
+// A short bar at one seller's own limit, with a stem to their dot.
+pub type LimitBar { middle: Spot, dot_y: F64 }
+
+// There's none if the limit is above the plot.
+pub fn Axes.limit_bar(self, point: Point, limit: Int) -> LimitBar? {
   ratio = F64(limit) / point.expected
-  if ratio > top_ratio { return "" }
-  x = @x(point.expected)
+  if ratio > top_ratio { return none }
+  LimitBar { middle: Spot { x: @x(point.expected), y: y(ratio) }, dot_y: y(point.ratio) }
+}
+
+pub fn LimitBar.draw(self) -> Html {
   """
-    <path class='stem' d='M{px(x)} {px(y(ratio))}V{px(y(point.ratio))}'/>
-    <path class='limit' d='M{px(x - 12.0)} {px(y(ratio))}h24'/>
+    <path class='stem' d='M{px(@middle.x)} {px(@middle.y)}V{px(@dot_y)}'/>
+    <path class='limit' d='M{px(@middle.x - bar_width / 2.0)} {px(@middle.y)}h{bar_width}'/>
 
     """
 }
 
-// The room that such a bar takes.
-pub fn Axes.limit_area(self, point: Point, limit: Int) -> Area? {
-  ratio = F64(limit) / point.expected
-  if ratio > top_ratio { return none }
-  Area { middle: @spot(point.expected, ratio), width: 24.0, height: 4.0 }
+pub fn LimitBar.area(self) -> Area {
+  Area { middle: Spot { x: px(@middle.x), y: px(@middle.y) }, width: bar_width, height: 4.0 }
 }

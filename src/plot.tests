@@ -86,9 +86,9 @@ test "a label has room between the heading and the key, wherever its dot and its
   x = each(94.0, 110.0, 130.0, 170.0, 330.0, 505.0, 870.0, 914.0)
   for ratio in ratios {
     dot = Spot { x, y: y(ratio) }
-    for bar in 170..=560 by 10 {
-      taken =
-        lettered_areas() + [Area { middle: Spot { x, y: F64(bar) }, width: 24.0, height: 4.0 }]
+    for level in 170..=560 by 10 {
+      bar = LimitBar { middle: Spot { x, y: F64(level) }, dot_y: dot.y }
+      taken = lettered_areas() + [bar.area()]
       for (across, down) in [(-5.0, -5.0), (-5.0, 5.0), (5.0, -5.0), (5.0, 5.0)] {
         place =
           labels.away_from(Spot { x: x + across, y: max(dot.y + down, strip) }, dot, label, taken)

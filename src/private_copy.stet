@@ -4,12 +4,12 @@ part proofs/private_copy
 import markup
 import time
 import ./labels { Placement }
-import ./layout { Area, Spot }
+import ./layout { Spot }
 import ./ledger { Ledger }
 import ./luck { Odds }
 import ./margins { Margin }
 import ./page { KeyEntry, Page, TableRow }
-import ./plot { Axes, Funnel, Point, Side, px }
+import ./plot { Axes, Funnel, LimitBar, Point, Side, px }
 import ./standings { Seller, Standing, Terms, compare, is_renaming }
 import ./summary { counted, decimal, estimate }
 
@@ -160,6 +160,7 @@ fn draw_plot(standing: Standing, earlier: Point?, band: Funnel?, crowd: Crowd) -
 
   funnel: Html = if band is some(one) { one.draw("band") } else { "" }
   bar = axes.limit_bar(point, standing.limits.high)
+  limit: Html = if bar is some(one) { one.draw() } else { "" }
   now = axes.dot(point)
   var label = "You: {decimal(point.ratio, 2)}×"
 
@@ -168,18 +169,18 @@ fn draw_plot(standing: Standing, earlier: Point?, band: Funnel?, crowd: Crowd) -
     label += ", within your limit"
   }
 
-  place = place_label(label, now, before, axes.limit_area(point, standing.limits.high))
+  place = place_label(label, now, before, bar)
   """
-    {axes.frame(funnel)}{crowd.dots}{draw_earlier(before, now)}{bar}<g transform='translate({now.x} {now.y})'>{own_symbol(standing)}
+    {axes.frame(funnel)}{crowd.dots}{draw_earlier(before, now)}{limit}<g transform='translate({now.x} {now.y})'>{own_symbol(standing)}
     <text class='bold halo {place.anchor.class}' x='{px(place.across)}' y='{place.down + 5.0}'>{label}</text></g>
 
     """
 }
 
-fn place_label(label: Str, now: Spot, earlier: Spot?, bar: Area?) -> Placement {
+fn place_label(label: Str, now: Spot, earlier: Spot?, bar: LimitBar?) -> Placement {
   before = earlier else return labels.beside(now)
   var taken = plot.lettered_areas()
-  if bar is some(area) { taken.push(area) }
+  if bar is some(one) { taken.push(one.area()) }
   labels.away_from(before, now, label, taken)
 }
 
