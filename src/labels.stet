@@ -1,5 +1,6 @@
 // Finds room for labels beside the dots that they name.
 import ./layout { Area, Spot, bottom, left, page_width, right, strip }
+import ./text_width
 
 const spacing = 19.0
 
@@ -63,7 +64,7 @@ pub fn beside(dot: Spot) -> Placement {
 // covers neither of them nor a line between them. If there's no room beside the dot, it goes above
 // or below.
 pub fn away_from(other: Spot, dot: Spot, label: Str, taken: [Area]) -> Placement {
-  width = bold_width(label)
+  width = text_width.of_dot_label(label)
   side = if other.x == dot.x { beside(dot) } else if other.x < dot.x { on_right } else { on_left }
   downward = if other.y < dot.y { 1.0 } else { -1.0 }
 
@@ -97,15 +98,6 @@ pub fn away_from(other: Spot, dot: Spot, label: Str, taken: [Area]) -> Placement
 fn slack(to_edge: F64, width: F64) -> F64 {
   room = to_edge - width / 2.0
   min(room, max(room - 16.0, 0.0))
-}
-
-// A little more than a few English words and a number take.
-fn bold_width(label: Str) -> F64 {
-  label.char_list().sum(character => match character {
-    ' ' | '.' | ',' | ':' | 'i' | 'l' | 'r' | 't' => 4.5
-    '0'..='9' => 7.8
-    else => 9.0
-  })
 }
 
 expect place([Spot { x: 300.0, y: 300.0 }]) == [Spot { x: 300.0, y: 280.0 }]

@@ -3,6 +3,7 @@ import markup
 import unicode
 import unicode/wrapping
 import ./layout { page_width, text_left, text_right }
+import ./text_width
 
 const style: Html = embed "style.html"
 
@@ -122,27 +123,25 @@ fn column_ends(table: [TableRow]) -> List<Int> {
   ends
 }
 
-// In pixels. A digit takes 7.8, and a comma or a point takes half as many.
 fn widest_number(table: [TableRow], column: Int) -> Int {
-  var tenths = 0
+  var widest = 0
   for row in table[1..] {
-    number = row.numbers[column]
-    tenths = max(tenths, 78 * number.char_count() - 39 * (number.count(",") + number.count(".")))
+    widest = max(widest, text_width.of_number(row.numbers[column]))
   }
 
-  tenths.ceil_div(10)
+  widest
 }
 
 fn wrapped(label: Str, room: F64) -> List<Text> {
-  if most_pixels(label) <= room { return [label] }
-  wrapping.at_spaces(label, room, most_pixels).flat_map(line => broken_to_fit(line, room))
+  if text_width.of_name(label) <= room { return [label] }
+  wrapping.at_spaces(label, room, text_width.of_name).flat_map(line => broken_to_fit(line, room))
 }
 
 // A line that's one long word is still too wide, and has to be broken between its letters.
 fn broken_to_fit(line: Str, room: F64) -> List<Text> {
   var lines: List<Text> = [""], used = 0.0
   for letter in unicode.graphemes(line) {
-    pixels = most_pixels(letter)
+    pixels = text_width.of_name(letter)
     if used + pixels > room {
       lines.push("")
       used = 0.0
@@ -153,23 +152,6 @@ fn broken_to_fit(line: Str, room: F64) -> List<Text> {
   }
 
   lines
-}
-
-// The viewer chooses the font, so this is generous. An accent takes no room of its own.
-fn most_pixels(text: Str) -> F64 {
-  var pixels = 0.0
-  for character in unicode.nfd(text).chars {
-    pixels += match character {
-      ' ' => 5.0
-      'm' | 'w' | 'M' | 'W' | '@' | '%' => 15.0
-      'a'..='z' | 'ı' | '0'..='9' => 9.0
-      '!'..='~' => 12.0
-      '\u{300}'..='\u{36f}' => 0.0
-      else => 20.0
-    }
-  }
-
-  pixels
 }
 
 pub fn dot_symbol(class: Literal) -> Html { "<path class='dots {class}' d='M0 0h0'/>" }
