@@ -1,5 +1,5 @@
 // Finds room for labels beside the dots that they name.
-import ./layout { Area, Spot, bottom, left, page_width, right, strip }
+import ./layout { Area, Spot, bottom, left, own_dot_radius, page_width, right, strip }
 import ./text_width
 
 const spacing = 19.0
@@ -49,9 +49,6 @@ pub data Placement { across: F64, down: F64 = 0.0, anchor: Anchor }
 const on_right = Placement { across: 18.0, anchor: :start }
 const on_left = Placement { across: -18.0, anchor: :end }
 
-// A label that's this far above or below its dot is clear of another dot that's level with it.
-const clearance = 22
-
 // A dot's longest label takes about this much room beside it.
 const room_beside = 220.0
 
@@ -61,43 +58,78 @@ pub fn beside(dot: Spot) -> Placement {
 }
 
 // Places a label on the far side of its dot from another one. So it's no nearer that one, and
-// covers neither of them nor a line between them. If there's no room beside the dot, it goes above
-// or below.
+// covers neither of them nor a line between them.
 pub fn away_from(other: Spot, dot: Spot, label: Str, taken: [Area]) -> Placement {
   width = text_width.of_dot_label(label)
+  places = places_away_from(other, dot, width)
+  places.first_where(one => one.has_room(dot, width, taken)) else panic("there's room")
+}
+
+// A label that's this far above or below its dot is clear of another dot that's level with it.
+const clearance = 22
+
+// This is far enough to get past a limit's bar and several of the axes' texts, one after another.
+const furthest_reach = 150
+
+// A label that's level with two dots that touch could be taken for either's. So it's moved by this
+// much, which is half a line.
+const nudge = 9.0
+
+// The best come first: beside the dot, and then further and further above or below it.
+fn places_away_from(other: Spot, dot: Spot, width: F64) -> List<Placement> {
   side = if other.x == dot.x { beside(dot) } else if other.x < dot.x { on_right } else { on_left }
   downward = if other.y < dot.y { 1.0 } else { -1.0 }
 
-  // A label that's level with two dots that touch could be taken for either's.
-  var choices: List<Placement> = [side]
+  var places = List<Placement>()
   if other.y != dot.y and dot.distance(other) < F64(clearance) {
-    choices.insert(0, Placement { ..side, down: 9.0 * downward })
+    places.push(Placement { ..side, down: nudge * downward })
   }
 
-  // Above or below, it leans to that same side as far as the page allows, or else is centered.
-  (least, most) = (-slack(dot.x, width), slack(page_width - dot.x, width))
-  leanings = [(width - 16.0) * side.anchor.share_to_middle, 0.0].map(one => one.clamp(least, most))
-  for reach in clearance..150 by 4 {
+  places.push(side)
+
+  // Above or below, it leans to that same side until just its end is over the dot, or else is
+  // centered. Either way, it's moved as far as it takes to stay on the page.
+  (least, most) = leeway(dot, width)
+  lean = (width - 2.0 * own_dot_radius) * side.anchor.share_to_middle
+  leanings = [lean, 0.0].map(one => one.clamp(least, most))
+  for reach in clearance..furthest_reach by 4 {
     for across in leanings {
-      choices.push(Placement { across, down: F64(reach) * downward, anchor: :middle })
+      places.push(Placement { across, down: F64(reach) * downward, anchor: :middle })
     }
   }
 
-  found = choices.first_where(choice => {
-    across = choice.across + width * choice.anchor.share_to_middle
-    middle = Spot { x: dot.x + across, y: dot.y + choice.down }
-    with_outline = Area { middle, width: width + 4.0, height: 20.0 }
-    least <= across <= most and not taken.any(area => area.overlaps(with_outline))
-  })
-
-  found else panic("there's room")
+  places
 }
+
+const label_height = 16.0
+
+// How far a label's white outline reaches beyond its letters.
+const outline = 2.0
+
+fn Placement.has_room(self, dot: Spot, width: F64, taken: [Area]) -> Bool {
+  (least, most) = leeway(dot, width)
+  across = @across + width * @anchor.share_to_middle
+  with_outline = Area {
+    middle: Spot { x: dot.x + across, y: dot.y + @down },
+    width: width + 2.0 * outline,
+    height: label_height + 2.0 * outline,
+  }
+
+  least <= across <= most and not taken.any(area => area.overlaps(with_outline))
+}
+
+// The least and the most that a label's middle may be to the right of its dot.
+fn leeway(dot: Spot, width: F64) -> (F64, F64) {
+  (-slack(dot.x, width), slack(page_width - dot.x, width))
+}
+
+const page_border = 16.0
 
 // How far a label's middle may go from its dot toward an edge of the page. It leaves a border
 // there, unless it needs that to be centered on the dot.
 fn slack(to_edge: F64, width: F64) -> F64 {
   room = to_edge - width / 2.0
-  min(room, max(room - 16.0, 0.0))
+  min(room, max(room - page_border, 0.0))
 }
 
 expect place([Spot { x: 300.0, y: 300.0 }]) == [Spot { x: 300.0, y: 280.0 }]

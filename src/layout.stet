@@ -16,6 +16,9 @@ pub const bottom = 560.0
 // The middle of the strip above the plot, for the dots that are too high for it.
 pub const strip = top - 20.0
 
+// Of a seller's dot in their own copy.
+pub const own_dot_radius = 8.0
+
 pub data Spot { x: F64, y: F64 }
 pub data Area { middle: Spot, width: F64, height: F64 }
 

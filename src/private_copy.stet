@@ -4,7 +4,7 @@ part proofs/private_copy
 import markup
 import time
 import ./labels { Placement }
-import ./layout { Spot }
+import ./layout { Spot, own_dot_radius }
 import ./ledger { Ledger }
 import ./luck { Odds }
 import ./margins { Margin }
@@ -203,7 +203,7 @@ fn earlier_symbol() -> Html {
 
 fn own_symbol(standing: Standing) -> Html {
   class = if standing.verdict == :flagged { "flag" } else { "own" }
-  "<circle class='{class}' r='8'/>"
+  "<circle class='{class}' r='{own_dot_radius}'/>"
 }
 
 fn table_of(standing: Standing) -> List<TableRow> {
