@@ -2,7 +2,7 @@
 import ./layout { Area, Spot, bottom, left, own_dot_radius, page_width, right, strip }
 import ./text_width
 
-const spacing = 19.0
+const badge_spacing = 19.0
 
 // A badge stays off the axes' numbers, but may be a little right of the plot, or above the strip.
 fn is_on_plot(badge: Spot) -> Bool {
@@ -11,18 +11,18 @@ fn is_on_plot(badge: Spot) -> Bool {
 
 // Returns a spot for each dot's badge, clear of the dots and of the other badges. Earlier dots get
 // nearer spots, and above is better than below, where the funnel is. There's room for 20 anywhere.
-pub fn place(dots: [Spot]) -> List<Spot> {
+pub fn place_badges(dots: [Spot]) -> List<Spot> {
   var taken = copy dots
   for dot in dots {
     var free = List<Spot>()
     for across in -13..=13 {
       for down in -13..=13 {
         spot = Spot {
-          x: dot.x + F64(across) * (spacing + 1.0),
-          y: dot.y + F64(down) * (spacing + 1.0),
+          x: dot.x + F64(across) * (badge_spacing + 1.0),
+          y: dot.y + F64(down) * (badge_spacing + 1.0),
         }
 
-        if is_on_plot(spot) and taken.all(other => spot.distance(other) >= spacing) {
+        if is_on_plot(spot) and taken.all(other => spot.distance(other) >= badge_spacing) {
           free.push(spot)
         }
       }
@@ -132,12 +132,12 @@ fn slack(to_edge: F64, width: F64) -> F64 {
   min(room, max(room - page_border, 0.0))
 }
 
-expect place([Spot { x: 300.0, y: 300.0 }]) == [Spot { x: 300.0, y: 280.0 }]
+expect place_badges([Spot { x: 300.0, y: 300.0 }]) == [Spot { x: 300.0, y: 280.0 }]
 
-test "twenty labels don't overlap, even if their dots are bunched in a corner" {
+test "twenty badges don't overlap, even if their dots are bunched in a corner" {
   gap = each(0.0, 3.0, 30.0)
   dots = List.filled_by(20, i => Spot { x: 920.0 - gap * F64(i % 5), y: 150.0 + gap * F64(i / 5) })
-  spots = place(dots)
+  spots = place_badges(dots)
   for i, spot in spots {
     expect is_on_plot(spot) and dots.all(dot => spot.distance(dot) >= 18.0)
     expect spots[..i].all(other => spot.distance(other) >= 18.0)

@@ -48,7 +48,7 @@ fn read_report(options: Options) -> Report {
   }
 
   report = standings.compare(ledger, options.one_in, options.margin)
-  if report.count(:too_early) == report.sellers.size {
+  if report.count(:no_settled_orders) == report.sellers.size {
     scope = if window.since is some(since) { " with --since {since}" } else { "" }
     order = if window.since is none { "order" } else { "recent order" }
     message =

@@ -111,7 +111,7 @@ test "a seller's copy, the overview, the table and the printout give one verdict
 
     report = helpers.report_on((first_sales + sales).map(sale => sale.row()))
     for shop in Shop.all {
-      (id, verdict) = (ids[Int(shop)], helpers.find(report, shop.name).standing.verdict)
+      (id, verdict) = (ids[Int(shop)], helpers.find(report, shop.name).recent.verdict)
       is_flagged = verdict == :flagged
       svg = saved("report/private/{copies[Int(shop)]}")
       expect ids.filter(one => svg.contains(one)) == [id]

@@ -1,5 +1,5 @@
-// How many returns a margin over the expected ones allows. This uses exact fractions, since floats
-// would put 800 plus 15% just under 920.
+// How many returns a seller may have, if they're allowed a margin over other sellers' return rates.
+// This uses exact fractions, since floats can fall just short of a whole number that's allowed.
 import ./expected_returns { exact_expected }
 import ./standings { Line }
 

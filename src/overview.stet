@@ -50,7 +50,7 @@ fn draw_plot(report: Report, named: [Seller]) -> Html {
   axes = Axes(report.points(:recent))
 
   // Each mix has a funnel of its own, so this draws the widest and the narrowest.
-  rates = report.sellers.filter_map(seller => seller.standing.mix_rate())
+  rates = report.sellers.filter_map(seller => seller.recent.mix_rate())
   var funnels: Html = ""
   if rates.min() is some(lowest) and rates.max() is some(highest) {
     funnels.add(axes.funnel(lowest, report.terms.odds, report.terms.margin).draw("wide"))
@@ -62,7 +62,7 @@ fn draw_plot(report: Report, named: [Seller]) -> Html {
   picture.add(axes.dots(points_with(report, :below_limits), 1, "low"))
   picture.add(axes.dots(points_with(report, :flagged), 1, "high"))
   for seller in named {
-    bar = axes.limit_bar(flagged_point(seller), seller.standing.limits.high) else continue
+    bar = axes.limit_bar(flagged_point(seller), seller.recent.limits.high) else continue
     picture.add(bar.draw())
   }
 
@@ -72,19 +72,19 @@ fn draw_plot(report: Report, named: [Seller]) -> Html {
 
 fn points_with(report: Report, verdict: Verdict) -> List<Point> {
   report.sellers.filter_map(seller => {
-    if seller.standing.verdict == verdict { seller.standing.point() } else { none }
+    if seller.recent.verdict == verdict { seller.recent.point() } else { none }
   })
 }
 
 fn flagged_point(seller: Seller) -> Point {
-  seller.standing.point() else panic("a seller with a return is expected to have some")
+  seller.recent.point() else panic("a seller with a return is expected to have some")
 }
 
 // Numbers the named sellers' dots as the table does.
 fn badges(axes: Axes, named: [Seller]) -> Html {
   dots = named.map(flagged_point).map(point => axes.dot(point))
   var leaders: Html = "", numbers: Html = ""
-  for index, spot in labels.place(dots) {
+  for index, spot in labels.place_badges(dots) {
     (dot, x, y) = (dots[index], px(spot.x), px(spot.y))
     leaders.add("<path class='leader' d='M{dot.x} {dot.y}L{x} {y}'/>\n")
     numbers.add("""
@@ -102,7 +102,7 @@ fn table_of(named: [Seller], has_periods: Bool) -> List<TableRow> {
   headings: List<Text> = ["Orders", "Expected", "Own limit", "Returns", "÷ expected"]
   var table: List<TableRow> = [TableRow { label: "Flagged seller", numbers: headings }]
   for index, seller in named {
-    standing = seller.standing
+    standing = seller.recent
     table.push(TableRow {
       label: "{index + 1}. {seller.label()}",
       numbers: [

@@ -31,7 +31,7 @@ test "any report can be drawn, with a badge for each flagged seller" (sales: Lis
 }
 
 fn dot_of(svg: Str, seller: Seller) -> Position {
-  position_of(svg, seller.standing.returns, seller.standing.expected)
+  position_of(svg, seller.recent.returns, seller.recent.expected)
 }
 
 fn expect_all_in_place(report: Report) {
@@ -43,13 +43,13 @@ fn expect_all_in_place(report: Report) {
   ]
   for (verdict, class) in colors {
     sellers =
-      report.sellers.filter(one => one.standing.verdict == verdict and one.standing.expected > 0.0)
+      report.sellers.filter(one => one.recent.verdict == verdict and one.recent.expected > 0.0)
 
     // These dots are rounded to a whole pixel.
     expect are_near(picture.dots(svg, class), sellers.map(seller => dot_of(svg, seller)), 0.7)
   }
 
-  flagged = report.sellers.filter(seller => seller.standing.verdict == :flagged)
+  flagged = report.sellers.filter(seller => seller.recent.verdict == :flagged)
   expect_badges(svg, flagged.first_items(20))
   expect_bars(svg, flagged.first_items(20))
   lettering.expect_readable(svg)
@@ -72,8 +72,8 @@ fn expect_badges(svg: Str, named: [Seller]) {
 }
 
 fn expect_bars(svg: Str, named: [Seller]) {
-  with_bar = named.filter(one => F64(one.standing.limits.high) / one.standing.expected <= 3.0)
-  bars = with_bar.map(one => position_of(svg, one.standing.limits.high, one.standing.expected))
+  with_bar = named.filter(one => F64(one.recent.limits.high) / one.recent.expected <= 3.0)
+  bars = with_bar.map(one => position_of(svg, one.recent.limits.high, one.recent.expected))
   expect picture.bars(svg).size == bars.size and are_near(picture.bars(svg), bars)
   expect are_near(picture.stem_ends(svg), bars + with_bar.map(seller => dot_of(svg, seller)))
 }
@@ -90,7 +90,7 @@ test "the outer funnel is that of the widest mix, and the inner one that of the 
   report = report_on(varied_rows())
   svg = draw(report)
   (id, class) = each(("just over", "wide"), ("boutique", "band"))
-  standing = helpers.find(report, id).standing
+  standing = helpers.find(report, id).recent
   on_limit = position_of(svg, standing.limits.high, standing.expected)
   past_limit = position_of(svg, standing.limits.high + 1, standing.expected)
   expect past_limit.y - 1.0 <= picture.funnel_top(svg, class, on_limit.x) <= on_limit.y + 1.0

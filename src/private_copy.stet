@@ -28,7 +28,7 @@ pub fn Crowd.new(points: [Point], earlier: [Point]) -> Crowd {
 }
 
 pub fn draw(seller: Seller, terms: Terms, crowd: Crowd) -> Text {
-  standing = seller.standing
+  standing = seller.recent
   window = terms.window
   band = band_for(standing, terms, crowd.axes)
   var notes: List<Text> = [
@@ -83,7 +83,7 @@ fn finding(standing: Standing, terms: Terms) -> Text {
   expected = "We expected {estimate(standing.lines)}."
   match standing.verdict {
     :flagged => "Flagged for coaching. {had}, over {limit}. {expected}"
-    :too_early => "Not flagged. You have no {recent}orders whose return window has closed, so it's too early to compare."
+    :no_settled_orders => "Not flagged. You have no {recent}orders whose return window has closed, so it's too early to compare."
     :not_compared => "Not flagged, and not compared. No other seller has {recent}settled orders in any of your categories."
     :below_limits => "Not flagged. {had}, which is unusually few. {expected}"
     :within_limits if standing.point() is none =>
@@ -103,12 +103,12 @@ fn progress(seller: Seller, since: time.Date) -> List<Text> {
 
 fn is_cleared_without_improving(seller: Seller) -> Bool {
   seller.earlier.verdict == :flagged
-    and seller.standing.verdict != :flagged
+    and seller.recent.verdict != :flagged
     and seller.trend.direction != :better
 }
 
 fn earlier_finding(earlier: Standing, since: time.Date) -> Text {
-  verb = if earlier.verdict == :too_early { "had" } else { "were" }
+  verb = if earlier.verdict == :no_settled_orders { "had" } else { "were" }
   "Before {since}, you {verb} {earlier.verdict.words}."
     + " You had {counted(earlier.returns, "return")} then, and we expected {estimate(earlier.lines)}."
 }
@@ -118,7 +118,7 @@ fn trend_finding(seller: Seller) -> Text {
   steady = seller.trend.steady
     else return "{trend} In no category did both you and another seller have settled orders in each period."
 
-  "{trend} You had {counted(seller.standing.returns, "recent return")},"
+  "{trend} You had {counted(seller.recent.returns, "recent return")},"
     + " and your steady range is {summary.range(steady)}."
 }
 

@@ -54,7 +54,7 @@ test "a copy is the same to the byte, whatever the others are called" (
 
 test "a copy gives its seller's verdict" (sales: List<Sale>, own: Sale) {
   rows = (sales + [own]).map(sale => sale.row())
-  is_flagged = find(report_on(rows), own.seller.name).standing.verdict == :flagged
+  is_flagged = find(report_on(rows), own.seller.name).recent.verdict == :flagged
   svg = copy_for(own.seller.name, rows)
   expect svg.contains("Flagged for coaching") == is_flagged
     and svg.contains("Not flagged") != is_flagged
@@ -90,16 +90,16 @@ fn has_dot(standing: Standing) -> Bool {
 
 fn expect_all_in_place(report: Report) {
   crowd = Crowd(report.points(:recent), report.points(:earlier))
-  plotted = report.sellers.map(seller => seller.standing).filter(has_dot)
+  plotted = report.sellers.map(seller => seller.recent).filter(has_dot)
   for seller in report.sellers {
     svg = draw(seller, report.terms, crowd)
-    expect_own_marks(svg, seller.standing)
-    expect_band_agrees(svg, seller.standing)
+    expect_own_marks(svg, seller.recent)
+    expect_band_agrees(svg, seller.recent)
     expect_earlier_marks(svg, seller.earlier)
     expect_label_names_own_dot(svg)
     lettering.expect_readable(svg)
     if svg.contains("There&#39;s no band") {
-      expect_band_would_mislead(svg, seller.standing, report.terms, crowd.axes)
+      expect_band_would_mislead(svg, seller.recent, report.terms, crowd.axes)
     }
 
     // The crowd is all there, and rounded to 4 pixels so that exact counts can't be read from it.
@@ -281,7 +281,7 @@ test "and with any earlier period" (
 test "and so does a seller who is on their limit, or one return past it" {
   (orders, times_as_many) = (10.pow(each(1..=9)), each(10, 1000))
   all = orders * times_as_many
-  limit = find(report_on(split_toys(orders, orders / 10, all)), "own").standing.limits.high
+  limit = find(report_on(split_toys(orders, orders / 10, all)), "own").recent.limits.high
   expect_all_in_place(report_on(split_toys(orders, limit + each(0, 1), all)))
 }
 
@@ -292,7 +292,7 @@ fn split_toys(orders: Int, returns: Int, all: Int) -> List<Row> {
 
 test "a copy's funnel is that of its seller's mix, so it passes between their limit and one more" {
   id = each("just over", "mixed", "boutique")
-  standing = find(report_on(varied_rows()), id).standing
+  standing = find(report_on(varied_rows()), id).recent
   svg = copy_for(id, varied_rows())
   on_limit = position_of(svg, standing.limits.high, standing.expected)
   past_limit = position_of(svg, standing.limits.high + 1, standing.expected)
@@ -527,7 +527,7 @@ test "nor for a seller who is on the margin, or one return past it, in either pe
     report_across(split_toys(orders, before, all), split_toys(orders, now, all), margin: margin)
 
   own = find(report, "own")
-  expect own.earlier.limits.high == on_margin and own.standing.limits.high == on_margin
+  expect own.earlier.limits.high == on_margin and own.recent.limits.high == on_margin
   expect_all_in_place(report)
 }
 

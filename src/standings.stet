@@ -13,14 +13,15 @@ import ./trends { Trend }
 // A seller's settled orders in one category, beside everyone's, which include them.
 pub data Line { category: Text, own: Counts, marketplace: Counts } where marketplace.orders > 0
 
-pub table Verdict | words: Str {
-  flagged         | "flagged"
-  within_limits   | "within limits"
-  below_limits    | "below limits"
-  not_compared    | "not compared"
-  too_early       | "no settled orders"
+pub table Verdict   | words: Str {
+  flagged           | "flagged"
+  within_limits     | "within limits"
+  below_limits      | "below limits"
+  not_compared      | "not compared"
+  no_settled_orders | "no settled orders"
 }
 
+// How a seller did in one period.
 pub type Standing {
   pub readonly lines: List<Line>,
   pub readonly orders: Int,
@@ -32,14 +33,14 @@ pub type Standing {
   claim @orders == @lines.sum(line => line.own.orders)
   claim @returns == @lines.sum(line => line.own.returns)
   claim (@verdict == :flagged) == (@orders > 0 and @returns > @limits.high)
-  claim (@verdict == :too_early) == (@orders == 0)
+  claim (@verdict == :no_settled_orders) == (@orders == 0)
   claim (@verdict == :not_compared) == (@orders > 0 and @lines.all(line => line.is_lone()))
 
 pub data Seller {
   id: Text,
   name: Text,
   open_orders: Count,
-  standing: Standing,  // On their recent orders.
+  recent: Standing,
   earlier: Standing,
   trend: Trend,
 }
@@ -118,7 +119,7 @@ pub fn Standing.new(take lines: List<Line>, odds: Odds, margin: Margin) -> Stand
 }
 
 fn verdict(orders: Int, returns: Int, limits: Limits, has_rivals: Bool) -> Verdict {
-  if orders == 0 { return :too_early }
+  if orders == 0 { return :no_settled_orders }
   if not has_rivals { return :not_compared }
   if returns > limits.high { return :flagged }
   if returns < limits.low { :below_limits } else { :within_limits }
@@ -141,7 +142,7 @@ pub fn Standing.point(self) -> Point? {
   Point { expected: @expected, ratio: try @ratio() }
 }
 
-fn Seller.is_flagged(self) -> Bool { @standing.verdict == :flagged }
+fn Seller.is_flagged(self) -> Bool { @recent.verdict == :flagged }
 
 pub fn Seller.label(self) -> Text {
   if @name == "" { @id } else { "{@id} {@name}" }
@@ -150,9 +151,7 @@ pub fn Seller.label(self) -> Text {
 fn Report.new(terms: Terms, take sellers: List<Seller>) -> Report {
   claim result.terms == terms and is_permutation(result.sellers, old sellers)
 
-  sellers.sort_by(
-    seller => (seller.standing.expected - F64(seller.standing.returns), seller.id[..])
-  )
+  sellers.sort_by(seller => (seller.recent.expected - F64(seller.recent.returns), seller.id[..]))
 
   // This is a sort of its own, so that no float has a say in who comes first.
   sellers.sort_by(seller => not seller.is_flagged())
@@ -164,11 +163,11 @@ pub fn Report.points(self, period: Period) -> List<Point> {
 }
 
 pub fn Report.count(self, wanted: Verdict) -> Int {
-  @sellers.count(seller => seller.standing.verdict == wanted)
+  @sellers.count(seller => seller.recent.verdict == wanted)
 }
 
 pub fn Report.flagged(self) -> [Seller] {
-  claim identical(result, @sellers.filter(seller => seller.standing.verdict == :flagged))
+  claim identical(result, @sellers.filter(seller => seller.recent.verdict == :flagged))
 
   @sellers[..@count(:flagged)]
 }
@@ -196,14 +195,14 @@ pub spec fn Seller.is_from(self, rows: [Row], terms: Terms) -> Bool {
   (any row in rows { row.seller_id == @id })
     and is_name_of(@name, @id, rows)
     and @open_orders == open_total(rows, terms.window, @id)
-    and are_lines_of(@standing.lines, @id, rows, terms.window.span(:recent))
+    and are_lines_of(@recent.lines, @id, rows, terms.window.span(:recent))
     and are_lines_of(@earlier.lines, @id, rows, terms.window.span(:earlier))
 }
 
 pub fn Seller.standing_in(self, period: Period) -> read Standing {
   match period {
     :earlier => @earlier
-    :recent => @standing
+    :recent => @recent
   }
 }
 
@@ -219,18 +218,18 @@ pub fn compare(ledger: Ledger, odds: Odds, margin: Margin) -> Report {
   // They have their own name and counts, and are judged on those counts at everyone's rates.
   claim every seller in result.sellers { seller.is_from(ledger.rows, result.terms) }
   claim every seller in result.sellers {
-    identical(seller.standing, Standing(seller.standing.lines, odds, margin))
+    identical(seller.recent, Standing(seller.recent.lines, odds, margin))
       and identical(seller.earlier, Standing(seller.earlier.lines, odds, margin))
   }
 
   claim every seller in result.sellers {
-    seller.standing.is_judged_on(shared_lines(seller.standing.lines), odds, margin)
+    seller.recent.is_judged_on(shared_lines(seller.recent.lines), odds, margin)
       and seller.earlier.is_judged_on(shared_lines(seller.earlier.lines), odds, margin)
   }
 
   // Their trend comes from those same counts.
   claim every seller in result.sellers {
-    identical(seller.trend, Trend(seller.earlier, seller.standing, odds))
+    identical(seller.trend, Trend(seller.earlier, seller.recent, odds))
   }
 
   terms = Terms { window: ledger.window, odds, margin }
@@ -244,32 +243,32 @@ pub fn compare(ledger: Ledger, odds: Odds, margin: Margin) -> Report {
 
     invariant every seller in sellers { seller.is_from(ledger.rows, terms) }
     invariant every seller in sellers {
-      identical(seller.standing, Standing(seller.standing.lines, odds, margin))
+      identical(seller.recent, Standing(seller.recent.lines, odds, margin))
         and identical(seller.earlier, Standing(seller.earlier.lines, odds, margin))
     }
 
     invariant every seller in sellers {
-      seller.standing.is_judged_on(shared_lines(seller.standing.lines), odds, margin)
+      seller.recent.is_judged_on(shared_lines(seller.recent.lines), odds, margin)
         and seller.earlier.is_judged_on(shared_lines(seller.earlier.lines), odds, margin)
     }
 
     invariant every seller in sellers {
-      identical(seller.trend, Trend(seller.earlier, seller.standing, odds))
+      identical(seller.trend, Trend(seller.earlier, seller.recent, odds))
     }
 
-    standing = Standing(lines_of(account.recent, recent_totals), odds, margin)
+    recent = Standing(lines_of(account.recent, recent_totals), odds, margin)
     earlier = Standing(lines_of(account.earlier, earlier_totals), odds, margin)
 
     // The proof is much quicker if it takes one period at a time.
-    prove are_lines_of(standing.lines, id, ledger.rows, ledger.window.span(:recent))
+    prove are_lines_of(recent.lines, id, ledger.rows, ledger.window.span(:recent))
     prove are_lines_of(earlier.lines, id, ledger.rows, ledger.window.span(:earlier))
 
-    trend = Trend(earlier, standing, odds)
+    trend = Trend(earlier, recent, odds)
     sellers.push(Seller {
       id,
       name: account.name,
       open_orders: account.open_orders,
-      standing,
+      recent,
       earlier,
       trend,
     })

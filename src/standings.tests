@@ -10,9 +10,9 @@ test "the same return rate is fine for clothing, and flagged for books" {
     row("giant", "books", 9800, 340),
   ])
 
-  expect find(report, "boutique").standing.verdict == :within_limits
-  expect find(report, "boutique").standing.expected == 60.0
-  expect find(report, "bookshop").standing.ratio() == 7.5
+  expect find(report, "boutique").recent.verdict == :within_limits
+  expect find(report, "boutique").recent.expected == 60.0
+  expect find(report, "bookshop").recent.ratio() == 7.5
   expect report.sellers[0].id == "bookshop" and report.count(:flagged) == 1
 }
 
@@ -22,8 +22,8 @@ test "three times the expected returns is fine for a small shop, and flagged for
     row("large", "toys", 100, 30),
     row("rest", "toys", 9890, 967),
   ])
-  expect find(report, "small").standing.verdict == :within_limits
-  expect find(report, "large").standing.verdict == :flagged
+  expect find(report, "small").recent.verdict == :within_limits
+  expect find(report, "large").recent.verdict == :flagged
 }
 
 // At a rate of 10%, more than 20 of 100 has a chance of 0.0008, and fewer than 2 has one of 0.0003.
@@ -36,8 +36,8 @@ test "being on a limit isn't passing it" {
   ]
   for (returns, wanted) in cases {
     report = report_on([row("a", "toys", 100, returns), row("b", "toys", 9900, 1000 - returns)])
-    expect find(report, "a").standing.limits == Limits { low: 2, high: 20 }
-    expect find(report, "a").standing.verdict == wanted
+    expect find(report, "a").recent.limits == Limits { low: 2, high: 20 }
+    expect find(report, "a").recent.verdict == wanted
   }
 }
 
@@ -50,11 +50,11 @@ test "sellers with nothing to be compared with aren't flagged" {
     row("alone and spotless", "stamps", 1, 0),
   ])
 
-  expect find(report, "new").standing.verdict == :too_early
-  expect find(report, "alone").standing.verdict == :not_compared
-  expect find(report, "alone and spotless").standing.verdict == :not_compared
-  expect find(report, "spotless").standing.verdict == :within_limits
-  expect find(report, "spotless").standing.ratio() is none
+  expect find(report, "new").recent.verdict == :no_settled_orders
+  expect find(report, "alone").recent.verdict == :not_compared
+  expect find(report, "alone and spotless").recent.verdict == :not_compared
+  expect find(report, "spotless").recent.verdict == :within_limits
+  expect find(report, "spotless").recent.ratio() is none
 }
 
 test "expected returns match a plain model, and a flagged seller has more" (sales: List<Sale>) {
@@ -71,9 +71,9 @@ test "expected returns match a plain model, and a flagged seller has more" (sale
       }
     }
 
-    expect seller.standing.returns == returns
-    expect seller.standing.expected.is_near(expected, 1e-9)
-    if seller.standing.verdict == :flagged { expect F64(returns) > expected }
+    expect seller.recent.returns == returns
+    expect seller.recent.expected.is_near(expected, 1e-9)
+    if seller.recent.verdict == :flagged { expect F64(returns) > expected }
   }
 }
 
@@ -85,8 +85,8 @@ test "everyone's limits are those of dealing out each category's returns" (marke
     ((shop, aisle, kept, returned)) => row(shop.name, aisle.name, kept + returned, returned)
   )
   for seller in report_on(rows).sellers {
-    batches = seller.standing.lines.map(line => line.batch())
-    expect seller.standing.limits == exact_luck.limits(batches, 1000)
+    batches = seller.recent.lines.map(line => line.batch())
+    expect seller.recent.limits == exact_luck.limits(batches, 1000)
   }
 }
 
@@ -94,7 +94,7 @@ test "neither open orders nor the order of the rows changes a standing" (sales: 
   full = report_on(sales.map(sale => sale.row()))
   settled = sales.filter(sale => not sale.is_open).reversed()
   for seller in report_on(settled.map(sale => sale.row())).sellers {
-    expect seller.standing == find(full, seller.id).standing
+    expect seller.recent == find(full, seller.id).recent
   }
 }
 
@@ -104,12 +104,10 @@ test "each period is judged as if the other's rows had been cut" (
 ) {
   settled = rows_of(earlier.map(sale => Sale { ..sale, is_open: false }))
   both = report_across(settled, rows_of(recent))
-  for seller in report_on(settled).sellers {
-    expect find(both, seller.id).earlier == seller.standing
-  }
+  for seller in report_on(settled).sellers { expect find(both, seller.id).earlier == seller.recent }
 
   for seller in report_on(rows_of(recent)).sellers {
-    expect find(both, seller.id).standing == seller.standing
+    expect find(both, seller.id).recent == seller.recent
   }
 }
 
@@ -154,10 +152,10 @@ test "a category that nobody else sells gets no margin, even if its seller isn't
   ]
 
   report = report_on(rows, margin: 15)
-  expect find(report, "both").standing.limits.high == 873 + 300
-  expect find(report, "both").standing.verdict == :flagged
-  expect find(report, "alone").standing.limits == Limits { low: 49, high: 49 }
-  expect find(report, "alone").standing.verdict == :not_compared
+  expect find(report, "both").recent.limits.high == 873 + 300
+  expect find(report, "both").recent.verdict == :flagged
+  expect find(report, "alone").recent.limits == Limits { low: 49, high: 49 }
+  expect find(report, "alone").recent.verdict == :not_compared
 }
 
 // What a margin makes of a standing that had none, over a common denominator.
@@ -188,7 +186,7 @@ test "a margin raises both periods' upper limits as a plain model does, and chan
   for plain in report_across(rows_of(earlier), rows_of(recent)).sellers {
     expect find(report, plain.id) == Seller {
       ..plain,
-      standing: plain_with_margin(plain.standing, margin),
+      recent: plain_with_margin(plain.recent, margin),
       earlier: plain_with_margin(plain.earlier, margin),
     }
   }
@@ -211,7 +209,7 @@ test "a margin clears a flagged seller of one category just when they're that ne
     market = rows + [row("own", "toys", orders, returns)]
     if find(report_on(market), "own").is_flagged() {
       own = find(report_across(market, market, margin: margin), "own")
-      expect own.is_flagged() == (returns > allowed) and own.earlier == own.standing
+      expect own.is_flagged() == (returns > allowed) and own.earlier == own.recent
     }
   }
 }

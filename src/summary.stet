@@ -34,7 +34,7 @@ pub fn to_csv(report: Report) -> Text {
 }
 
 fn cells(seller: Seller) -> List<Text> {
-  standing = seller.standing
+  standing = seller.recent
   [
     seller.id,
     seller.name,
@@ -68,7 +68,7 @@ fn ratio_cell(standing: Standing) -> Text {
 }
 
 pub fn headline(report: Report) -> Text {
-  judged = report.sellers.size - report.count(:too_early) - report.count(:not_compared)
+  judged = report.sellers.size - report.count(:no_settled_orders) - report.count(:not_compared)
   margin = report.terms.margin
   ending = if margin > 0 { ", with a margin of {margin}%" } else { "" }
   "{report.count(:flagged).with_commas()} of {counted(judged, "seller")} flagged for coaching{ending}"
@@ -84,7 +84,7 @@ pub fn margin_notes(terms: Terms) -> List<Text> {
 }
 
 pub fn coverage(report: Report) -> Text {
-  settled = report.sellers.sum(seller => seller.standing.orders)
+  settled = report.sellers.sum(seller => seller.recent.orders)
   open = report.sellers.sum(seller => seller.open_orders)
   window = report.terms.window
   start = if window.since is some(since) { " since {since}," } else { "" }
@@ -105,7 +105,7 @@ pub fn trend_counts(report: Report) -> Text {
 pub fn trend_of(seller: Seller) -> Text {
   words = seller.trend.direction.words
   steady = seller.trend.steady else return words
-  "{words} ({counted(seller.standing.returns, "return")}, steady range {range(steady)})"
+  "{words} ({counted(seller.recent.returns, "return")}, steady range {range(steady)})"
 }
 
 pub fn range(limits: Limits) -> Text { "{limits.low.with_commas()} to {limits.high.with_commas()}" }
@@ -136,7 +136,7 @@ pub fn estimate(lines: [Line]) -> Text {
 pub fn to_lines(report: Report) -> List<Text> {
   var lines: List<Text> = ["{coverage(report)}.", "{headline(report)}."]
   for seller in report.flagged() {
-    standing = seller.standing
+    standing = seller.recent
     lines.push(
       "  {seller.label()}: {counted(standing.returns, "return")}, expected {estimate(standing.lines)},"
         + " limit {standing.limits.high.with_commas()}"
@@ -151,7 +151,7 @@ pub fn to_lines(report: Report) -> List<Text> {
 fn trend_lines(report: Report) -> List<Text> {
   var lines: List<Text> = ["{trend_counts(report)}."]
   for seller in report.sellers {
-    (before, now) = (seller.earlier.verdict, seller.standing.verdict)
+    (before, now) = (seller.earlier.verdict, seller.recent.verdict)
     if before == :flagged or now == :flagged {
       lines.push("  {seller.label()}: {before.words} before, {now.words} now; {trend_of(seller)}")
     }

@@ -95,15 +95,7 @@ pub proof fn margin_changes_no_trend(ledger: Ledger, odds: Odds, one: Margin, ot
     }
   } by {
     spec rows = ledger.rows
-    same_lines(
-      x.standing.lines,
-      rows,
-      x.id,
-      y.standing.lines,
-      rows,
-      y.id,
-      ledger.window.span(:recent),
-    )
+    same_lines(x.recent.lines, rows, x.id, y.recent.lines, rows, y.id, ledger.window.span(:recent))
     same_lines(
       x.earlier.lines,
       rows,

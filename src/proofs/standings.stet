@@ -38,7 +38,7 @@ pub proof fn only_settled_rows_matter(a: Ledger, b: Ledger, odds: Odds, margin: 
   claim every x in compare(a, odds, margin).sellers {
     every y in compare(b, odds, margin).sellers {
       if x.id == y.id {
-        identical(x.standing, y.standing) and identical(x.earlier, y.earlier) and x.trend == y.trend
+        identical(x.recent, y.recent) and identical(x.earlier, y.earlier) and x.trend == y.trend
       }
     }
   } by {
@@ -59,10 +59,10 @@ pub proof fn open_rows_flag_nobody(ledger: Ledger, odds: Odds, margin: Margin) {
     if every row in ledger.rows {
       row.seller_id != seller.id or not row.is_settled(ledger.window)
     } {
-      seller.standing.verdict == :too_early and seller.earlier.verdict == :too_early
+      seller.recent.verdict == :no_settled_orders and seller.earlier.verdict == :no_settled_orders
     }
   } by {
-    no_lines(seller.standing.lines, seller.id, ledger.rows, ledger.window.span(:recent))
+    no_lines(seller.recent.lines, seller.id, ledger.rows, ledger.window.span(:recent))
     no_lines(seller.earlier.lines, seller.id, ledger.rows, ledger.window.span(:earlier))
   }
 }
