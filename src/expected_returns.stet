@@ -1,6 +1,6 @@
 // A seller's expected returns as an exact fraction, for where a float could round the wrong way.
 import big { Integer }
-import ./standings { Line }
+import ./standings { Tally }
 
 // Expected returns, and the part of them that comes from other sellers, over one denominator.
 pub type Expected {
@@ -11,17 +11,17 @@ pub type Expected {
   claim @all.value() >= 0 and @from_rivals.value() >= 0 and @denominator.value() > 0
 
 // The denominator grows with each category, so adding them by halves is much quicker than in turn.
-pub fn exact_expected(lines: [Line]) -> Expected {
-  match lines {
+pub fn exact_expected(tallies: [Tally]) -> Expected {
+  match tallies {
     [] => Expected(0, 0, 1)
-    [line] => Expected(
-      i128(line.own.orders) * line.marketplace.returns,
-      i128(line.own.orders) * line.rivals().returns,
-      line.marketplace.orders,
+    [tally] => Expected(
+      i128(tally.own.orders) * tally.marketplace.returns,
+      i128(tally.own.orders) * tally.rivals().returns,
+      tally.marketplace.orders,
     )
     else => {
-      half = lines.size / 2
-      exact_expected(lines[..half]).plus(exact_expected(lines[half..]))
+      half = tallies.size / 2
+      exact_expected(tallies[..half]).plus(exact_expected(tallies[half..]))
     }
   }
 }
@@ -45,17 +45,17 @@ fn Expected.plus(self, other: Expected) -> Expected {
 }
 
 // The whole number nearest to the expected returns. A half goes up.
-pub fn nearest(lines: [Line]) -> Int {
+pub fn nearest(tallies: [Tally]) -> Int {
   // A fraction is slow for very many categories, so floats decide unless they're too near a half.
   // Their whole parts are added separately, which loses nothing.
-  terms = lines.map(line => line.batch().expected())
+  terms = tallies.map(tally => tally.batch().expected())
   (whole, rest) = (terms.sum(term => term.floor()), terms.sum(term => term - term.floor()))
-  most_error = 2.0 * F64.epsilon() * (whole + F64(lines.size).powi(2))
+  most_error = 2.0 * F64.epsilon() * (whole + F64(tallies.size).powi(2))
   if (rest - rest.floor() - 0.5).abs() > most_error {
     return (whole + rest.round()).to_int() else panic("expected returns are finite")
   }
 
-  exact = exact_expected(lines)
+  exact = exact_expected(tallies)
   division = exact.all.mul_int(2).add(exact.denominator).div_rem_floor(exact.denominator.mul_int(2))
     else panic("a category has orders")
   division.quotient.to_int() else panic("it's at most the orders")

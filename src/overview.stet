@@ -107,7 +107,7 @@ fn table_of(named: [Seller], has_periods: Bool) -> List<TableRow> {
       label: "{index + 1}. {seller.label()}",
       numbers: [
         standing.orders.with_commas(),
-        summary.estimate(standing.lines),
+        summary.estimate(standing.tallies),
         standing.limits.high.with_commas(),
         standing.returns.with_commas(),
         "{flagged_point(seller).ratio.to_fixed(2)}×",

@@ -1,6 +1,6 @@
 import ./labels
 import ./lettering
-import ./standings { Line, Standing }
+import ./standings { Tally, Standing }
 
 test "the funnel narrows as volume grows" {
   axes = Axes([Point { expected: 0.05, ratio: 0.0 }, Point { expected: 1e6, ratio: 1.0 }])
@@ -15,8 +15,8 @@ test "the funnel narrows as volume grows" {
   expect sections[sections.size - 1].expected >= axes.high
 }
 
-fn line(orders: Int, percent: Int) -> Line {
-  Line {
+fn tally(orders: Int, percent: Int) -> Tally {
+  Tally {
     category: "",
     own: Counts { orders },
     marketplace: Counts { orders: 1_000_000_000, returns: percent * 10_000_000 },
@@ -25,7 +25,7 @@ fn line(orders: Int, percent: Int) -> Line {
 
 test "a mix's funnel passes within a pixel of the counts on either side of its own limit" {
   scale = each(1, 10, 1000)
-  standing = Standing([line(30 * scale, each(20, 45)), line(100 * scale, 3)], 1000, margin: 0)
+  standing = Standing([tally(30 * scale, each(20, 45)), tally(100 * scale, 3)], 1000, margin: 0)
   rate = standing.mix_rate() else panic("returns are expected")
   sections = Axes { low: standing.expected, high: standing.expected }.sections(rate, 1000)
   (on_limit, past_limit) = (F64(standing.limits.high), F64(standing.limits.high + 1))

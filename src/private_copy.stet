@@ -80,7 +80,7 @@ fn finding(standing: Standing, terms: Terms) -> Text {
   recent = if terms.has_periods() { "recent " } else { "" }
   had = "You had {counted(standing.returns, "return")}"
   limit = "your limit of {standing.limits.high.with_commas()}"
-  expected = "We expected {estimate(standing.lines)}."
+  expected = "We expected {estimate(standing.tallies)}."
   match standing.verdict {
     :flagged => "Flagged for coaching. {had}, over {limit}. {expected}"
     :no_settled_orders => "Not flagged. You have no {recent}orders whose return window has closed, so it's too early to compare."
@@ -110,7 +110,7 @@ fn is_cleared_without_improving(seller: Seller) -> Bool {
 fn earlier_finding(earlier: Standing, since: time.Date) -> Text {
   verb = if earlier.verdict == :no_settled_orders { "had" } else { "were" }
   "Before {since}, you {verb} {earlier.verdict.words}."
-    + " You had {counted(earlier.returns, "return")} then, and we expected {estimate(earlier.lines)}."
+    + " You had {counted(earlier.returns, "return")} then, and we expected {estimate(earlier.tallies)}."
 }
 
 fn trend_finding(seller: Seller) -> Text {
@@ -207,17 +207,17 @@ fn own_symbol(standing: Standing) -> Html {
 }
 
 fn table_of(standing: Standing) -> List<TableRow> {
-  if standing.lines.is_empty() { return [] }
+  if standing.tallies.is_empty() { return [] }
   headings: List<Text> = ["Your orders", "Market rate", "Expected", "Your returns"]
   var table: List<TableRow> = [TableRow { label: "Category", numbers: headings }]
-  for line in standing.lines {
+  for tally in standing.tallies {
     table.push(TableRow {
-      label: line.category,
+      label: tally.category,
       numbers: [
-        line.own.orders.with_commas(),
-        percent(line.batch().rate()),
-        estimate([line]),
-        line.own.returns.with_commas(),
+        tally.own.orders.with_commas(),
+        percent(tally.batch().rate()),
+        estimate([tally]),
+        tally.own.returns.with_commas(),
       ],
     })
   }
@@ -227,7 +227,7 @@ fn table_of(standing: Standing) -> List<TableRow> {
     numbers: [
       standing.orders.with_commas(),
       percent(standing.expected / F64(standing.orders)),
-      estimate(standing.lines),
+      estimate(standing.tallies),
       standing.returns.with_commas(),
     ],
   })

@@ -467,8 +467,8 @@ const edges_and_middle: List<(Int, Int)> = [
 test "the label names the present dot in any part of the plot, wherever the earlier one is" {
   (orders, returns) = each(edges_and_middle)
   marketplace = ledger.Counts { orders: 100_000_000, returns: 1_000_000 }
-  line = standings.Line { category: "toys", own: ledger.Counts { orders, returns }, marketplace }
-  standing = Standing([line], 1000, margin: 0)
+  tally = standings.Tally { category: "toys", own: ledger.Counts { orders, returns }, marketplace }
+  standing = Standing([tally], 1000, margin: 0)
   now = standing.point() else panic("returns are expected")
   (least, most) = each((1.0, 13_000.0), (1e-12, 13_000.0), (1.0, 1e6))
   crowd = Crowd([now], [least, most].map(expected => Point { expected, ratio: 1.0 }))

@@ -11,7 +11,7 @@ import ./plot { Point }
 import ./trends { Trend }
 
 // A seller's settled orders in one category, beside everyone's, which include them.
-pub data Line { category: Text, own: Counts, marketplace: Counts } where marketplace.orders > 0
+pub data Tally { category: Text, own: Counts, marketplace: Counts } where marketplace.orders > 0
 
 pub table Verdict   | words: Str {
   flagged           | "flagged"
@@ -23,18 +23,18 @@ pub table Verdict   | words: Str {
 
 // How a seller did in one period.
 pub type Standing {
-  pub readonly lines: List<Line>,
+  pub readonly tallies: List<Tally>,
   pub readonly orders: Int,
   pub readonly returns: Int,
   pub readonly expected: F64,
   pub readonly limits: Limits,
   pub readonly verdict: Verdict,
 }
-  claim @orders == @lines.sum(line => line.own.orders)
-  claim @returns == @lines.sum(line => line.own.returns)
+  claim @orders == @tallies.sum(tally => tally.own.orders)
+  claim @returns == @tallies.sum(tally => tally.own.returns)
   claim (@verdict == :flagged) == (@orders > 0 and @returns > @limits.high)
   claim (@verdict == :no_settled_orders) == (@orders == 0)
-  claim (@verdict == :not_compared) == (@orders > 0 and @lines.all(line => line.is_lone()))
+  claim (@verdict == :not_compared) == (@orders > 0 and @tallies.all(tally => tally.is_lone()))
 
 pub data Seller {
   id: Text,
@@ -57,59 +57,59 @@ pub type Report { pub readonly terms: Terms, pub readonly sellers: List<Seller> 
 
 pub fn Terms.has_periods(self) -> Bool { @window.since is not none }
 
-pub fn Line.batch(self) -> Batch {
+pub fn Tally.batch(self) -> Batch {
   // Luck is worked out for the seller's own volume, among everyone's orders and returns.
   claim result.orders == @own.orders and result.category == @marketplace
 
   Batch { orders: @own.orders, category: @marketplace }
 }
 
-pub fn Line.rivals(self) -> Counts { @marketplace.minus(@own) }
+pub fn Tally.rivals(self) -> Counts { @marketplace.minus(@own) }
 
 // Nobody else has settled orders in this category.
-pub fn Line.is_lone(self) -> Bool { @own == @marketplace }
+pub fn Tally.is_lone(self) -> Bool { @own == @marketplace }
 
-fn dealt_limits(lines: [Line], odds: Odds) -> Limits {
-  if lines.is_empty() { return Limits { low: 0, high: 0 } }
-  Luck(lines.map(line => line.batch())).limits(odds)
+fn dealt_limits(tallies: [Tally], odds: Odds) -> Limits {
+  if tallies.is_empty() { return Limits { low: 0, high: 0 } }
+  Luck(tallies.map(tally => tally.batch())).limits(odds)
 }
 
-// An upper limit for these lines, or their expected returns plus the margin if that's more.
-fn raised(limit: Int, lines: [Line], margin: Margin) -> Int {
+// An upper limit for these tallies, or their expected returns plus the margin if that's more.
+fn raised(limit: Int, tallies: [Tally], margin: Margin) -> Int {
   if margin == 0 { return limit }
-  max(limit, margins.allowance(lines, margin))
+  max(limit, margins.allowance(tallies, margin))
 }
 
-spec fn shared_lines(lines: [Line]) -> [Line] { lines.filter(line => not line.is_lone()) }
+spec fn shared_tallies(tallies: [Tally]) -> [Tally] { tallies.filter(tally => not tally.is_lone()) }
 
-// The seller is as far from each limit as they'd be with these lines alone. If there are none,
+// The seller is as far from each limit as they'd be with these tallies alone. If there are none,
 // they're on both limits.
-spec fn Standing.is_judged_on(self, lines: [Line], odds: Odds, margin: Margin) -> Bool {
-  total = lines.sum(line => line.own.returns)
-  dealt_limits(lines, odds) returns _
-    and @limits.low - @returns == dealt_limits(lines, odds).low - total
-    and raised(dealt_limits(lines, odds).high, lines, margin) returns _
-    and @limits.high - @returns == raised(dealt_limits(lines, odds).high, lines, margin) - total
+spec fn Standing.is_judged_on(self, tallies: [Tally], odds: Odds, margin: Margin) -> Bool {
+  total = tallies.sum(tally => tally.own.returns)
+  dealt_limits(tallies, odds) returns _
+    and @limits.low - @returns == dealt_limits(tallies, odds).low - total
+    and raised(dealt_limits(tallies, odds).high, tallies, margin) returns _
+    and @limits.high - @returns == raised(dealt_limits(tallies, odds).high, tallies, margin) - total
 }
 
-pub fn Standing.new(take lines: List<Line>, odds: Odds, margin: Margin) -> Standing {
-  claim result.lines == old lines
-  claim result.orders == (old lines).sum(line => line.own.orders)
-  claim result.is_judged_on(shared_lines(old lines), odds, margin)
+pub fn Standing.new(take tallies: List<Tally>, odds: Odds, margin: Margin) -> Standing {
+  claim result.tallies == old tallies
+  claim result.orders == (old tallies).sum(tally => tally.own.orders)
+  claim result.is_judged_on(shared_tallies(old tallies), odds, margin)
 
-  orders = lines.sum(line => line.own.orders)
-  returns = lines.sum(line => line.own.returns)
-  expected = lines.sum(line => line.batch().expected())
+  orders = tallies.sum(tally => tally.own.orders)
+  returns = tallies.sum(tally => tally.own.returns)
+  expected = tallies.sum(tally => tally.batch().expected())
 
   // All of a lone category's returns are dealt to its seller. They're added as a whole number, so
   // that not even rounding lets them sway a verdict.
-  with_rivals = lines.filter(line => not line.is_lone())
-  certain = returns - with_rivals.sum(line => line.own.returns)
+  with_rivals = tallies.filter(tally => not tally.is_lone())
+  certain = returns - with_rivals.sum(tally => tally.own.returns)
   dealt = dealt_limits(with_rivals, odds)
   high = certain + raised(dealt.high, with_rivals, margin)
   limits = Limits { low: certain + dealt.low, high }
   Standing {
-    lines,
+    tallies,
     orders,
     returns,
     expected,
@@ -134,7 +134,7 @@ pub fn Standing.ratio(self) -> F64? {
 // There's none for a seller who has no dot.
 pub fn Standing.mix_rate(self) -> F64? {
   if @point() is none { return none }
-  @lines.sum(line => line.batch().expected() * line.batch().rate()) / @expected
+  @tallies.sum(tally => tally.batch().expected() * tally.batch().rate()) / @expected
 }
 
 pub fn Standing.point(self) -> Point? {
@@ -172,22 +172,22 @@ pub fn Report.flagged(self) -> [Seller] {
   @sellers[..@count(:flagged)]
 }
 
-spec fn Line.is_before(self, other: Line) -> Bool {
+spec fn Tally.is_before(self, other: Tally) -> Bool {
   @own.orders > other.own.orders or (@own.orders == other.own.orders and @category < other.category)
 }
 
-// There's one line for each category that the seller has settled orders in, with the sum of their
+// There's one tally for each category that the seller has settled orders in, with the sum of their
 // own settled rows and that of everyone's.
-pub spec fn are_lines_of(lines: [Line], id: Text, rows: [Row], span: Span) -> Bool {
-  lines.strictly_sorted((a, b) => a.is_before(b))
-    and every line in lines {
-      line.own.orders > 0
-        and line.own.exact() == own_total(rows, span, id, line.category)
-        and line.marketplace.exact() == market_total(rows, span, line.category)
+pub spec fn are_tallies_of(tallies: [Tally], id: Text, rows: [Row], span: Span) -> Bool {
+  tallies.strictly_sorted((a, b) => a.is_before(b))
+    and every tally in tallies {
+      tally.own.orders > 0
+        and tally.own.exact() == own_total(rows, span, id, tally.category)
+        and tally.marketplace.exact() == market_total(rows, span, tally.category)
     }
     and every category: Text {
       own_total(rows, span, id, category).orders == 0
-        or any line in lines { line.category == category }
+        or any tally in tallies { tally.category == category }
     }
 }
 
@@ -195,8 +195,8 @@ pub spec fn Seller.is_from(self, rows: [Row], terms: Terms) -> Bool {
   (any row in rows { row.seller_id == @id })
     and is_name_of(@name, @id, rows)
     and @open_orders == open_total(rows, terms.window, @id)
-    and are_lines_of(@recent.lines, @id, rows, terms.window.span(:recent))
-    and are_lines_of(@earlier.lines, @id, rows, terms.window.span(:earlier))
+    and are_tallies_of(@recent.tallies, @id, rows, terms.window.span(:recent))
+    and are_tallies_of(@earlier.tallies, @id, rows, terms.window.span(:earlier))
 }
 
 pub fn Seller.standing_in(self, period: Period) -> read Standing {
@@ -218,13 +218,13 @@ pub fn compare(ledger: Ledger, odds: Odds, margin: Margin) -> Report {
   // They have their own name and counts, and are judged on those counts at everyone's rates.
   claim every seller in result.sellers { seller.is_from(ledger.rows, result.terms) }
   claim every seller in result.sellers {
-    identical(seller.recent, Standing(seller.recent.lines, odds, margin))
-      and identical(seller.earlier, Standing(seller.earlier.lines, odds, margin))
+    identical(seller.recent, Standing(seller.recent.tallies, odds, margin))
+      and identical(seller.earlier, Standing(seller.earlier.tallies, odds, margin))
   }
 
   claim every seller in result.sellers {
-    seller.recent.is_judged_on(shared_lines(seller.recent.lines), odds, margin)
-      and seller.earlier.is_judged_on(shared_lines(seller.earlier.lines), odds, margin)
+    seller.recent.is_judged_on(shared_tallies(seller.recent.tallies), odds, margin)
+      and seller.earlier.is_judged_on(shared_tallies(seller.earlier.tallies), odds, margin)
   }
 
   // Their trend comes from those same counts.
@@ -243,25 +243,25 @@ pub fn compare(ledger: Ledger, odds: Odds, margin: Margin) -> Report {
 
     invariant every seller in sellers { seller.is_from(ledger.rows, terms) }
     invariant every seller in sellers {
-      identical(seller.recent, Standing(seller.recent.lines, odds, margin))
-        and identical(seller.earlier, Standing(seller.earlier.lines, odds, margin))
+      identical(seller.recent, Standing(seller.recent.tallies, odds, margin))
+        and identical(seller.earlier, Standing(seller.earlier.tallies, odds, margin))
     }
 
     invariant every seller in sellers {
-      seller.recent.is_judged_on(shared_lines(seller.recent.lines), odds, margin)
-        and seller.earlier.is_judged_on(shared_lines(seller.earlier.lines), odds, margin)
+      seller.recent.is_judged_on(shared_tallies(seller.recent.tallies), odds, margin)
+        and seller.earlier.is_judged_on(shared_tallies(seller.earlier.tallies), odds, margin)
     }
 
     invariant every seller in sellers {
       identical(seller.trend, Trend(seller.earlier, seller.recent, odds))
     }
 
-    recent = Standing(lines_of(account.recent, recent_totals), odds, margin)
-    earlier = Standing(lines_of(account.earlier, earlier_totals), odds, margin)
+    recent = Standing(tallies_of(account.recent, recent_totals), odds, margin)
+    earlier = Standing(tallies_of(account.earlier, earlier_totals), odds, margin)
 
     // The proof is much quicker if it takes one period at a time.
-    prove are_lines_of(recent.lines, id, ledger.rows, ledger.window.span(:recent))
-    prove are_lines_of(earlier.lines, id, ledger.rows, ledger.window.span(:earlier))
+    prove are_tallies_of(recent.tallies, id, ledger.rows, ledger.window.span(:recent))
+    prove are_tallies_of(earlier.tallies, id, ledger.rows, ledger.window.span(:earlier))
 
     trend = Trend(earlier, recent, odds)
     sellers.push(Seller {
@@ -308,18 +308,18 @@ fn add_all(edit totals: Map<Text, Counts>, more: Map<Text, Counts>) {
 }
 
 // These are sorted, largest first, so that the order of the file's rows changes nothing.
-fn lines_of(settled: Map<Text, Counts>, totals: Map<Text, Counts>) -> List<Line> {
-  claim every line in result {
-    settled.get(line.category) == line.own and totals.get(line.category) == line.marketplace
+fn tallies_of(settled: Map<Text, Counts>, totals: Map<Text, Counts>) -> List<Tally> {
+  claim every tally in result {
+    settled.get(tally.category) == tally.own and totals.get(tally.category) == tally.marketplace
   }
 
   claim every category, _ in settled {
-    any line in result { line.category == category }
+    any tally in result { tally.category == category }
   }
 
   claim result.strictly_sorted((a, b) => a.is_before(b))
 
   settled
-    .map((category, own) => Line { category, own, marketplace: totals[category] })
-    .sorted_by(line => (-line.own.orders, line.category[..]))
+    .map((category, own) => Tally { category, own, marketplace: totals[category] })
+    .sorted_by(tally => (-tally.own.orders, tally.category[..]))
 }

@@ -85,7 +85,7 @@ test "everyone's limits are those of dealing out each category's returns" (marke
     ((shop, aisle, kept, returned)) => row(shop.name, aisle.name, kept + returned, returned)
   )
   for seller in report_on(rows).sellers {
-    batches = seller.recent.lines.map(line => line.batch())
+    batches = seller.recent.tallies.map(tally => tally.batch())
     expect seller.recent.limits == exact_luck.limits(batches, 1000)
   }
 }
@@ -161,8 +161,8 @@ test "a category that nobody else sells gets no margin, even if its seller isn't
 // What a margin makes of a standing that had none, over a common denominator.
 fn plain_with_margin(plain: Standing, margin: Margin) -> Standing {
   var expected: i128 = 0, from_others: i128 = 0, denominator: i128 = 1
-  for line in plain.lines {
-    (own, all) = (line.own, line.marketplace)
+  for tally in plain.tallies {
+    (own, all) = (tally.own, tally.marketplace)
     expected = expected * all.orders + denominator * own.orders * all.returns
     from_others = from_others * all.orders + denominator * own.orders * (all.returns - own.returns)
     denominator *= all.orders

@@ -4,7 +4,7 @@ import printf
 import ./expected_returns
 import ./ledger { Period }
 import ./luck { Limits }
-import ./standings { Line, Report, Seller, Standing, Terms }
+import ./standings { Tally, Report, Seller, Standing, Terms }
 import ./trends { Direction }
 
 const columns: List<Text> = [
@@ -124,12 +124,12 @@ pub fn decimal(number: F64, least_places: Int) -> Text {
 expect [0.0, 0.00062, 0.01, 2.1].map(number => decimal(number, 2))
   == ["0.00", "0.0006", "0.01", "2.10"]
 
-// The returns that are expected of these lines, with more places if they're few.
-pub fn estimate(lines: [Line]) -> Text {
-  expected = lines.sum(line => line.batch().expected())
+// The returns that are expected of these tallies, with more places if they're few.
+pub fn estimate(tallies: [Tally]) -> Text {
+  expected = tallies.sum(tally => tally.batch().expected())
   if expected < 1.0 { return decimal(expected, 2) }
   tenths = (expected * 10.0).round().to_int() else panic("expected returns are finite")
-  if tenths >= 1_000_000 { return expected_returns.nearest(lines).with_commas() }
+  if tenths >= 1_000_000 { return expected_returns.nearest(tallies).with_commas() }
   "{(tenths / 10).with_commas()}.{tenths % 10}"
 }
 
@@ -138,7 +138,7 @@ pub fn to_lines(report: Report) -> List<Text> {
   for seller in report.flagged() {
     standing = seller.recent
     lines.push(
-      "  {seller.label()}: {counted(standing.returns, "return")}, expected {estimate(standing.lines)},"
+      "  {seller.label()}: {counted(standing.returns, "return")}, expected {estimate(standing.tallies)},"
         + " limit {standing.limits.high.with_commas()}"
     )
   }
@@ -178,7 +178,7 @@ fn lone_category_lines(report: Report) -> List<Text> {
 
 fn lone_categories(report: Report, period: Period) -> List<Text> {
   report.sellers
-    .flat_map(seller => seller.standing_in(period).lines.filter(line => line.is_lone()))
-    .map(line => line.category)
+    .flat_map(seller => seller.standing_in(period).tallies.filter(tally => tally.is_lone()))
+    .map(tally => tally.category)
     .sorted()
 }

@@ -29,7 +29,7 @@ test "each category that has one seller in either period is named once, and no o
 
 fn estimate_of_thousandths(orders: Int) -> Text {
   marketplace = Counts { orders: 1_000_000_000, returns: 1_000_000 }
-  estimate([Line { category: "", own: Counts { orders }, marketplace }])
+  estimate([Tally { category: "", own: Counts { orders }, marketplace }])
 }
 
 test estimate_of_thousandths {

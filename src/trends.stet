@@ -1,7 +1,7 @@
 // Whether a seller's returns have changed between the two periods, beyond luck and the season.
 import ./deal { Split, TwoPeriods }
 import ./luck { Batch, Limits, Luck, Odds }
-import ./standings { Line, Standing }
+import ./standings { Tally, Standing }
 
 pub table Direction | words: Str {
   better            | "better"
@@ -16,9 +16,9 @@ pub type Trend { pub readonly direction: Direction, pub readonly steady: Limits?
 
 pub fn Trend.new(earlier: Standing, recent: Standing, odds: Odds) -> Trend {
   claim result.is_true_of(recent.returns)
-  claim (result.direction != :not_comparable) == have_comparable(earlier.lines, recent.lines)
+  claim (result.direction != :not_comparable) == have_comparable(earlier.tallies, recent.tallies)
 
-  categories = comparable(earlier.lines, recent.lines)
+  categories = comparable(earlier.tallies, recent.tallies)
   if categories.is_empty() { return Trend { direction: :not_comparable, steady: none } }
 
   // Returns in the seller's other categories are added as they are.
@@ -39,27 +39,28 @@ pub spec fn Trend.is_true_of(self, recent_returns: Int) -> Bool {
   }
 }
 
-spec fn have_comparable(earlier: [Line], recent: [Line]) -> Bool {
+spec fn have_comparable(earlier: [Tally], recent: [Tally]) -> Bool {
   any now in recent {
     any before in earlier { are_comparable(before, now) }
   }
 }
 
-spec fn are_comparable(before: Line, now: Line) -> Bool {
+spec fn are_comparable(before: Tally, now: Tally) -> Bool {
   before.category == now.category and not before.is_lone() and not now.is_lone()
 }
 
 // The categories where both the seller and someone else have settled orders in each period.
-fn comparable(earlier: [Line], recent: [Line]) -> List<TwoPeriods> {
+fn comparable(earlier: [Tally], recent: [Tally]) -> List<TwoPeriods> {
   claim result.is_empty() != have_comparable(earlier, recent)
 
-  before = Map.of(earlier.filter(line => not line.is_lone()), line => (line.category, split(line)))
+  before =
+    Map.of(earlier.filter(tally => not tally.is_lone()), tally => (tally.category, split(tally)))
   recent
-    .filter(line => not line.is_lone() and before.has(line.category))
-    .map(line => TwoPeriods { earlier: before[line.category], recent: split(line) })
+    .filter(tally => not tally.is_lone() and before.has(tally.category))
+    .map(tally => TwoPeriods { earlier: before[tally.category], recent: split(tally) })
 }
 
-fn split(line: Line) -> Split { Split { own: line.own, rivals: line.rivals() } }
+fn split(tally: Tally) -> Split { Split { own: tally.own, rivals: tally.rivals() } }
 
 // A seller is steady if they kept their own rates, or if they moved just as their rivals did.
 fn steady_range(categories: [TwoPeriods], odds: Odds) -> Limits {

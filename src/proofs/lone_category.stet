@@ -41,18 +41,18 @@ pub proof fn lone_category_changes_no_flag(
     spec first = x.standing_in(period)
     spec second = y.standing_in(period)
     same_totals_elsewhere(a.rows, b.rows, span, lone, x.id)
-    only_seller_is_lone(first.lines, x.id, a.rows, span, lone, owner)
-    only_seller_is_lone(second.lines, y.id, b.rows, span, lone, owner)
-    same_shared_lines(first.lines, a.rows, second.lines, b.rows, x.id, span, lone)
+    only_seller_is_lone(first.tallies, x.id, a.rows, span, lone, owner)
+    only_seller_is_lone(second.tallies, y.id, b.rows, span, lone, owner)
+    same_shared_tallies(first.tallies, a.rows, second.tallies, b.rows, x.id, span, lone)
     same_flag(first, second, odds, margin)
   }
 }
 
 proof fn same_flag(x: Standing, y: Standing, odds: Odds, margin: Margin) {
-  require x.lines.all(line => line.own.orders > 0), y.lines.all(line => line.own.orders > 0)
-  require x.is_judged_on(shared_lines(x.lines), odds, margin),
-    y.is_judged_on(shared_lines(y.lines), odds, margin)
-  require identical(shared_lines(x.lines), shared_lines(y.lines))
+  require x.tallies.all(tally => tally.own.orders > 0), y.tallies.all(tally => tally.own.orders > 0)
+  require x.is_judged_on(shared_tallies(x.tallies), odds, margin),
+    y.is_judged_on(shared_tallies(y.tallies), odds, margin)
+  require identical(shared_tallies(x.tallies), shared_tallies(y.tallies))
   claim (x.verdict == :flagged) == (y.verdict == :flagged)
 }
 
@@ -68,20 +68,26 @@ pub proof fn only_lone_sellers_go_uncompared(
 
   claim every seller in compare(ledger, odds, margin).sellers {
     (seller.standing_in(period).verdict == :not_compared)
-      == (seller.standing_in(period).orders > 0 and every line in seller.standing_in(period).lines {
-        has_one_seller(ledger.rows, ledger.window.span(period), line.category, seller.id)
-      })
+      == (seller.standing_in(period).orders > 0
+        and every tally in seller.standing_in(period).tallies {
+          has_one_seller(ledger.rows, ledger.window.span(period), tally.category, seller.id)
+        })
   } by {
-    lone_lines(seller.standing_in(period).lines, seller.id, ledger.rows, ledger.window.span(period))
+    lone_tallies(
+      seller.standing_in(period).tallies,
+      seller.id,
+      ledger.rows,
+      ledger.window.span(period),
+    )
   }
 }
 
-proof fn lone_lines(lines: [Line], id: Text, rows: [Row], span: Span) {
-  require are_lines_of(lines, id, rows, span)
-  claim every line in lines {
-    line.is_lone() == has_one_seller(rows, span, line.category, id)
+proof fn lone_tallies(tallies: [Tally], id: Text, rows: [Row], span: Span) {
+  require are_tallies_of(tallies, id, rows, span)
+  claim every tally in tallies {
+    tally.is_lone() == has_one_seller(rows, span, tally.category, id)
   } by {
-    lone_totals(rows, span, line.category, id)
+    lone_totals(rows, span, tally.category, id)
   }
 }
 
@@ -109,38 +115,42 @@ proof fn same_totals_elsewhere(a: [Row], b: [Row], span: Span, lone: Text, id: T
   prove agree_elsewhere(rows_outside(a, lone), rows_outside(b, lone), span, lone, id)
 }
 
-spec fn is_lone_in(lines: [Line], category: Text) -> Bool {
-  every line in lines { line.category != category or line.is_lone() }
+spec fn is_lone_in(tallies: [Tally], category: Text) -> Bool {
+  every tally in tallies { tally.category != category or tally.is_lone() }
 }
 
 proof fn only_seller_is_lone(
-  lines: [Line],
+  tallies: [Tally],
   id: Text,
   rows: [Row],
   span: Span,
   category: Text,
   owner: Text,
 ) {
-  require are_lines_of(lines, id, rows, span), has_one_seller(rows, span, category, owner)
-  claim is_lone_in(lines, category)
+  require are_tallies_of(tallies, id, rows, span), has_one_seller(rows, span, category, owner)
+  claim is_lone_in(tallies, category)
 }
 
-proof fn same_shared_lines(
-  x: [Line],
+proof fn same_shared_tallies(
+  x: [Tally],
   a: [Row],
-  y: [Line],
+  y: [Tally],
   b: [Row],
   id: Text,
   span: Span,
   lone: Text,
 ) {
-  require are_lines_of(x, id, a, span), are_lines_of(y, id, b, span)
+  require are_tallies_of(x, id, a, span), are_tallies_of(y, id, b, span)
   require agree_elsewhere(a, b, span, lone, id), is_lone_in(x, lone), is_lone_in(y, lone)
-  claim identical(shared_lines(x), shared_lines(y))
+  claim identical(shared_tallies(x), shared_tallies(y))
 
-  // Each list has the other's shared lines, and both are sorted the same way.
-  prove every line in x { line.is_lone() or y.has(line) }
-  prove every line in y { line.is_lone() or x.has(line) }
+  // Each list has the other's shared tallies, and both are sorted the same way.
+  prove every tally in x { tally.is_lone() or y.has(tally) }
+  prove every tally in y { tally.is_lone() or x.has(tally) }
 
-  same_members_sorted(shared_lines(x), shared_lines(y), (first, second) => first.is_before(second))
+  same_members_sorted(
+    shared_tallies(x),
+    shared_tallies(y),
+    (first, second) => first.is_before(second),
+  )
 }

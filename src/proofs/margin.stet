@@ -21,11 +21,11 @@ pub proof fn margin_flags_nobody(
   } by {
     spec first = x.standing_in(period)
     spec second = y.standing_in(period)
-    same_lines(
-      first.lines,
+    same_tallies(
+      first.tallies,
       ledger.rows,
       x.id,
-      second.lines,
+      second.tallies,
       ledger.rows,
       y.id,
       ledger.window.span(period),
@@ -35,18 +35,18 @@ pub proof fn margin_flags_nobody(
 }
 
 proof fn flag_stays(x: Standing, y: Standing, odds: Odds, smaller: Margin, larger: Margin) {
-  require smaller <= larger, identical(x.lines, y.lines), y.verdict == :flagged
-  require x.is_judged_on(shared_lines(x.lines), odds, smaller),
-    y.is_judged_on(shared_lines(y.lines), odds, larger)
+  require smaller <= larger, identical(x.tallies, y.tallies), y.verdict == :flagged
+  require x.is_judged_on(shared_tallies(x.tallies), odds, smaller),
+    y.is_judged_on(shared_tallies(y.tallies), odds, larger)
   claim x.verdict == :flagged
 
   if smaller > 0 {
-    margins.larger_allows_more(shared_lines(x.lines), smaller, larger)
+    margins.larger_allows_more(shared_tallies(x.tallies), smaller, larger)
   }
 }
 
 // The seller's rate is at most this percent above that of all the other sellers together.
-pub spec fn Line.is_near_rivals(self, percent: Int) -> Bool {
+pub spec fn Tally.is_near_rivals(self, percent: Int) -> Bool {
   rival_orders = @marketplace.orders - @own.orders
   rival_returns = @marketplace.returns - @own.returns
   100 * @own.returns * rival_orders <= (100 + percent) * rival_returns * @own.orders
@@ -61,28 +61,28 @@ pub proof fn margin_is_against_rivals(ledger: Ledger, odds: Odds, margin: Margin
   claim every x in compare(ledger, odds, 0).sellers {
     every y in compare(ledger, odds, margin).sellers {
       plain = x.standing_in(period)
-      if x.id == y.id and plain.verdict == :flagged and plain.lines.size == 1 {
-        (y.standing_in(period).verdict != :flagged) == plain.lines[0].is_near_rivals(margin)
+      if x.id == y.id and plain.verdict == :flagged and plain.tallies.size == 1 {
+        (y.standing_in(period).verdict != :flagged) == plain.tallies[0].is_near_rivals(margin)
       }
     }
   } by {
     spec first = x.standing_in(period)
     spec second = y.standing_in(period)
     spec span = ledger.window.span(period)
-    same_lines(first.lines, ledger.rows, x.id, second.lines, ledger.rows, y.id, span)
+    same_tallies(first.tallies, ledger.rows, x.id, second.tallies, ledger.rows, y.id, span)
     cleared_if_near(first, second, odds, margin)
   }
 }
 
 proof fn cleared_if_near(x: Standing, y: Standing, odds: Odds, margin: Margin) {
-  require margin > 0, identical(x.lines, y.lines), x.lines.size == 1, x.verdict == :flagged
-  require x.is_judged_on(shared_lines(x.lines), odds, 0),
-    y.is_judged_on(shared_lines(y.lines), odds, margin)
-  claim (y.verdict != :flagged) == x.lines[0].is_near_rivals(margin)
+  require margin > 0, identical(x.tallies, y.tallies), x.tallies.size == 1, x.verdict == :flagged
+  require x.is_judged_on(shared_tallies(x.tallies), odds, 0),
+    y.is_judged_on(shared_tallies(y.tallies), odds, margin)
+  claim (y.verdict != :flagged) == x.tallies[0].is_near_rivals(margin)
 
-  prove identical(shared_lines(x.lines), x.lines)
+  prove identical(shared_tallies(x.tallies), x.tallies)
 
-  margins.one_category_allows(shared_lines(x.lines), margin)
+  margins.one_category_allows(shared_tallies(x.tallies), margin)
 }
 
 // With any two margins, a seller has the same trend and the same steady range.
@@ -95,12 +95,20 @@ pub proof fn margin_changes_no_trend(ledger: Ledger, odds: Odds, one: Margin, ot
     }
   } by {
     spec rows = ledger.rows
-    same_lines(x.recent.lines, rows, x.id, y.recent.lines, rows, y.id, ledger.window.span(:recent))
-    same_lines(
-      x.earlier.lines,
+    same_tallies(
+      x.recent.tallies,
       rows,
       x.id,
-      y.earlier.lines,
+      y.recent.tallies,
+      rows,
+      y.id,
+      ledger.window.span(:recent),
+    )
+    same_tallies(
+      x.earlier.tallies,
+      rows,
+      x.id,
+      y.earlier.tallies,
       rows,
       y.id,
       ledger.window.span(:earlier),

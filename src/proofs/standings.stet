@@ -62,16 +62,18 @@ pub proof fn open_rows_flag_nobody(ledger: Ledger, odds: Odds, margin: Margin) {
       seller.recent.verdict == :no_settled_orders and seller.earlier.verdict == :no_settled_orders
     }
   } by {
-    no_lines(seller.recent.lines, seller.id, ledger.rows, ledger.window.span(:recent))
-    no_lines(seller.earlier.lines, seller.id, ledger.rows, ledger.window.span(:earlier))
+    no_tallies(seller.recent.tallies, seller.id, ledger.rows, ledger.window.span(:recent))
+    no_tallies(seller.earlier.tallies, seller.id, ledger.rows, ledger.window.span(:earlier))
   }
 }
 
-proof fn no_lines(lines: [Line], id: Text, rows: [Row], span: Span) {
-  require are_lines_of(lines, id, rows, span)
-  claim if every row in rows { row.seller_id != id or not row.is_in(span) } { lines.size == 0 } by {
-    if lines.size > 0 {
-      prove own_total(rows, span, id, lines[0].category).orders == 0
+proof fn no_tallies(tallies: [Tally], id: Text, rows: [Row], span: Span) {
+  require are_tallies_of(tallies, id, rows, span)
+  claim if every row in rows { row.seller_id != id or not row.is_in(span) } {
+    tallies.size == 0
+  } by {
+    if tallies.size > 0 {
+      prove own_total(rows, span, id, tallies[0].category).orders == 0
     }
   }
 }
@@ -126,15 +128,15 @@ proof fn same_standing(
   prove every x in compare(a, odds, margin).sellers {
     every y in compare(b, odds, margin).sellers {
       if x.id == a_id and y.id == b_id {
-        identical(x.standing_in(period).lines, y.standing_in(period).lines)
+        identical(x.standing_in(period).tallies, y.standing_in(period).tallies)
       }
     }
   } by {
-    same_lines(
-      x.standing_in(period).lines,
+    same_tallies(
+      x.standing_in(period).tallies,
       a.rows,
       a_id,
-      y.standing_in(period).lines,
+      y.standing_in(period).tallies,
       b.rows,
       b_id,
       a.window.span(period),
@@ -142,8 +144,16 @@ proof fn same_standing(
   }
 }
 
-proof fn same_lines(x: [Line], a: [Row], a_id: Text, y: [Line], b: [Row], b_id: Text, span: Span) {
-  require are_lines_of(x, a_id, a, span), are_lines_of(y, b_id, b, span)
+proof fn same_tallies(
+  x: [Tally],
+  a: [Row],
+  a_id: Text,
+  y: [Tally],
+  b: [Row],
+  b_id: Text,
+  span: Span,
+) {
+  require are_tallies_of(x, a_id, a, span), are_tallies_of(y, b_id, b, span)
   require have_same_totals(a, a_id, b, b_id, span)
   claim identical(x, y)
 
