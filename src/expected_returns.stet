@@ -1,6 +1,6 @@
 // A seller's expected returns as an exact fraction, for where a float could round the wrong way.
 import big { Integer }
-import ./standings { Tally }
+import ./tallies { Tally }
 
 // Expected returns, and the part of them that comes from other sellers, over one denominator.
 pub type Expected {

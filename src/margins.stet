@@ -1,7 +1,7 @@
 // How many returns a seller may have, if they're allowed a margin over other sellers' return rates.
 // This uses exact fractions, since floats can fall just short of a whole number that's allowed.
 import ./expected_returns { exact_expected }
-import ./standings { Tally }
+import ./tallies { Tally }
 
 // A percentage of the part of a seller's expected returns that comes from other sellers' returns.
 // Their own don't count, or a seller who fills a category would set their own margin.

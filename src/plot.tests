@@ -1,6 +1,7 @@
 import ./labels
 import ./lettering
-import ./standings { Tally, Standing }
+import ./standings { Standing }
+import ./tallies { Tally }
 
 test "the funnel narrows as volume grows" {
   axes = Axes([Point { expected: 0.05, ratio: 0.0 }, Point { expected: 1e6, ratio: 1.0 }])

@@ -3,6 +3,7 @@ import ./ledger { Row }
 import ./lettering { Lettering }
 import ./picture { Position, are_near, origin_of, position_of }
 import ./standings { Report }
+import ./tallies { Tally }
 
 fn copy_for(id: Str, rows: [Row], margin: Margin = 0) -> Text {
   report = report_on(rows, margin: margin)
@@ -467,7 +468,7 @@ const edges_and_middle: List<(Int, Int)> = [
 test "the label names the present dot in any part of the plot, wherever the earlier one is" {
   (orders, returns) = each(edges_and_middle)
   marketplace = ledger.Counts { orders: 100_000_000, returns: 1_000_000 }
-  tally = standings.Tally { category: "toys", own: ledger.Counts { orders, returns }, marketplace }
+  tally = Tally { category: "toys", own: ledger.Counts { orders, returns }, marketplace }
   standing = Standing([tally], 1000, margin: 0)
   now = standing.point() else panic("returns are expected")
   (least, most) = each((1.0, 13_000.0), (1e-12, 13_000.0), (1.0, 1e6))

@@ -8,10 +8,8 @@ import ./ledger {
 import ./luck { Batch, Limits, Luck, Odds }
 import ./margins { Margin }
 import ./plot { Point }
+import ./tallies { Tally }
 import ./trends { Trend }
-
-// A seller's settled orders in one category, beside everyone's, which include them.
-pub data Tally { category: Text, own: Counts, marketplace: Counts } where marketplace.orders > 0
 
 pub table Verdict   | words: Str {
   flagged           | "flagged"
@@ -56,18 +54,6 @@ pub type Report { pub readonly terms: Terms, pub readonly sellers: List<Seller> 
   }
 
 pub fn Terms.has_periods(self) -> Bool { @window.since is not none }
-
-pub fn Tally.batch(self) -> Batch {
-  // Luck is worked out for the seller's own volume, among everyone's orders and returns.
-  claim result.orders == @own.orders and result.category == @marketplace
-
-  Batch { orders: @own.orders, category: @marketplace }
-}
-
-pub fn Tally.rivals(self) -> Counts { @marketplace.minus(@own) }
-
-// Nobody else has settled orders in this category.
-pub fn Tally.is_lone(self) -> Bool { @own == @marketplace }
 
 fn dealt_limits(tallies: [Tally], odds: Odds) -> Limits {
   if tallies.is_empty() { return Limits { low: 0, high: 0 } }
@@ -170,10 +156,6 @@ pub fn Report.flagged(self) -> [Seller] {
   claim identical(result, @sellers.filter(seller => seller.recent.verdict == :flagged))
 
   @sellers[..@count(:flagged)]
-}
-
-spec fn Tally.is_before(self, other: Tally) -> Bool {
-  @own.orders > other.own.orders or (@own.orders == other.own.orders and @category < other.category)
 }
 
 // There's one tally for each category that the seller has settled orders in, with the sum of their

@@ -4,7 +4,8 @@ import printf
 import ./expected_returns
 import ./ledger { Period }
 import ./luck { Limits }
-import ./standings { Tally, Report, Seller, Standing, Terms }
+import ./standings { Report, Seller, Standing, Terms }
+import ./tallies { Tally }
 import ./trends { Direction }
 
 const columns: List<Text> = [

@@ -1,7 +1,8 @@
 // Whether a seller's returns have changed between the two periods, beyond luck and the season.
 import ./deal { Split, TwoPeriods }
 import ./luck { Batch, Limits, Luck, Odds }
-import ./standings { Tally, Standing }
+import ./standings { Standing }
+import ./tallies { Tally }
 
 pub table Direction | words: Str {
   better            | "better"

@@ -45,13 +45,6 @@ proof fn flag_stays(x: Standing, y: Standing, odds: Odds, smaller: Margin, large
   }
 }
 
-// The seller's rate is at most this percent above that of all the other sellers together.
-pub spec fn Tally.is_near_rivals(self, percent: Int) -> Bool {
-  rival_orders = @marketplace.orders - @own.orders
-  rival_returns = @marketplace.returns - @own.returns
-  100 * @own.returns * rival_orders <= (100 + percent) * rival_returns * @own.orders
-}
-
 // A margin clears a flagged seller of one category exactly when their rate is that near their
 // rivals', in either period.
 pub proof fn margin_is_against_rivals(ledger: Ledger, odds: Odds, margin: Margin, period: Period) {
