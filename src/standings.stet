@@ -1,6 +1,7 @@
 // Compares each seller's returns with what their own orders would give at the marketplace's rates.
 part proofs/lone_category, proofs/margin, proofs/renaming, proofs/standings
 
+import ./expected_returns
 import ./ledger {
   Account, Count, Counts, Ledger, Period, Row, Span, Window, accounts_total, counts_in, is_name_of,
   market_total, open_total, own_total,
@@ -85,7 +86,7 @@ pub fn Standing.new(take tallies: List<Tally>, odds: Odds, margin: Margin) -> St
 
   orders = tallies.sum(tally => tally.own.orders)
   returns = tallies.sum(tally => tally.own.returns)
-  expected = tallies.sum(tally => tally.batch().expected())
+  expected = expected_returns.approximate(tallies)
 
   // All of a lone category's returns are dealt to its seller. They're added as a whole number, so
   // that not even rounding lets them sway a verdict.

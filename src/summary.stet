@@ -125,13 +125,17 @@ pub fn decimal(number: F64, least_places: Int) -> Text {
 expect [0.0, 0.00062, 0.01, 2.1].map(number => decimal(number, 2))
   == ["0.00", "0.0006", "0.01", "2.10"]
 
+// Expected returns that round to this many or more are shown as a whole number.
+const least_without_decimals = 100_000
+
 // The returns that are expected of these tallies, with more places if they're few.
 pub fn estimate(tallies: [Tally]) -> Text {
-  expected = tallies.sum(tally => tally.batch().expected())
+  expected = expected_returns.approximate(tallies)
   if expected < 1.0 { return decimal(expected, 2) }
   tenths = (expected * 10.0).round().to_int() else panic("expected returns are finite")
-  if tenths >= 1_000_000 { return expected_returns.nearest(tallies).with_commas() }
-  "{(tenths / 10).with_commas()}.{tenths % 10}"
+  whole = tenths / 10
+  if whole >= least_without_decimals { return expected_returns.nearest(tallies).with_commas() }
+  "{whole.with_commas()}.{tenths % 10}"
 }
 
 pub fn to_lines(report: Report) -> List<Text> {
