@@ -5,6 +5,7 @@ import ./page { KeyEntry, Page, TableRow }
 import ./plot { Axes, Point, px }
 import ./standings { Report, Seller, Verdict }
 import ./summary
+import ./wording
 
 // More than this would bury the plot. The rest have plain dots, and are in sellers.csv.
 const most_named = 20
@@ -23,7 +24,7 @@ pub fn draw(report: Report) -> Text {
   if flagged.size > named.size {
     notes.insert(
       0,
-      "See sellers.csv for {summary.counted(flagged.size - named.size, "more flagged seller")}.",
+      "See sellers.csv for {wording.counted(flagged.size - named.size, "more flagged seller")}.",
     )
   }
 
@@ -42,7 +43,7 @@ pub fn draw(report: Report) -> Text {
     ],
     remarks: if has_periods { ["{summary.trend_counts(report)}."] } else { [] },
     table: table_of(named, has_periods),
-    notes: notes + summary.margin_notes(report.terms),
+    notes: notes + wording.margin_notes(report.terms.margin),
   }.svg()
 }
 
@@ -107,7 +108,7 @@ fn table_of(named: [Seller], has_periods: Bool) -> List<TableRow> {
       label: "{index + 1}. {seller.label()}",
       numbers: [
         standing.orders.with_commas(),
-        summary.estimate(standing.tallies),
+        wording.estimate(standing.tallies),
         standing.limits.high.with_commas(),
         standing.returns.with_commas(),
         "{flagged_point(seller).ratio.to_fixed(2)}×",

@@ -11,7 +11,7 @@ import ./margins { Margin }
 import ./page { KeyEntry, Page, TableRow }
 import ./plot { Axes, Funnel, LimitBar, Point, Side, px }
 import ./standings { Seller, Standing, Terms, compare, is_renaming }
-import ./summary { counted, decimal, estimate }
+import ./wording { counted, decimal, estimate, percent }
 
 // Dots are snapped to a grid this coarse, so that a rival's exact counts can't be read from them.
 const crowd_grid = 4
@@ -72,7 +72,7 @@ pub fn draw(seller: Seller, terms: Terms, crowd: Crowd) -> Text {
     key,
     remarks: if window.since is some(since) { progress(seller, since) } else { [] },
     table: table_of(standing),
-    notes: notes + summary.margin_notes(terms),
+    notes: notes + wording.margin_notes(terms.margin),
   }.svg()
 }
 
@@ -119,7 +119,7 @@ fn trend_finding(seller: Seller) -> Text {
     else return "{trend} In no category did both you and another seller have settled orders in each period."
 
   "{trend} You had {counted(seller.recent.returns, "recent return")},"
-    + " and your steady range is {summary.range(steady)}."
+    + " and your steady range is {wording.range(steady)}."
 }
 
 // A funnel is only a guide, so it's left out if the seller's dot would contradict their verdict.
@@ -234,5 +234,3 @@ fn table_of(standing: Standing) -> List<TableRow> {
 
   table
 }
-
-fn percent(rate: F64) -> Text { "{decimal(rate * 100.0, 1)}%" }

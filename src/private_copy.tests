@@ -3,6 +3,7 @@ import ./ledger { Row }
 import ./lettering { Lettering }
 import ./picture { Position, are_near, origin_of, position_of }
 import ./standings { Report }
+import ./summary
 import ./tallies { Tally }
 
 fn copy_for(id: Str, rows: [Row], margin: Margin = 0) -> Text {

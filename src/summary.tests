@@ -1,5 +1,4 @@
 import ./helpers { Aisle, Sale, find, report_across, row, rows_of }
-import ./ledger { Counts }
 import ./overview
 import ./picture
 import ./private_copy
@@ -25,20 +24,6 @@ test "each category that has one seller in either period is named once, and no o
 
   lines = to_lines(report_across(rows_of(earlier), rows_of(recent)))
   expect lines.filter(line => line.starts_with("Only one seller")) == now + before
-}
-
-fn estimate_of_thousandths(orders: Int) -> Text {
-  marketplace = Counts { orders: 1_000_000_000, returns: 1_000_000 }
-  estimate([Tally { category: "", own: Counts { orders }, marketplace }])
-}
-
-test estimate_of_thousandths {
-  34          => "0.03"
-  9960        => "10.0"
-  1_530_440   => "1,530.4"
-  99_999_940  => "99,999.9"
-  99_999_960  => "100,000"
-  250_000_700 => "250,001"
 }
 
 // Both periods have this many, and a file may have a trillion.
