@@ -5,7 +5,7 @@ import markup
 import time
 import ./labels { Placement }
 import ./layout { Spot, own_dot_radius }
-import ./ledger { Ledger }
+import ./ledger { Ledger, Window }
 import ./luck { Odds }
 import ./margins { Margin }
 import ./page { KeyEntry, Page, TableRow }
@@ -28,33 +28,70 @@ pub fn Crowd.new(points: [Point], earlier: [Point]) -> Crowd {
 }
 
 pub fn draw(seller: Seller, terms: Terms, crowd: Crowd) -> Text {
-  standing = seller.recent
-  window = terms.window
-  band = band_for(standing, terms, crowd.axes)
+  band = band_for(seller.recent, terms, crowd.axes)
+  earlier = earlier_point(seller.earlier, band, crowd.axes)
+  Page {
+    title: seller.label(),
+    lead: finding(seller.recent, terms),
+    subtitle: subtitle(seller, terms.window),
+    plot: draw_plot(seller.recent, earlier, band, crowd),
+    key: key(seller.recent, earlier, band, terms),
+    remarks: if terms.window.since is some(since) { progress(seller, since) } else { [] },
+    table: table_of(seller.recent),
+    notes: why_left_out(seller, earlier, band) + how_judged(seller, terms),
+  }.svg()
+}
+
+fn subtitle(seller: Seller, window: Window) -> Text {
+  start = if window.since is some(since) { " for orders since {since}," } else { "" }
+  "Your private copy,{start} as of {window.as_of}. It leaves out"
+    + " {counted(seller.open_orders, "order")} of yours still within the {window.days}-day return window."
+}
+
+// An entry for each mark that's drawn, from left to right.
+fn key(standing: Standing, earlier: Point?, band: Funnel?, terms: Terms) -> List<KeyEntry> {
+  has_dot = standing.point() is not none
+  var entries = List<KeyEntry>()
+  if has_dot {
+    entries.push(KeyEntry { symbol: own_symbol(standing), meaning: "You" })
+  }
+
+  entries.push(KeyEntry { symbol: page.dot_symbol("crowd"), meaning: "Other sellers" })
+  if has_dot {
+    entries.push(KeyEntry { symbol: page.limit_symbol(), meaning: "Your own limit" })
+  }
+
+  if band is not none {
+    entries.push(KeyEntry {
+      symbol: page.band_symbol("band"),
+      meaning: "Usual for a mix like yours",
+    })
+  }
+
+  if earlier is not none and terms.window.since is some(since) {
+    entries.push(KeyEntry { symbol: earlier_symbol(), meaning: "You before {since}" })
+  }
+
+  entries
+}
+
+// The notes on any marks that would have misled the seller.
+fn why_left_out(seller: Seller, earlier: Point?, band: Funnel?) -> List<Text> {
+  var notes = List<Text>()
+  if earlier is none and seller.earlier.point() is not none {
+    notes.push(why_no_earlier_dot(seller.earlier))
+  }
+
+  if band is none and seller.recent.point() is not none { notes.push(why_no_band(seller.recent)) }
+  notes
+}
+
+fn how_judged(seller: Seller, terms: Terms) -> List<Text> {
   var notes: List<Text> = [
     "Your expected returns are your orders in each category at that category's rate across the marketplace.",
     "Luck alone takes a seller past their limit less than 1 time in {terms.odds.with_commas()}."
       + " Other sellers have other products, and so other limits.",
   ]
-  var key: List<KeyEntry> = [
-    KeyEntry { symbol: page.dot_symbol("crowd"), meaning: "Other sellers" },
-  ]
-  if standing.point() is not none {
-    key.insert(0, KeyEntry { symbol: own_symbol(standing), meaning: "You" })
-    key.push(KeyEntry { symbol: page.limit_symbol(), meaning: "Your own limit" })
-    if band is none {
-      notes.insert(0, why_no_band(standing))
-    } else {
-      key.push(KeyEntry { symbol: page.band_symbol("band"), meaning: "Usual for a mix like yours" })
-    }
-  }
-
-  earlier = earlier_point(seller.earlier, band, crowd.axes)
-  if window.since is some(since) and earlier is not none {
-    key.push(KeyEntry { symbol: earlier_symbol(), meaning: "You before {since}" })
-  } else if seller.earlier.point() is not none {
-    notes.insert(0, why_no_earlier_dot(seller.earlier))
-  }
 
   if seller.trend.steady is not none {
     notes.push(
@@ -62,18 +99,7 @@ pub fn draw(seller: Seller, terms: Terms, crowd: Crowd) -> Text {
     )
   }
 
-  start = if window.since is some(since) { " for orders since {since}," } else { "" }
-  Page {
-    title: seller.label(),
-    lead: finding(standing, terms),
-    subtitle: "Your private copy,{start} as of {window.as_of}. It leaves out"
-      + " {counted(seller.open_orders, "order")} of yours still within the {window.days}-day return window.",
-    plot: draw_plot(standing, earlier, band, crowd),
-    key,
-    remarks: if window.since is some(since) { progress(seller, since) } else { [] },
-    table: table_of(standing),
-    notes: notes + wording.margin_notes(terms.margin),
-  }.svg()
+  notes + wording.margin_notes(terms.margin)
 }
 
 fn finding(standing: Standing, terms: Terms) -> Text {

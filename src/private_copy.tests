@@ -418,6 +418,42 @@ test "an earlier flag isn't drawn inside the band" {
   expect svg.contains("would suggest that you were within your limit then.")
 }
 
+// The subtitle, the key and the notes are in this order, and each begins with these words.
+fn expect_small_print(svg: Str, starts: [Text]) {
+  texts = picture.tags(svg, "note").map(tag => picture.words(tag))
+  expect texts.size == starts.size
+  for index, start in starts { expect texts[index].starts_with(start) }
+}
+
+test "a copy's key begins with its seller, and ends with their earlier dot" {
+  expect_small_print(copy_across(toys(1000, 200), toys(1000, 100)), [
+    "Your private copy",
+    "You",
+    "Other sellers",
+    "Your own limit",
+    "Usual for a mix",
+    "You before",
+    "Your expected returns",
+    "Luck alone",
+    "Your steady range",
+  ])
+}
+
+test "a copy's notes begin with what's left out, and end with the margin" {
+  rows = [row("most", "toys", 9000, 2700), row("rest", "toys", 300, 30)]
+  expect_small_print(copy_for("most", rows, 20), [
+    "Your private copy",
+    "You",
+    "Other sellers",
+    "Your own limit",
+    "There&#39;s no band",
+    "Your expected returns",
+    "Luck alone",
+    "There&#39;s a margin",
+    "A seller is flagged only if",
+  ])
+}
+
 test "the label doesn't hide an earlier dot that's beside the present one" {
   expect_label_names_own_dot(copy_across(toys(200, each(19, 20, 21)), toys(100, 10)))
 }
