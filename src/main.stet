@@ -68,11 +68,7 @@ fn save(report: Report, folder: Path) {
       or (name == "sellers.csv" and text == summary.to_csv(report))
       or any index, seller in report.sellers {
         name == "private/{copy_names(report)[index]}"
-          and text == private_copy.draw(
-            seller,
-            report.terms,
-            Crowd(report.points(:recent), report.points(:earlier)),
-          )
+          and text == private_copy.draw(seller, report.terms, Crowd.of(report))
       }
   }
 
@@ -103,7 +99,7 @@ fn add_report(edit tree: file_trees.TreeWriter, report: Report) {
       and every name in copy_names(report) { add_file(name: "private/{name}") returned _ }
   }
 
-  crowd = Crowd(report.points(:recent), report.points(:earlier))
+  crowd = Crowd.of(report)
   names = copy_names(report)
   add_file(edit tree, "overview.svg", overview.draw(report))
   add_file(edit tree, "sellers.csv", summary.to_csv(report))

@@ -155,11 +155,7 @@ test "every output shows expected returns and rates, however small they are" {
   expect_about(csv.rows(summary.to_csv(report), ',')[1][5], expected)
   expect_about(summary.to_lines(report)[2].words().list()[4].trim_suffix(","), expected)
   expect_about(picture.table(overview.draw(report))[0][2], expected)
-  svg = private_copy.draw(
-    helpers.find(report, "a"),
-    report.terms,
-    Crowd(report.points(:recent), report.points(:earlier)),
-  )
+  svg = private_copy.draw(helpers.find(report, "a"), report.terms, Crowd.of(report))
   for cells in picture.table(svg) {
     expect_about(cells[2].trim_suffix("%"), 100.0 * rate)
     expect_about(cells[3], expected)

@@ -154,6 +154,15 @@ fn broken_to_fit(line: Str, room: F64) -> List<Text> {
   lines
 }
 
+// The color that the style sheet fills a class with, for marks that it doesn't cover.
+pub fn fill_of(class: Str) -> Text {
+  sheet = style.text()
+  rule = sheet.cut_text(".{class} \{ fill: ").1 else panic("the class's rule begins with a fill")
+  rule.cut(' ').0.trim_suffix(";")
+}
+
+expect fill_of("badge") == "#fff" and fill_of("strip") == "#f3f4f5"
+
 pub fn dot_symbol(class: Literal) -> Html { "<path class='dots {class}' d='M0 0h0'/>" }
 
 pub fn band_symbol(class: Literal) -> Html {

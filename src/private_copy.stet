@@ -10,19 +10,21 @@ import ./luck { Odds }
 import ./margins { Margin }
 import ./page { KeyEntry, Page, TableRow }
 import ./plot { Axes, Funnel, LimitBar, Point, Side, px }
-import ./standings { Seller, Standing, Terms, compare, is_renaming }
+import ./standings { Report, Seller, Standing, Terms, compare, is_renaming }
 import ./wording { counted, decimal, estimate, percent }
 
 // Dots are snapped to a grid this coarse, so that a rival's exact counts can't be read from them.
 const crowd_grid = 4
 
-const own_color = "#134f85"
+const own_color = page.fill_of("own")
 
 // Every seller as a nameless dot. It's the same in each copy, so it's drawn once.
 pub type Crowd { axes: Axes, dots: Html }
 
+pub fn Crowd.of(report: Report) -> Crowd { Crowd(report.points(:recent), report.points(:earlier)) }
+
 // The earlier points aren't drawn, but each copy needs room for its own.
-pub fn Crowd.new(points: [Point], earlier: [Point]) -> Crowd {
+fn Crowd.new(points: [Point], earlier: [Point]) -> Crowd {
   axes = Axes(points).union(Axes(earlier)).rounded()
   Crowd { axes, dots: axes.dots(points, crowd_grid, "crowd") }
 }

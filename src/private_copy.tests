@@ -2,13 +2,12 @@ import ./helpers { Sale, find, report_across, report_on, row, rows_of, varied_ro
 import ./ledger { Row }
 import ./lettering { Lettering }
 import ./picture { Position, are_near, origin_of, position_of }
-import ./standings { Report }
 import ./summary
 import ./tallies { Tally }
 
 fn copy_for(id: Str, rows: [Row], margin: Margin = 0) -> Text {
   report = report_on(rows, margin: margin)
-  draw(find(report, id), report.terms, Crowd(report.points(:recent), report.points(:earlier)))
+  draw(find(report, id), report.terms, Crowd.of(report))
 }
 
 test "a copy says how its seller did, and why" {
@@ -91,7 +90,7 @@ fn has_dot(standing: Standing) -> Bool {
 }
 
 fn expect_all_in_place(report: Report) {
-  crowd = Crowd(report.points(:recent), report.points(:earlier))
+  crowd = Crowd.of(report)
   plotted = report.sellers.map(seller => seller.recent).filter(has_dot)
   for seller in report.sellers {
     svg = draw(seller, report.terms, crowd)
@@ -357,7 +356,7 @@ test "the axis holds the least and the most expected returns that there can be" 
 fn copy_across(earlier: [Row], recent: [Row]) -> Text {
   rest = row("rest", "toys", 99_000, 9900)
   report = report_across(earlier + [rest], recent + [rest])
-  draw(find(report, "own"), report.terms, Crowd(report.points(:recent), report.points(:earlier)))
+  draw(find(report, "own"), report.terms, Crowd.of(report))
 }
 
 fn toys(orders: Int, returns: Int) -> List<Row> { [row("own", "toys", orders, returns)] }
@@ -471,7 +470,7 @@ test "the label doesn't sit right above an earlier dot that's a little lower" {
     "  S-1 Ada: flagged before, flagged now; no clear change (320 returns, steady range 270 to 344)",
   ]
 
-  crowd = Crowd(report.points(:recent), report.points(:earlier))
+  crowd = Crowd.of(report)
   svg = draw(find(report, "S-1"), report.terms, crowd)
   label = own_label(lettering.all_in(svg))
   expect label.words == "You: 1.83×"

@@ -45,7 +45,7 @@ fn expect_nearest_everywhere(orders: ManyOrders, returns: Int) {
   expect to_lines(report)[2].contains(" expected {in_all}, ")
   expect picture.table(overview.draw(report))[0][3] == in_all
 
-  crowd = private_copy.Crowd(report.points(:recent), report.points(:earlier))
+  crowd = private_copy.Crowd.of(report)
   svg = private_copy.draw(find(report, "own"), report.terms, crowd)
   expect svg.contains("We expected {in_all}.") and svg.contains("then, and we expected {in_all}.")
   expect picture.table(svg).map(cells => cells[3]) == [nearest.with_commas(), "10.0", in_all]

@@ -14,14 +14,12 @@ pub proof fn others_are_nameless(a: Ledger, b: Ledger, odds: Odds, margin: Margi
   }
 
   require compare(a, odds, margin) returns _, compare(b, odds, margin) returns _
-  require Crowd(first.points(:recent), first.points(:earlier)) returns _,
-    Crowd(second.points(:recent), second.points(:earlier)) returns _
+  require Crowd.of(first) returns _, Crowd.of(second) returns _
 
   claim every x in first.sellers {
     every y in second.sellers {
       if x.id == own_id and y.id == own_id {
-        draw(x, first.terms, Crowd(first.points(:recent), first.points(:earlier)))
-          == draw(y, second.terms, Crowd(second.points(:recent), second.points(:earlier)))
+        draw(x, first.terms, Crowd.of(first)) == draw(y, second.terms, Crowd.of(second))
       }
     }
   }
