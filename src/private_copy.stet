@@ -5,7 +5,7 @@ import markup
 import time
 import ./labels { Placement }
 import ./layout { Spot, own_dot_radius }
-import ./ledger { Ledger, Window }
+import ./ledger { Ledger, Period, Window }
 import ./luck { Odds }
 import ./margins { Margin }
 import ./page { KeyEntry, Page, TableRow }

@@ -81,7 +81,6 @@ spec fn Standing.is_judged_on(self, tallies: [Tally], odds: Odds, margin: Margin
 
 pub fn Standing.new(take tallies: List<Tally>, odds: Odds, margin: Margin) -> Standing {
   claim result.tallies == old tallies
-  claim result.orders == (old tallies).sum(tally => tally.own.orders)
   claim result.is_judged_on(shared_tallies(old tallies), odds, margin)
 
   orders = tallies.sum(tally => tally.own.orders)
@@ -178,8 +177,20 @@ pub spec fn Seller.is_from(self, rows: [Row], terms: Terms) -> Bool {
   (any row in rows { row.seller_id == @id })
     and is_name_of(@name, @id, rows)
     and @open_orders == open_total(rows, terms.window, @id)
-    and are_tallies_of(@recent.tallies, @id, rows, terms.window.span(:recent))
-    and are_tallies_of(@earlier.tallies, @id, rows, terms.window.span(:earlier))
+    and every period: Period {
+      are_tallies_of(@standing_in(period).tallies, @id, rows, terms.window.span(period))
+    }
+}
+
+// The seller's standings come from their tallies alone, and their trend from those standings.
+pub spec fn Seller.is_judged_by(self, odds: Odds, margin: Margin) -> Bool {
+  Trend(@earlier, @recent, odds) returns _
+    and identical(@trend, Trend(@earlier, @recent, odds))
+    and every period: Period {
+      standing = @standing_in(period)
+      Standing(standing.tallies, odds, margin) returns _
+        and identical(standing, Standing(standing.tallies, odds, margin))
+    }
 }
 
 pub fn Seller.standing_in(self, period: Period) -> read Standing {
@@ -200,52 +211,24 @@ pub fn compare(ledger: Ledger, odds: Odds, margin: Margin) -> Report {
 
   // They have their own name and counts, and are judged on those counts at everyone's rates.
   claim every seller in result.sellers { seller.is_from(ledger.rows, result.terms) }
-  claim every seller in result.sellers {
-    identical(seller.recent, Standing(seller.recent.tallies, odds, margin))
-      and identical(seller.earlier, Standing(seller.earlier.tallies, odds, margin))
-  }
-
-  claim every seller in result.sellers {
-    seller.recent.is_judged_on(shared_tallies(seller.recent.tallies), odds, margin)
-      and seller.earlier.is_judged_on(shared_tallies(seller.earlier.tallies), odds, margin)
-  }
-
-  // Their trend comes from those same counts.
-  claim every seller in result.sellers {
-    identical(seller.trend, Trend(seller.earlier, seller.recent, odds))
-  }
+  claim every seller in result.sellers { seller.is_judged_by(odds, margin) }
 
   terms = Terms { window: ledger.window, odds, margin }
   recent_totals = category_totals(ledger, :recent)
   earlier_totals = category_totals(ledger, :earlier)
   var sellers = List<Seller>()
   for id, account in ledger.accounts {
+    // These repeat three of the claims, for the sellers so far. The prover doesn't find them
+    // itself.
     invariant every row in ledger.rows {
       _rest.has(row.seller_id) or any seller in sellers { seller.id == row.seller_id }
     }
 
     invariant every seller in sellers { seller.is_from(ledger.rows, terms) }
-    invariant every seller in sellers {
-      identical(seller.recent, Standing(seller.recent.tallies, odds, margin))
-        and identical(seller.earlier, Standing(seller.earlier.tallies, odds, margin))
-    }
+    invariant every seller in sellers { seller.is_judged_by(odds, margin) }
 
-    invariant every seller in sellers {
-      seller.recent.is_judged_on(shared_tallies(seller.recent.tallies), odds, margin)
-        and seller.earlier.is_judged_on(shared_tallies(seller.earlier.tallies), odds, margin)
-    }
-
-    invariant every seller in sellers {
-      identical(seller.trend, Trend(seller.earlier, seller.recent, odds))
-    }
-
-    recent = Standing(tallies_of(account.recent, recent_totals), odds, margin)
-    earlier = Standing(tallies_of(account.earlier, earlier_totals), odds, margin)
-
-    // The proof is much quicker if it takes one period at a time.
-    prove are_tallies_of(recent.tallies, id, ledger.rows, ledger.window.span(:recent))
-    prove are_tallies_of(earlier.tallies, id, ledger.rows, ledger.window.span(:earlier))
-
+    recent = standing_of(id, ledger, :recent, recent_totals, terms)
+    earlier = standing_of(id, ledger, :earlier, earlier_totals, terms)
     trend = Trend(earlier, recent, odds)
     sellers.push(Seller {
       id,
@@ -263,10 +246,28 @@ pub fn compare(ledger: Ledger, odds: Odds, margin: Margin) -> Report {
   Report(terms, sellers)
 }
 
-fn category_totals(ledger: Ledger, period: Period) -> Map<Text, Counts> {
-  claim every category: Text {
-    counts_in(result, category) == accounts_total(ledger.accounts, period, category)
+// The totals are passed in, since they're the same for every seller.
+fn standing_of(
+  id: Text,
+  ledger: Ledger,
+  period: Period,
+  totals: Map<Text, Counts>,
+  terms: Terms,
+) -> Standing {
+  proved require ledger.accounts.has(id), are_totals_of(totals, ledger, period)
+  claim are_tallies_of(result.tallies, id, ledger.rows, ledger.window.span(period))
+
+  Standing(tallies_of(ledger.accounts[id].settled(period), totals), terms.odds, terms.margin)
+}
+
+spec fn are_totals_of(totals: Map<Text, Counts>, ledger: Ledger, period: Period) -> Bool {
+  every category: Text {
+    counts_in(totals, category) == accounts_total(ledger.accounts, period, category)
   }
+}
+
+fn category_totals(ledger: Ledger, period: Period) -> Map<Text, Counts> {
+  claim are_totals_of(result, ledger, period)
 
   var totals = Map<Text, Counts>()
   for _, account in ledger.accounts { add_all(edit totals, account.settled(period)) }

@@ -28,22 +28,21 @@ pub proof fn others_are_nameless(a: Ledger, b: Ledger, odds: Odds, margin: Margi
   standings.renaming_keeps_points(b, a, odds, margin, :recent)
   standings.renaming_keeps_points(a, b, odds, margin, :earlier)
   standings.renaming_keeps_points(b, a, odds, margin, :earlier)
-  same_crowd(
-    first.points(:recent),
-    first.points(:earlier),
-    second.points(:recent),
-    second.points(:earlier),
-  )
+  same_crowd(first, second)
   standings.renaming_keeps_seller(a, b, odds, margin, own_id)
 }
 
-proof fn same_crowd(a: [Point], a_earlier: [Point], b: [Point], b_earlier: [Point]) {
-  require plot.are_among(a, b), plot.are_among(b, a)
-  require plot.are_among(a_earlier, b_earlier), plot.are_among(b_earlier, a_earlier)
-  require Crowd(a, a_earlier) returns _, Crowd(b, b_earlier) returns _
-  claim identical(Crowd(a, a_earlier), Crowd(b, b_earlier))
+spec fn have_same_points(a: Report, b: Report, period: Period) -> Bool {
+  plot.are_among(a.points(period), b.points(period))
+    and plot.are_among(b.points(period), a.points(period))
+}
 
-  plot.same_axes(a, b)
-  plot.same_axes(a_earlier, b_earlier)  // So they round to the same ends.
-  plot.same_dots(Axes(a).union(Axes(a_earlier)).rounded(), a, b, crowd_grid, "crowd")
+proof fn same_crowd(a: Report, b: Report) {
+  require have_same_points(a, b, :recent), have_same_points(a, b, :earlier)
+  require Crowd.of(a) returns _, Crowd.of(b) returns _
+  claim identical(Crowd.of(a), Crowd.of(b))
+
+  plot.same_axes(a.points(:recent), b.points(:recent))
+  plot.same_axes(a.points(:earlier), b.points(:earlier))  // So they round to the same ends.
+  plot.same_dots(Crowd.of(a).axes, a.points(:recent), b.points(:recent), crowd_grid, "crowd")
 }
