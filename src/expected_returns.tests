@@ -1,12 +1,4 @@
-import ./ledger { Counts }
-
-fn tally(orders: Int, returned: Int, all: Int) -> Tally {
-  Tally {
-    category: "",
-    own: Counts { orders },
-    marketplace: Counts { orders: all, returns: returned },
-  }
-}
+import ./helpers { tally }
 
 test "the floats' errors in many categories don't carry a sum across a half" {
   (count, orders) = (each(3, 300, 3000), each(1, 2, 10_000_000))

@@ -4,6 +4,7 @@ import ./ledger { Count, Counts, Ledger, Row, Window }
 import ./luck { Odds }
 import ./margins { Margin }
 import ./standings { Report, Seller }
+import ./tallies { Tally }
 
 pub fn day(text: Str) -> time.Date { time.Date.read(text) else panic("not a date") }
 
@@ -26,6 +27,15 @@ pub fn row(
     category,
     date: day(date),
     counts: Counts { orders, returns },
+  }
+}
+
+// A category in which all the returns are other sellers'.
+pub fn tally(orders: Int, returned: Int, all: Int) -> Tally {
+  Tally {
+    category: "",
+    own: Counts { orders },
+    marketplace: Counts { orders: all, returns: returned },
   }
 }
 

@@ -3,7 +3,7 @@ import csv
 import server/scenarios {
   CommandResult, check_all_or_nothing, check_concurrent, read_file, run_command, write_file,
 }
-import ./helpers { Sale, Shop }
+import ./helpers { Sale, Shop, rows_of }
 import ./picture
 
 const orders = """
@@ -109,7 +109,7 @@ test "a seller's copy, the overview, the table and the printout give one verdict
     table = csv.rows(saved("report/sellers.csv"), ',')
     expect table.size == 1 + ids.size
 
-    report = helpers.report_on((first_sales + sales).map(sale => sale.row()))
+    report = helpers.report_on(rows_of(first_sales + sales))
     for shop in Shop.all {
       (id, verdict) = (ids[Int(shop)], helpers.find(report, shop.name).recent.verdict)
       is_flagged = verdict == :flagged

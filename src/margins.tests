@@ -1,13 +1,5 @@
+import ./helpers { tally }
 import ./ledger { Counts }
-
-// A category in which all the returns are other sellers'.
-fn tally(orders: Int, returned: Int, all: Int) -> Tally {
-  Tally {
-    category: "",
-    own: Counts { orders },
-    marketplace: Counts { orders: all, returns: returned },
-  }
-}
 
 fn with_own_returns(one: Tally, returns: Int) -> Tally {
   Tally { ..one, own: Counts { ..one.own, returns } }

@@ -1,4 +1,4 @@
-import ./helpers { Sale, report_across, report_on, row, varied_rows }
+import ./helpers { Sale, report_across, report_on, row, rows_of, varied_rows }
 import ./margins { Margin }
 import ./picture { Position, are_near, position_of }
 import ./lettering
@@ -24,7 +24,7 @@ test "beyond 20 flagged sellers, the rest are left to the table" {
 }
 
 test "any report can be drawn, with a badge for each flagged seller" (sales: List<Sale>) {
-  report = report_on(sales.map(sale => sale.row()))
+  report = report_on(rows_of(sales))
   svg = draw(report)
   expect svg.count("class='flag'") == report.count(:flagged)
   expect not svg.contains("NaN") and not svg.lower_ascii().contains("inf")
@@ -83,7 +83,7 @@ test "each kind of seller has a dot where the axes say, and a flagged one has th
 }
 
 test "so does each seller of any report" (sales: List<Sale>) {
-  expect_all_in_place(report_on(sales.map(sale => sale.row())))
+  expect_all_in_place(report_on(rows_of(sales)))
 }
 
 test "the outer funnel is that of the widest mix, and the inner one that of the narrowest" {
@@ -151,7 +151,7 @@ test "with a margin, both funnels level off at it, and a note says what it means
 }
 
 test "with any margin, the bars are at the limits that decide" (sales: List<Sale>, margin: Margin) {
-  expect_all_in_place(report_on(sales.map(sale => sale.row()), margin: margin))
+  expect_all_in_place(report_on(rows_of(sales), margin: margin))
 }
 
 test "a trade name in capitals doesn't run into the number of orders" {

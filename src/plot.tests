@@ -1,3 +1,4 @@
+import ./helpers { tally }
 import ./labels
 import ./lettering
 import ./standings { Standing }
@@ -16,17 +17,14 @@ test "the funnel narrows as volume grows" {
   expect sections[sections.size - 1].expected >= axes.high
 }
 
-fn tally(orders: Int, percent: Int) -> Tally {
-  Tally {
-    category: "",
-    own: Counts { orders },
-    marketplace: Counts { orders: 1_000_000_000, returns: percent * 10_000_000 },
-  }
+fn at_percent(orders: Int, percent: Int) -> Tally {
+  tally(orders, percent * 10_000_000, 1_000_000_000)
 }
 
 test "a mix's funnel passes within a pixel of the counts on either side of its own limit" {
   scale = each(1, 10, 1000)
-  standing = Standing([tally(30 * scale, each(20, 45)), tally(100 * scale, 3)], 1000, margin: 0)
+  standing =
+    Standing([at_percent(30 * scale, each(20, 45)), at_percent(100 * scale, 3)], 1000, margin: 0)
   rate = standing.mix_rate() else panic("returns are expected")
   sections = Axes { low: standing.expected, high: standing.expected }.sections(rate, 1000)
   (on_limit, past_limit) = (F64(standing.limits.high), F64(standing.limits.high + 1))

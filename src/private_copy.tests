@@ -44,7 +44,7 @@ test "a copy is the same to the byte, whatever the others are called" (
   own: Sale,
 ) {
   id = own.seller.name
-  rows = (sales + [own]).map(sale => sale.row())
+  rows = rows_of(sales + [own])
   renamed = rows.map(one => {
     if one.seller_id == id { return one }
     Row { ..one, seller_id: "{255 - one.seller_id[0]}", seller_name: "Rival" }
@@ -54,7 +54,7 @@ test "a copy is the same to the byte, whatever the others are called" (
 }
 
 test "a copy gives its seller's verdict" (sales: List<Sale>, own: Sale) {
-  rows = (sales + [own]).map(sale => sale.row())
+  rows = rows_of(sales + [own])
   is_flagged = find(report_on(rows), own.seller.name).recent.verdict == :flagged
   svg = copy_for(own.seller.name, rows)
   expect svg.contains("Flagged for coaching") == is_flagged
@@ -255,7 +255,7 @@ test "each kind of seller finds their dot and their limit where the axes say" {
 }
 
 test "so does each seller of any report" (sales: List<Sale>) {
-  expect_all_in_place(report_on(sales.map(sale => sale.row())))
+  expect_all_in_place(report_on(rows_of(sales)))
 }
 
 type Power = Int where 0 <= it <= 6

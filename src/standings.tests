@@ -58,7 +58,7 @@ test "sellers with nothing to be compared with aren't flagged" {
 }
 
 test "expected returns match a plain model, and a flagged seller has more" (sales: List<Sale>) {
-  for seller in report_on(sales.map(sale => sale.row())).sellers {
+  for seller in report_on(rows_of(sales)).sellers {
     var expected = 0.0, returns = 0
     for aisle in Aisle.all {
       settled = sales.filter(sale => sale.category == aisle and not sale.is_open)
@@ -91,9 +91,9 @@ test "everyone's limits are those of dealing out each category's returns" (marke
 }
 
 test "neither open orders nor the order of the rows changes a standing" (sales: List<Sale>) {
-  full = report_on(sales.map(sale => sale.row()))
+  full = report_on(rows_of(sales))
   settled = sales.filter(sale => not sale.is_open).reversed()
-  for seller in report_on(settled.map(sale => sale.row())).sellers {
+  for seller in report_on(rows_of(settled)).sellers {
     expect seller.recent == find(full, seller.id).recent
   }
 }

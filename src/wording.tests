@@ -1,8 +1,7 @@
-import ./ledger { Counts }
+import ./helpers { tally }
 
 fn estimate_of_thousandths(orders: Int) -> Text {
-  marketplace = Counts { orders: 1_000_000_000, returns: 1_000_000 }
-  estimate([Tally { category: "", own: Counts { orders }, marketplace }])
+  estimate([tally(orders, 1_000_000, 1_000_000_000)])
 }
 
 test estimate_of_thousandths {
