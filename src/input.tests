@@ -49,7 +49,7 @@ test "stray quotes don't make one seller out of several rows" {
   expect complaint("{header}{rows}") == "2: a quote isn't closed until a later row"
 }
 
-test "nor do they if the first row is short, or ends in a carriage return" {
+test "stray quotes don't join rows even if the first is short, or ends in a carriage return" {
   first = each("a,\"Ada,b,2026-11-01,100\n", "a,\"Ada,b,2026-11-01,100,1\r")
   expect complaint("{header}{first}c,Ekran 27\",b,2026-11-01,100,60\n")
     == "2: a quote isn't closed until a later row"
@@ -62,7 +62,7 @@ test "a note before or after the cells that are read can have a line break" {
   expect complaint("note,{header}\"No. 5,\nKadıköy\",a,Ada,b,2026-11-01,5,1\n") == "accepted"
 }
 
-test "a name can't, since its second line may be the start of another seller's row" {
+test "a name can't have a line break, since what follows may be another seller's row" {
   expect complaint("{header}a,\"Ada,\nLtd\",b,2026-11-01,5,1\n")
     == "2: a quote isn't closed until a later row"
 }
@@ -224,7 +224,9 @@ test "after any one slip, a file is refused or has each line counted once, for i
   }
 }
 
-test "so is a file that's damaged in several places" (damages: List<Damage>) {
+test "a file that's damaged in several places is refused, or has each line counted once" (
+  damages: List<Damage>,
+) {
   var characters = sample.char_list().map(character => "{character}")
   for damage in damages {
     index = Int(damage.position) % (characters.size + 1)
@@ -234,7 +236,7 @@ test "so is a file that's damaged in several places" (damages: List<Damage>) {
   }
 }
 
-test "so is a file that's cut short, or has any byte in place of another" (
+test "a file that's cut short or has a wrong byte is refused, or has each line counted once" (
   position: u16,
   new_byte: u8?,
 ) {

@@ -25,7 +25,7 @@ fn batches_of(mix: [(Int, Counts)]) -> List<Batch> {
     .map(((wanted, category)) => Batch { orders: min(wanted, category.orders), category })
 }
 
-test "so are a small shop's, in categories of any size" (
+test "a small shop's limits are exact, in categories of any size" (
   first: (FewOrders, Counts),
   second: (FewOrders, Counts),
   odds: Odds,
@@ -34,13 +34,13 @@ test "so are a small shop's, in categories of any size" (
   expect Luck(batches).limits(odds) == exact_luck.limits(batches, odds)
 }
 
-test "so are those of a shop that's large enough for terms and counts to be dropped" {
+test "the limits are exact for a shop that's large enough for terms and counts to be dropped" {
   batches = [batch(700, 1000, 3000), batch(300, 100, 2500), batch(200, 400, 500)]
   expect Luck(batches).first > 0
   expect Luck(batches).limits(1000) == exact_luck.limits(batches, 1000)
 }
 
-test "so are a funnel's" (orders: FewOrders, percent: Percent, odds: Odds) {
+test "a funnel's limits are exact" (orders: FewOrders, percent: Percent, odds: Odds) {
   one = batch(orders, percent, 100)
   for one_in in [odds, 40, 1000] {
     expect Luck.at_rate(one).limits(one_in) == exact_luck.limits_at_rate(one, one_in)
@@ -75,7 +75,7 @@ test "the same volume and expected returns have other limits with another mix" {
   expect Luck([batch(50, 0, 100), batch(50, 100, 100)]).limits(1000) == Limits { low: 50, high: 50 }
 }
 
-test "a trillion orders" {
+test "the limits are right among a trillion orders" {
   // The bell curve is exact enough here: 3.090232306 deviations of 250,000, less half a return.
   expect Luck([batch(trillion / 2, trillion / 2, trillion)]).limits(1000)
     == Limits { low: 249_999_227_442, high: 250_000_772_558 }
@@ -106,7 +106,7 @@ test "a wide distribution's chances are well within the allowance for rounding" 
   }
 }
 
-test "a funnel at a trillion orders" {
+test "a funnel's limits are right to within one return at a trillion orders" {
   // The deviation is now 500,000. The allowance for rounding is most of a return at this size, so a
   // limit may be one wider.
   limits = Luck.at_rate(batch(trillion, 1, 2)).limits(1000)
@@ -166,7 +166,7 @@ test "given a seller's totals, the limits are those of exact arithmetic" (
   }
 }
 
-test "so are a small shop's among rivals of any size, who get the returns that it doesn't" (
+test "given their totals, the limits are exact for a small shop and for rivals of any size" (
   own: (SmallCounts, SmallCounts),
   rivals: (Counts, Counts),
   odds: Odds,

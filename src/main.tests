@@ -186,7 +186,7 @@ test "a seller can't hide behind a category that nobody else sells" with scenari
   ]))
 }
 
-test "nor behind one where a rival has ten orders" with scenarios {
+test "a seller can't hide behind a category where a rival has just ten orders" with scenarios {
   rival = "S-3,Cem,Abiye,2026-11-01,10,3"
   with_tool(() => expect_printout([header, books_and_gowns, rival], "20,010", [
     "1 of 3 sellers flagged for coaching.",
@@ -207,7 +207,8 @@ test "a seller who has most of a category is flagged against three small rivals"
   ]))
 }
 
-test "but not against one rival's three orders" with scenarios {
+test "a seller who has most of a category isn't flagged against one rival's three orders"
+    with scenarios {
   rows = """
     S-1,Ada,Giyim,2026-11-01,9000,2700
     S-2,Bora,Giyim,2026-11-01,3,0
@@ -768,7 +769,8 @@ test "a margin doesn't let a seller hide behind a category that nobody else sell
   with_tool(() => expect_with_margin(books_and_gowns, 20, printout))
 }
 
-test "nor behind their own returns, at nine times their rival's rate" with scenarios {
+test "a margin doesn't let a seller hide behind their own returns, at nine times a rival's rate"
+    with scenarios {
   rows = """
     S-1,Ada,Giyim,2026-11-01,9000,8100
     S-2,Bora,Giyim,2026-11-01,1000,100
@@ -781,7 +783,8 @@ test "nor behind their own returns, at nine times their rival's rate" with scena
   with_tool(() => expect_with_margin(rows, 20, printout))
 }
 
-test "nor behind a category where a rival has only three of the returns" with scenarios {
+test "a margin doesn't let a seller hide behind a category where a rival has three returns"
+    with scenarios {
   rows = "{books_and_gowns}\nS-3,Cem,Abiye,2026-11-01,10,3"
   printout = """
     20,010 settled orders as of 2026-12-31, leaving out 0 still within the 14-day return window.

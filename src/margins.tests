@@ -13,7 +13,7 @@ test "a seller's own returns add nothing to their margin" {
   expect allowance([with_own_returns(tally(50, 49, 50), 49)], 100) == 49
 }
 
-test "it's rounded down once, after the categories and the margin are added" {
+test "an allowance is rounded down once, after the categories and the margin are added" {
   expect allowance([tally(1, 1, 3), tally(1, 2, 3)], 0) == 1
   expect allowance([tally(1, 1, 2), tally(1, 1, 3)], 19) == 0
   expect allowance([tally(1, 1, 2), tally(1, 1, 3)], 20) == 1
@@ -25,14 +25,14 @@ test "a sum that's short of a whole number by 1 in 10^24 is rounded down" {
   expect allowance([tally(1, all - 1, all), tally(1, 1, all - 1)], 100) == 2
 }
 
-test "it may be more than the orders, even among a trillion" {
+test "an allowance may be more than the orders, even among a trillion" {
   all = 1_000_000_000_000
   expect allowance([with_own_returns(tally(all / 2, all, all), all / 2)], 100) == all / 4 * 3
 }
 
 type CategorySize = Int where 1 <= it <= 10
 
-test "it's what counting in 2,520ths gives, for categories of up to 10 orders" (
+test "an allowance is what counting in 2,520ths gives, for categories of up to 10 orders" (
   categories: List<(u8, u8, u8, CategorySize)>,
   margin: Margin,
 ) {

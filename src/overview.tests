@@ -82,7 +82,7 @@ test "each kind of seller has a dot where the axes say, and a flagged one has th
   expect_all_in_place(report_on(varied_rows()))
 }
 
-test "so does each seller of any report" (sales: List<Sale>) {
+test "in any overview, the dots, badges and limits are where the axes say" (sales: List<Sale>) {
   expect_all_in_place(report_on(rows_of(sales)))
 }
 
@@ -115,7 +115,7 @@ test "the table has each flagged seller's own numbers" {
   ]
 }
 
-test "with two periods, it gives the date, the four counts and each named seller's trend" {
+test "with two periods, the overview gives the date, the four counts and each named seller's trend" {
   svg = draw(
     report_across(
       [
@@ -192,7 +192,7 @@ test "any identifier and name are whole, and clear of the numbers and the trend"
   }
 }
 
-test "so are those that are one long word" {
+test "an identifier and a name that are one long word are whole, and clear of the numbers" {
   word = lettering.pieces[each(1..lettering.pieces.size)].repeat(200)
   expect_whole_and_clear(word, word)
 }

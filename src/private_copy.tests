@@ -254,7 +254,9 @@ test "each kind of seller finds their dot and their limit where the axes say" {
   expect_all_in_place(report_on(varied_rows()))
 }
 
-test "so does each seller of any report" (sales: List<Sale>) {
+test "in any report, each seller finds their dot and their limit where the axes say" (
+  sales: List<Sale>,
+) {
   expect_all_in_place(report_on(rows_of(sales)))
 }
 
@@ -267,11 +269,14 @@ fn scaled_rows(sales: [(Sale, Power)]) -> List<Row> {
   })
 }
 
-test "however their sizes differ, and at any odds" (sales: List<(Sale, Power)>, odds: Odds) {
+test "a copy's marks are in place however the sellers' sizes differ, and at any odds" (
+  sales: List<(Sale, Power)>,
+  odds: Odds,
+) {
   expect_all_in_place(report_on(scaled_rows(sales), odds))
 }
 
-test "and with any earlier period" (
+test "a copy's marks are in place with any earlier period" (
   earlier: List<(Sale, Power)>,
   recent: List<(Sale, Power)>,
   odds: Odds,
@@ -279,7 +284,7 @@ test "and with any earlier period" (
   expect_all_in_place(report_across(scaled_rows(earlier), scaled_rows(recent), odds))
 }
 
-test "and so does a seller who is on their limit, or one return past it" {
+test "a copy's marks are in place for a seller who is on their limit, or one return past it" {
   (orders, times_as_many) = (10.pow(each(1..=9)), each(10, 1000))
   all = orders * times_as_many
   limit = find(report_on(split_toys(orders, orders / 10, all)), "own").recent.limits.high
@@ -328,7 +333,7 @@ test "a category's whole name is shown, clear of the numbers" (choices: List<u8>
   for times in [1, 9] { expect_whole_and_clear("a{name.repeat(times)}a") }
 }
 
-test "so is a name that's one long word" {
+test "a category's name that's one long word is whole, and clear of the numbers" {
   expect_whole_and_clear(lettering.pieces[each(1..lettering.pieces.size)].repeat(200))
 }
 
@@ -553,7 +558,7 @@ test "with any margin, all is in place, and no band contradicts either verdict" 
   expect_all_in_place(report_across(scaled_rows(earlier), scaled_rows(recent), odds, margin))
 }
 
-test "nor for a seller who is on the margin, or one return past it, in either period" {
+test "no band contradicts a seller who is on the margin, or one return past it, in either period" {
   (orders, times_as_many) = each((100_000, 10), (1_000_000_000, 10), (100_000, 1_000_000))
   (all, margin) = (orders * times_as_many, each(7, 15, 100))
 

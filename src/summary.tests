@@ -58,7 +58,7 @@ test "expected returns that are shown with no decimals are the nearest whole num
   expect_nearest_everywhere(orders, orders / 2 + past_half)
 }
 
-test "so are those that are just either side of a half, and a half itself goes up" {
+test "expected returns just either side of a half are rounded rightly, and a half itself goes up" {
   orders = 4 * 10.pow(each(5..=11)) + each(0, 1)
   expect_nearest_everywhere(orders, orders / 2 + each(-1..=1))
 }
