@@ -164,12 +164,10 @@ test "every output shows expected returns and rates, however small they are" {
 
 const header = "seller_id,seller_name,category,date,orders,returns"
 
-// Runs the command on a file, and checks all that it prints.
-fn expect_printout(file: [Text], settled: Str, findings: [Text], left_out: Int = 0) {
-  write_file("orders.csv", "{file.join("\n")}\n")
-  stdout = "{settled} settled orders as of 2026-12-31, leaving out {left_out} still within the"
-    + " 14-day return window.\n{findings.join("\n")}\n"
-  expect run_command(command) == CommandResult { stdout }
+// Runs the command on a file of these rows, and checks all that it prints.
+fn expect_printout(rows: Str, printout: Str, options: Str = "", columns: Str = header) {
+  write_file("orders.csv", "{columns}\n{rows}\n")
+  expect run_command("{command} {options}") == CommandResult { stdout: "{printout}\n" }
 }
 
 const books_and_gowns = """
@@ -179,19 +177,23 @@ const books_and_gowns = """
   """
 
 test "a seller can't hide behind a category that nobody else sells" with scenarios {
-  with_tool(() => expect_printout([header, books_and_gowns], "20,000", [
-    "1 of 2 sellers flagged for coaching.",
-    "  S-1 Ada: 3,090 returns, expected 3,001.0, limit 3,005",
-    "Only one seller has settled orders in \"Abiye\", so nothing is compared there.",
-  ]))
+  printout = """
+    20,000 settled orders as of 2026-12-31, leaving out 0 still within the 14-day return window.
+    1 of 2 sellers flagged for coaching.
+      S-1 Ada: 3,090 returns, expected 3,001.0, limit 3,005
+    Only one seller has settled orders in "Abiye", so nothing is compared there.
+    """
+  with_tool(() => expect_printout(books_and_gowns, printout))
 }
 
 test "a seller can't hide behind a category where a rival has just ten orders" with scenarios {
-  rival = "S-3,Cem,Abiye,2026-11-01,10,3"
-  with_tool(() => expect_printout([header, books_and_gowns, rival], "20,010", [
-    "1 of 3 sellers flagged for coaching.",
-    "  S-1 Ada: 3,090 returns, expected 3,001.0, limit 3,007",
-  ]))
+  rows = "{books_and_gowns}\nS-3,Cem,Abiye,2026-11-01,10,3"
+  printout = """
+    20,010 settled orders as of 2026-12-31, leaving out 0 still within the 14-day return window.
+    1 of 3 sellers flagged for coaching.
+      S-1 Ada: 3,090 returns, expected 3,001.0, limit 3,007
+    """
+  with_tool(() => expect_printout(rows, printout))
 }
 
 test "a seller who has most of a category is flagged against three small rivals" with scenarios {
@@ -201,10 +203,12 @@ test "a seller who has most of a category is flagged against three small rivals"
     S-3,Cem,Giyim,2026-11-01,100,10
     S-4,Defne,Giyim,2026-11-01,100,10
     """
-  with_tool(() => expect_printout([header, rows], "9,300", [
-    "1 of 4 sellers flagged for coaching.",
-    "  S-1 Ada: 2,700 returns, expected 2,641.9, limit 2,665",
-  ]))
+  printout = """
+    9,300 settled orders as of 2026-12-31, leaving out 0 still within the 14-day return window.
+    1 of 4 sellers flagged for coaching.
+      S-1 Ada: 2,700 returns, expected 2,641.9, limit 2,665
+    """
+  with_tool(() => expect_printout(rows, printout))
 }
 
 test "a seller who has most of a category isn't flagged against one rival's three orders"
@@ -213,9 +217,11 @@ test "a seller who has most of a category isn't flagged against one rival's thre
     S-1,Ada,Giyim,2026-11-01,9000,2700
     S-2,Bora,Giyim,2026-11-01,3,0
     """
-  with_tool(() => expect_printout([header, rows], "9,003", [
-    "0 of 2 sellers flagged for coaching.",
-  ]))
+  printout = """
+    9,003 settled orders as of 2026-12-31, leaving out 0 still within the 14-day return window.
+    0 of 2 sellers flagged for coaching.
+    """
+  with_tool(() => expect_printout(rows, printout))
 }
 
 test "with a tenth of a category that had 50 returns, 12 are allowed and 13 aren't" with scenarios {
@@ -225,10 +231,12 @@ test "with a tenth of a category that had 50 returns, 12 are allowed and 13 aren
     S-3,Cem,Oyuncak,2026-11-01,100,13
     S-4,Defne,Oyuncak,2026-11-01,900,37
     """
-  with_tool(() => expect_printout([header, rows], "2,000", [
-    "1 of 4 sellers flagged for coaching.",
-    "  S-3 Cem: 13 returns, expected 5.0, limit 12",
-  ]))
+  printout = """
+    2,000 settled orders as of 2026-12-31, leaving out 0 still within the 14-day return window.
+    1 of 4 sellers flagged for coaching.
+      S-3 Cem: 13 returns, expected 5.0, limit 12
+    """
+  with_tool(() => expect_printout(rows, printout))
 }
 
 test "a seller with no rival in any category isn't compared, or counted" with scenarios {
@@ -238,12 +246,13 @@ test "a seller with no rival in any category isn't compared, or counted" with sc
     S-3,Cem,Saat,2026-11-01,50,40
     S-2,Bora,Saat,2026-12-17,200,2
     """
+  printout = """
+    250 settled orders as of 2026-12-31, leaving out 200 still within the 14-day return window.
+    0 of 2 sellers flagged for coaching.
+    Only one seller has settled orders in "Saat", so nothing is compared there.
+    """
   with_tool(() => {
-    findings: List<Text> = [
-      "0 of 2 sellers flagged for coaching.",
-      "Only one seller has settled orders in \"Saat\", so nothing is compared there.",
-    ]
-    expect_printout([header, rows], "250", findings, left_out: 200)
+    expect_printout(rows, printout)
     expect saved("report/sellers.csv").contains("\nS-3,Cem,not compared,50,40,40.00,1.00,40,40,0\n")
     expect picture.dots(saved("report/overview.svg"), "usual").size == 2
     svg = saved("report/private/S-3.svg")
@@ -255,11 +264,13 @@ test "a seller with no rival in any category isn't compared, or counted" with sc
 }
 
 test "the report is saved even if nobody is compared" with scenarios {
+  printout = """
+    50 settled orders as of 2026-12-31, leaving out 0 still within the 14-day return window.
+    0 of 0 sellers flagged for coaching.
+    Only one seller has settled orders in "Saat", so nothing is compared there.
+    """
   with_tool(() => {
-    expect_printout([header, "S-3,Cem,Saat,2026-11-01,50,40"], "50", [
-      "0 of 0 sellers flagged for coaching.",
-      "Only one seller has settled orders in \"Saat\", so nothing is compared there.",
-    ])
+    expect_printout("S-3,Cem,Saat,2026-11-01,50,40", printout)
     expect saved("report/overview.svg").contains("0 of 0 sellers")
     expect saved("report/sellers.csv").contains("not compared")
     expect saved("report/private/S-3.svg").contains("not compared")
@@ -276,7 +287,11 @@ fn tiny_gown_shop_copy() -> Text {
     S-2,Bora,{gowns} > Uzun,2026-11-01,997,597
     S-2,Bora,{gowns} > Kısa,2026-11-01,999,29
     """
-  expect_printout([header, rows], "2,000", ["0 of 2 sellers flagged for coaching."])
+  printout = """
+    2,000 settled orders as of 2026-12-31, leaving out 0 still within the 14-day return window.
+    0 of 2 sellers flagged for coaching.
+    """
+  expect_printout(rows, printout)
   saved("report/private/S-1.svg")
 }
 
@@ -301,26 +316,31 @@ test "100,008.48 expected returns are shown as 100,008" with scenarios {
     S-1,Ada,Giyim,2026-11-01,480000,110000
     S-2,Bora,Giyim,2026-11-01,520000,98351
     """
+  printout = """
+    1,000,000 settled orders as of 2026-12-31, leaving out 0 still within the 14-day return window.
+    1 of 2 sellers flagged for coaching.
+      S-1 Ada: 110,000 returns, expected 100,008, limit 100,636
+    """
   with_tool(() => {
-    expect_printout([header, rows], "1,000,000", [
-      "1 of 2 sellers flagged for coaching.",
-      "  S-1 Ada: 110,000 returns, expected 100,008, limit 100,636",
-    ])
+    expect_printout(rows, printout)
     expect saved("report/private/S-1.svg").contains("We expected 100,008.")
     expect saved("report/sellers.csv").contains(",100008.48,")
   })
 }
 
 test "a semicolon file may have many commas in a column that's ignored" with scenarios {
-  file = """
-    seller_id;seller_name;category;date;orders;returns;neden (renk, beden, kumaş, kalıp, kargo, hasar, eksik, diğer)
+  columns = "seller_id;seller_name;category;date;orders;returns;"
+    + "neden (renk, beden, kumaş, kalıp, kargo, hasar, eksik, diğer)"
+  rows = """
     S-1;Ada;Kitap;2026-11-01;100;30;0,0,0,0,5,20,0,5
     S-2;Bora;Kitap;2026-11-01;900;20;0,0,0,0,5,10,0,5
     """
-  with_tool(() => expect_printout([file], "1,000", [
-    "1 of 2 sellers flagged for coaching.",
-    "  S-1 Ada: 30 returns, expected 5.0, limit 12",
-  ]))
+  printout = """
+    1,000 settled orders as of 2026-12-31, leaving out 0 still within the 14-day return window.
+    1 of 2 sellers flagged for coaching.
+      S-1 Ada: 30 returns, expected 5.0, limit 12
+    """
+  with_tool(() => expect_printout(rows, printout, columns: columns))
 }
 
 test "the window and the odds can be chosen" with scenarios {
@@ -353,12 +373,7 @@ test "a bad file or option saves nothing" with scenarios {
   })
 }
 
-const since_command = "{command} --since 2026-11-01"
-
-fn expect_since(rows: Str, printout: Str, options: Str = "") {
-  write_file("orders.csv", "{header}\n{rows}\n")
-  expect run_command("{since_command} {options}") == CommandResult { stdout: "{printout}\n" }
-}
+const since = "--since 2026-11-01"
 
 test "of two sellers who are no longer flagged, only one has shown that they're better"
     with scenarios {
@@ -379,7 +394,7 @@ test "of two sellers who are no longer flagged, only one has shown that they're 
       S-1 Ada: flagged before, within limits now; better (60 returns, steady range 71 to 113)
     """
   with_tool(() => {
-    expect_since(rows, printout)
+    expect_printout(rows, printout, since)
     expect saved("report/sellers.csv").split('\n').list()[..3] == [
       "\u{feff}seller_id,seller_name,verdict,orders,returns,expected,ratio,lower_limit,upper_limit,"
         + "orders_left_out,earlier_verdict,earlier_orders,earlier_returns,earlier_ratio,steady_low,"
@@ -404,7 +419,7 @@ test "a fall that rivals shared is put down to the season" with scenarios {
     Compared with 5,000 earlier orders: 0 better, 0 worse, 2 no clear change, 0 not comparable.
       S-1 Ada: flagged before, flagged now; no clear change (110 returns, steady range 92 to 178)
     """
-  with_tool(() => expect_since(rows, printout))
+  with_tool(() => expect_printout(rows, printout, since))
 }
 
 test "neither a new mix nor a category without rivals makes a seller better" with scenarios {
@@ -428,7 +443,7 @@ test "neither a new mix nor a category without rivals makes a seller better" wit
     Compared with 5,550 earlier orders: 0 better, 0 worse, 2 no clear change, 0 not comparable.
       S-1 Ada: flagged before, flagged now; no clear change (165 returns, steady range 153 to 177)
     """
-  with_tool(() => expect_since(rows, printout))
+  with_tool(() => expect_printout(rows, printout, since))
 }
 
 test "a rival's recovery doesn't make a seller worse" with scenarios {
@@ -446,7 +461,7 @@ test "a rival's recovery doesn't make a seller worse" with scenarios {
       S-2 Bora: below limits before, flagged now; no clear change (300 returns, steady range 208 to 332)
       S-1 Ada: flagged before, below limits now; better (400 returns, steady range 441 to 645)
     """
-  with_tool(() => expect_since(rows, printout))
+  with_tool(() => expect_printout(rows, printout, since))
 }
 
 test "being on an end of the steady range is no clear change, at the odds that were asked for"
@@ -482,7 +497,7 @@ test "being on an end of the steady range is no clear change, at the odds that w
       S-2 Bora: flagged before, flagged now; no clear change (37 returns, steady range 37 to 58)
       S-1 Ada: flagged before, flagged now; better (36 returns, steady range 37 to 58)
     """
-  with_tool(() => expect_since(rows, printout, "--one-in 100"))
+  with_tool(() => expect_printout(rows, printout, "{since} --one-in 100"))
 }
 
 test "sellers who came, went or changed category stay in the report, and aren't comparable"
@@ -507,7 +522,7 @@ test "sellers who came, went or changed category stay in the report, and aren't 
       S-4 Defne: flagged before, not compared now; not comparable
     """
   with_tool(() => {
-    expect_since(rows, printout, "--window 30")
+    expect_printout(rows, printout, "{since} --window 30")
     table = saved("report/sellers.csv")
     expect table.contains(",13,0,no settled orders,0,0,,,,not comparable\n")
     expect table.contains(
@@ -532,7 +547,7 @@ test "a category that's misspelled in an earlier row is named" with scenarios {
     Compared with 1,400 earlier orders: 0 better, 1 worse, 1 no clear change, 0 not comparable.
       S-1 Ada: within limits before, flagged now; worse (40 returns, steady range 16 to 36)
     """
-  with_tool(() => expect_since(rows, printout))
+  with_tool(() => expect_printout(rows, printout, since))
 }
 
 test "the earlier period's lone categories come second, sorted, and none is named twice"
@@ -558,7 +573,7 @@ test "the earlier period's lone categories come second, sorted, and none is name
     Only one seller has settled orders in "Kitap" before 2026-11-01, so nothing is compared there.
     Compared with 480 earlier orders: 0 better, 0 worse, 0 no clear change, 2 not comparable.
     """
-  with_tool(() => expect_since(rows, printout))
+  with_tool(() => expect_printout(rows, printout, since))
 }
 
 test "having no earlier orders is fine" with scenarios {
@@ -573,7 +588,7 @@ test "having no earlier orders is fine" with scenarios {
     Compared with 0 earlier orders: 0 better, 0 worse, 0 no clear change, 2 not comparable.
       S-1 Ada: no settled orders before, flagged now; not comparable
     """
-  with_tool(() => expect_since(rows, printout))
+  with_tool(() => expect_printout(rows, printout, since))
 }
 
 test "the lines on trends have commas and singulars" {
@@ -612,7 +627,7 @@ test "a seller's copy, the overview, the table and the printout give one trend" 
   with_tool(() => {
     file = file_across(first_earlier_sales + earlier, first_sales + recent, shop => ids[Int(shop)])
     write_file("orders.csv", file)
-    ran = run_command(since_command)
+    ran = run_command("{command} {since}")
     expect ran.exit_code == 0
     table = csv.rows(saved("report/sellers.csv"), ',')
     named = picture.table(saved("report/overview.svg"))
@@ -636,14 +651,9 @@ test "with no recent orders, --since is named and nothing is saved" with scenari
     write_file("orders.csv", "{header}\n{earlier}S-1,Ada,Kitap,2026-12-17,100,1\n")
     message = "there's nothing to compare with --since 2026-11-01:"
       + " no recent order's return window had closed by 2026-12-31"
-    expect run_command(since_command) == refusal(1, message)
+    expect run_command("{command} {since}") == refusal(1, message)
     expect read_file("report/sellers.csv") is none
   })
-}
-
-fn expect_with_margin(rows: Str, margin: Int, printout: Str) {
-  write_file("orders.csv", "{header}\n{rows}\n")
-  expect run_command("{command} --margin {margin}") == CommandResult { stdout: "{printout}\n" }
 }
 
 const large_and_small = """
@@ -663,7 +673,7 @@ test "a margin clears a large seller who is a little over, and leaves a small on
       S-3 Cem: 11 returns, expected 4.0, limit 10
     """
   with_tool(() => {
-    expect_with_margin(large_and_small, 20, printout)
+    expect_printout(large_and_small, printout, "--margin 20")
     expect saved("report/sellers.csv")
       .contains("\nS-1,Ada,within limits,5000,1100,1000.00,1.10,929,1126,0\n")
     expect saved("report/overview.svg")
@@ -681,7 +691,7 @@ test "a margin of 0 is the same as none" with scenarios {
       S-3 Cem: 11 returns, expected 4.0, limit 10
     """
   with_tool(() => {
-    expect_with_margin(large_and_small, 0, printout)
+    expect_printout(large_and_small, printout, "--margin 0")
     expect run_command("orders.csv --as-of 2026-12-31 --out plain").stdout == "{printout}\n"
     for name in ["sellers.csv", "overview.svg", "private/S-1.svg"] {
       expect saved("report/{name}") == saved("plain/{name}")
@@ -703,7 +713,7 @@ test "of two sellers with 800 expected, the one whose rivals had more returns ha
       S-2 Bora: 921 returns, expected 800.0, limit 873
       S-1 Ada: 920 returns, expected 800.0, limit 874
     """
-  with_tool(() => expect_with_margin(rows, 15, printout))
+  with_tool(() => expect_printout(rows, printout, "--margin 15"))
 }
 
 test "a limit with a margin is rounded down once, and not in each category" with scenarios {
@@ -721,7 +731,7 @@ test "a limit with a margin is rounded down once, and not in each category" with
       S-1 Ada: 602 returns, expected 501.3, limit 561
       S-2 Bora: 601 returns, expected 501.3, limit 561
     """
-  with_tool(() => expect_with_margin(rows, 20, printout))
+  with_tool(() => expect_printout(rows, printout, "--margin 20"))
 }
 
 test "even the largest margin leaves a higher limit as it was" with scenarios {
@@ -734,7 +744,7 @@ test "even the largest margin leaves a higher limit as it was" with scenarios {
     1 of 2 sellers flagged for coaching, with a margin of 100%.
       S-1 Ada: 30 returns, expected 5.0, limit 12
     """
-  with_tool(() => expect_with_margin(rows, 100, printout))
+  with_tool(() => expect_printout(rows, printout, "--margin 100"))
 }
 
 test "a margin applies to both periods" with scenarios {
@@ -756,7 +766,7 @@ test "a margin applies to both periods" with scenarios {
       S-2 Bora: flagged before, flagged now; no clear change (501 returns, steady range 448 to 533)
       S-1 Ada: flagged before, flagged now; better (480 returns, steady range 497 to 583)
     """
-  with_tool(() => expect_since(rows, printout, "--margin 25"))
+  with_tool(() => expect_printout(rows, printout, "{since} --margin 25"))
 }
 
 test "a margin doesn't let a seller hide behind a category that nobody else sells" with scenarios {
@@ -766,7 +776,7 @@ test "a margin doesn't let a seller hide behind a category that nobody else sell
       S-1 Ada: 3,090 returns, expected 3,001.0, limit 3,005
     Only one seller has settled orders in "Abiye", so nothing is compared there.
     """
-  with_tool(() => expect_with_margin(books_and_gowns, 20, printout))
+  with_tool(() => expect_printout(books_and_gowns, printout, "--margin 20"))
 }
 
 test "a margin doesn't let a seller hide behind their own returns, at nine times a rival's rate"
@@ -780,7 +790,7 @@ test "a margin doesn't let a seller hide behind their own returns, at nine times
     1 of 2 sellers flagged for coaching, with a margin of 20%.
       S-1 Ada: 8,100 returns, expected 7,380.0, limit 7,416
     """
-  with_tool(() => expect_with_margin(rows, 20, printout))
+  with_tool(() => expect_printout(rows, printout, "--margin 20"))
 }
 
 test "a margin doesn't let a seller hide behind a category where a rival has three returns"
@@ -791,7 +801,7 @@ test "a margin doesn't let a seller hide behind a category where a rival has thr
     1 of 3 sellers flagged for coaching, with a margin of 20%.
       S-1 Ada: 3,090 returns, expected 3,001.0, limit 3,007
     """
-  with_tool(() => expect_with_margin(rows, 20, printout))
+  with_tool(() => expect_printout(rows, printout, "--margin 20"))
 }
 
 test "a margin of 20 allows a rate that's 20% above a rival's, and not one return more"
@@ -807,7 +817,7 @@ test "a margin of 20 allows a rate that's 20% above a rival's, and not one retur
     1 of 4 sellers flagged for coaching, with a margin of 20%.
       S-3 Cem: 961 returns, expected 880.5, limit 960
     """
-  with_tool(() => expect_with_margin(rows, 20, printout))
+  with_tool(() => expect_printout(rows, printout, "--margin 20"))
 }
 
 test "a margin that isn't a whole number from 0 to 100 is named, and nothing is saved"
