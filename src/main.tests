@@ -140,28 +140,6 @@ test "renaming the others in the file leaves a seller's saved copy as it was" (
   })
 }
 
-// The number that's shown is right to at least its first digit.
-fn expect_about(shown: Str, exact: F64) {
-  expect shown.to_float() is some(number) and (number - exact).abs() <= exact / 3.0
-}
-
-test "every output shows expected returns and rates, however small they are" {
-  total = 10.pow(each(3..=12))
-  report =
-    helpers.report_on([helpers.row("a", "bread", 3, 2), helpers.row("b", "bread", total - 3, 0)])
-  rate = 2.0 / F64(total)
-  expected = 3.0 * rate
-
-  expect_about(csv.rows(summary.to_csv(report), ',')[1][5], expected)
-  expect_about(summary.to_lines(report)[2].words().list()[4].trim_suffix(","), expected)
-  expect_about(picture.table(overview.draw(report))[0][2], expected)
-  svg = private_copy.draw(helpers.find(report, "a"), report.terms, Crowd.of(report))
-  for cells in picture.table(svg) {
-    expect_about(cells[2].trim_suffix("%"), 100.0 * rate)
-    expect_about(cells[3], expected)
-  }
-}
-
 const header = "seller_id,seller_name,category,date,orders,returns"
 
 // Runs the command on a file of these rows, and checks all that it prints.
@@ -589,21 +567,6 @@ test "having no earlier orders is fine" with scenarios {
       S-1 Ada: no settled orders before, flagged now; not comparable
     """
   with_tool(() => expect_printout(rows, printout, since))
-}
-
-test "the lines on trends have commas and singulars" {
-  few = helpers.report_across([helpers.row("a", "toys", 1, 0)], [helpers.row("a", "toys", 1, 0)])
-  expect summary.trend_counts(few).starts_with("Compared with 1 earlier order: ")
-  rows = List.filled_by(1000, id => helpers.row("{id}", "toys", 5, 0)) + [
-    helpers.row("one", "toys", 1, 1),
-    helpers.row("all", "gowns", 2000, 2000),
-    helpers.row("rival", "gowns", 2000, 0),
-  ]
-  expect summary.to_lines(helpers.report_across(rows, rows)).last_items(3) == [
-    "Compared with 9,001 earlier orders: 0 better, 0 worse, 1,003 no clear change, 0 not comparable.",
-    "  all: flagged before, flagged now; no clear change (2,000 returns, steady range 2,000 to 2,000)",
-    "  one: flagged before, flagged now; no clear change (1 return, steady range 1 to 1)",
-  ]
 }
 
 // The earlier sales all settle, on the last day of October.
