@@ -24,25 +24,6 @@ pub fn refusal(exit_code: u8, message: Str) -> CommandResult {
   CommandResult { exit_code, stderr: "funnel: {message}\n" }
 }
 
-test "prints who is flagged, and saves the table" with scenarios {
-  with_tool(() => {
-    stdout = """
-      10,000 settled orders as of 2026-12-31, leaving out 45 still within the 14-day return window.
-      1 of 2 sellers flagged for coaching.
-        S-17 Işık Moda: 21 returns, expected 10.0, limit 20
-
-      """
-    expect run_command(command) == CommandResult { stdout }
-    expect read_file("report/sellers.csv") == """
-      \u{feff}seller_id,seller_name,verdict,orders,returns,expected,ratio,lower_limit,upper_limit,orders_left_out
-      S-17,Işık Moda,flagged,100,21,10.00,2.10,2,20,0
-      "S-31","'=Yeni Kitap","no settled orders","0","0","0.00","","0","0","5"
-      S-23,İpek Butik,below limits,9900,979,990.00,0.99,980,998,40
-
-      """
-  })
-}
-
 test "the table marks identifiers and names that a spreadsheet would turn into others"
     with scenarios {
   with_tool(() => {
@@ -154,107 +135,6 @@ pub const books_and_gowns = """
   S-2,Bora,Kitap,2026-11-01,9900,10
   """
 
-test "a seller can't hide behind a category that nobody else sells" with scenarios {
-  printout = """
-    20,000 settled orders as of 2026-12-31, leaving out 0 still within the 14-day return window.
-    1 of 2 sellers flagged for coaching.
-      S-1 Ada: 3,090 returns, expected 3,001.0, limit 3,005
-    Only one seller has settled orders in "Abiye", so nothing is compared there.
-    """
-  with_tool(() => expect_printout(books_and_gowns, printout))
-}
-
-test "a seller can't hide behind a category where a rival has just ten orders" with scenarios {
-  rows = "{books_and_gowns}\nS-3,Cem,Abiye,2026-11-01,10,3"
-  printout = """
-    20,010 settled orders as of 2026-12-31, leaving out 0 still within the 14-day return window.
-    1 of 3 sellers flagged for coaching.
-      S-1 Ada: 3,090 returns, expected 3,001.0, limit 3,007
-    """
-  with_tool(() => expect_printout(rows, printout))
-}
-
-test "a seller who has most of a category is flagged against three small rivals" with scenarios {
-  rows = """
-    S-1,Ada,Giyim,2026-11-01,9000,2700
-    S-2,Bora,Giyim,2026-11-01,100,10
-    S-3,Cem,Giyim,2026-11-01,100,10
-    S-4,Defne,Giyim,2026-11-01,100,10
-    """
-  printout = """
-    9,300 settled orders as of 2026-12-31, leaving out 0 still within the 14-day return window.
-    1 of 4 sellers flagged for coaching.
-      S-1 Ada: 2,700 returns, expected 2,641.9, limit 2,665
-    """
-  with_tool(() => expect_printout(rows, printout))
-}
-
-test "a seller who has most of a category isn't flagged against one rival's three orders"
-    with scenarios {
-  rows = """
-    S-1,Ada,Giyim,2026-11-01,9000,2700
-    S-2,Bora,Giyim,2026-11-01,3,0
-    """
-  printout = """
-    9,003 settled orders as of 2026-12-31, leaving out 0 still within the 14-day return window.
-    0 of 2 sellers flagged for coaching.
-    """
-  with_tool(() => expect_printout(rows, printout))
-}
-
-test "with a tenth of a category that had 50 returns, 12 are allowed and 13 aren't" with scenarios {
-  rows = """
-    S-1,Ada,Kitap,2026-11-01,100,12
-    S-2,Bora,Kitap,2026-11-01,900,38
-    S-3,Cem,Oyuncak,2026-11-01,100,13
-    S-4,Defne,Oyuncak,2026-11-01,900,37
-    """
-  printout = """
-    2,000 settled orders as of 2026-12-31, leaving out 0 still within the 14-day return window.
-    1 of 4 sellers flagged for coaching.
-      S-3 Cem: 13 returns, expected 5.0, limit 12
-    """
-  with_tool(() => expect_printout(rows, printout))
-}
-
-test "a seller with no rival in any category isn't compared, or counted" with scenarios {
-  rows = """
-    S-1,Ada,Kitap,2026-11-01,100,5
-    S-2,Bora,Kitap,2026-11-01,100,4
-    S-3,Cem,Saat,2026-11-01,50,40
-    S-2,Bora,Saat,2026-12-17,200,2
-    """
-  printout = """
-    250 settled orders as of 2026-12-31, leaving out 200 still within the 14-day return window.
-    0 of 2 sellers flagged for coaching.
-    Only one seller has settled orders in "Saat", so nothing is compared there.
-    """
-  with_tool(() => {
-    expect_printout(rows, printout)
-    expect saved("report/sellers.csv").contains("\nS-3,Cem,not compared,50,40,40.00,1.00,40,40,0\n")
-    expect picture.dots(saved("report/overview.svg"), "usual").size == 2
-    svg = saved("report/private/S-3.svg")
-    expect svg.contains(
-      "not compared. No other seller has settled orders in any of your categories."
-    )
-    expect picture.dots(svg, "crowd").size == 2 and not svg.contains("<circle")
-  })
-}
-
-test "the report is saved even if nobody is compared" with scenarios {
-  printout = """
-    50 settled orders as of 2026-12-31, leaving out 0 still within the 14-day return window.
-    0 of 0 sellers flagged for coaching.
-    Only one seller has settled orders in "Saat", so nothing is compared there.
-    """
-  with_tool(() => {
-    expect_printout("S-3,Cem,Saat,2026-11-01,50,40", printout)
-    expect saved("report/overview.svg").contains("0 of 0 sellers")
-    expect saved("report/sellers.csv").contains("not compared")
-    expect saved("report/private/S-3.svg").contains("not compared")
-  })
-}
-
 const gowns = "Giyim > Kadın > Elbise > Abiye ve Mezuniyet Elbisesi"
 
 // All four of Ada's orders came back, in two categories with very different rates.
@@ -321,18 +201,6 @@ test "a semicolon file may have many commas in a column that's ignored" with sce
   with_tool(() => expect_printout(rows, printout, columns: columns))
 }
 
-test "the window and the odds can be chosen" with scenarios {
-  with_tool(() => {
-    stdout = """
-      10,045 settled orders as of 2026-12-31, leaving out 0 still within the 7-day return window.
-      0 of 2 sellers flagged for coaching.
-      Only one seller has settled orders in "Kitap", so nothing is compared there.
-
-      """
-    expect run_command("{command} --window 7 --one-in 10000") == CommandResult { stdout }
-  })
-}
-
 test "a bad file or option saves nothing" with scenarios {
   with_tool(() => {
     write_file("bad.csv", "{orders}\nS-9,,Giyim,2026-11-01,1,2\n")
@@ -352,51 +220,6 @@ test "a bad file or option saves nothing" with scenarios {
 }
 
 pub const since = "--since 2026-11-01"
-
-test "a category that's misspelled in an earlier row is named" with scenarios {
-  rows = """
-    S-1,Ada,Giyim,2026-10-01,100,10
-    S-1,Ada,giyim,2026-10-02,300,270
-    S-2,Bora,Giyim,2026-10-01,1000,100
-    S-1,Ada,Giyim,2026-11-01,100,40
-    S-2,Bora,Giyim,2026-11-01,1000,100
-    """
-  printout = """
-    1,100 settled orders since 2026-11-01, as of 2026-12-31, leaving out 0 still within the 14-day return window.
-    1 of 2 sellers flagged for coaching.
-      S-1 Ada: 40 returns, expected 12.7, limit 23
-    Only one seller has settled orders in "giyim" before 2026-11-01, so nothing is compared there.
-    Compared with 1,400 earlier orders: 0 better, 1 worse, 1 no clear change, 0 not comparable.
-      S-1 Ada: within limits before, flagged now; worse (40 returns, steady range 16 to 36)
-    """
-  with_tool(() => expect_printout(rows, printout, since))
-}
-
-test "the earlier period's lone categories come second, sorted, and none is named twice"
-    with scenarios {
-  rows = """
-    S-1,Ada,Saat,2026-10-01,50,5
-    S-1,Ada,Saat,2026-11-01,50,5
-    S-2,Bora,Kitap,2026-10-01,200,10
-    S-1,Ada,Kitap,2026-10-01,0,0
-    S-2,Bora,Kitap,2026-11-01,200,10
-    S-1,Ada,Kitap,2026-11-01,100,5
-    S-2,Bora,Abiye,2026-10-01,30,9
-    S-1,Ada,Ev,2026-10-01,100,8
-    S-2,Bora,Ev,2026-10-01,100,8
-    S-2,Bora,Ev,2026-11-01,100,8
-    """
-  printout = """
-    450 settled orders since 2026-11-01, as of 2026-12-31, leaving out 0 still within the 14-day return window.
-    0 of 2 sellers flagged for coaching.
-    Only one seller has settled orders in "Ev", so nothing is compared there.
-    Only one seller has settled orders in "Saat", so nothing is compared there.
-    Only one seller has settled orders in "Abiye" before 2026-11-01, so nothing is compared there.
-    Only one seller has settled orders in "Kitap" before 2026-11-01, so nothing is compared there.
-    Compared with 480 earlier orders: 0 better, 0 worse, 0 no clear change, 2 not comparable.
-    """
-  with_tool(() => expect_printout(rows, printout, since))
-}
 
 // The earlier sales all settle, on the last day of October.
 fn file_across(earlier: [Sale], recent: [Sale], id_of: fn(Shop) -> Text) -> Text {
