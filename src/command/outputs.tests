@@ -37,6 +37,32 @@ test "100,008.48 expected returns are shown as 100,008" with scenarios {
   })
 }
 
+test "100,000.5 expected returns are shown as 100,001" with scenarios {
+  rows = """
+    S-1,Ada,Giyim,2026-11-01,500000,110000
+    S-2,Bora,Giyim,2026-11-01,500000,90001
+    """
+  printout = """
+    1,000,000 settled orders as of 2026-12-31, leaving out 0 still within the 14-day return window.
+    1 of 2 sellers flagged for coaching.
+      S-1 Ada: 110,000 returns, expected 100,001, limit 100,619
+    """
+  with_tool(() => expect_printout(rows, printout))
+}
+
+test "0.0006 expected returns aren't shown as none" with scenarios {
+  rows = """
+    S-1,Ada,Ekmek,2026-11-01,3,1
+    S-2,Bora,Ekmek,2026-11-01,99997,19
+    """
+  printout = """
+    100,000 settled orders as of 2026-12-31, leaving out 0 still within the 14-day return window.
+    1 of 2 sellers flagged for coaching.
+      S-1 Ada: 1 return, expected 0.0006, limit 0
+    """
+  with_tool(() => expect_printout(rows, printout))
+}
+
 const gowns = "Giyim > Kadın > Elbise > Abiye ve Mezuniyet Elbisesi"
 
 // All four of Ada's orders came back, in two categories with very different rates.

@@ -1,6 +1,6 @@
 // Who is flagged, and how the printout and the table say so.
 import server/scenarios { CommandResult, read_file, run_command }
-import ../main { command, expect_printout, with_tool }
+import ../main { command, expect_printout, header, with_tool }
 
 test "prints who is flagged, and saves the table" with scenarios {
   with_tool(() => {
@@ -74,4 +74,19 @@ test "the window and the odds can be chosen" with scenarios {
       """
     expect run_command("{command} --window 7 --one-in 10000") == CommandResult { stdout }
   })
+}
+
+test "with a window of 0 days, the orders of --as-of and later are still left out" with scenarios {
+  rows = """
+    S-1\tAda\tKitap\t2026-12-30\t100\t30
+    S-1\tAda\tKitap\t2026-12-31\t700\t0
+    S-2\tBora\tKitap\t2026-12-30\t900\t20
+    S-2\tBora\tKitap\t2027-01-05\t500\t400
+    """
+  printout = """
+    1,000 settled orders as of 2026-12-31, leaving out 1,200 still within the 0-day return window.
+    1 of 2 sellers flagged for coaching.
+      S-1 Ada: 30 returns, expected 5.0, limit 12
+    """
+  with_tool(() => expect_printout(rows, printout, "--window 0", columns: header.replace(",", "\t")))
 }
