@@ -84,27 +84,25 @@ fn draw_remarks(remarks: [Text]) -> (List<Html>, Int) {
 }
 
 // Also returns the y at which another row would go.
-fn draw_table(table: [TableRow], top: Int) -> (List<Html>, Int) {
-  if table.is_empty() { return ([], top) }
+fn draw_table(table: [TableRow], top: Int) -> (Html, Int) {
+  if table.is_empty() { return ("", top) }
   ends = column_ends(table)
   label_room = F64(min(widest_label, ends[0] - widest_number(table, 0) - 13 - text_left))
-  var parts = List<Html>(), y = top
+  var parts: Html = "", y = top
   for index, row in table {
     var lines = wrapped(row.label, label_room)
     if row.detail is some(detail) { lines.push(detail) }
     last_y = y + (lines.size - 1) * line_height
     weight = if index == 0 { "bold" } else { "" }
-    parts.push(
+    parts.add(
       "<line class='grid' x1='{text_left}' x2='{text_right}' y1='{last_y + 7}' y2='{last_y + 7}'/>"
     )
     for down, line in lines {
-      parts.push(
-        "<text class='{weight}' x='{text_left}' y='{y + down * line_height}'>{line}</text>"
-      )
+      parts.add("<text class='{weight}' x='{text_left}' y='{y + down * line_height}'>{line}</text>")
     }
 
     for column, number in row.numbers {
-      parts.push("<text class='end {weight}' x='{ends[column]}' y='{y}'>{number}</text>\n")
+      parts.add("<text class='end {weight}' x='{ends[column]}' y='{y}'>{number}</text>\n")
     }
 
     y = last_y + row_height

@@ -198,14 +198,17 @@ pub fn Axes.frame(self, funnels: Html) -> Html {
     <clipPath id='plot'><rect x='{left}' y='{top}' width='{right - left}' height='{bottom - top}'/></clipPath>
     {funnels}<rect class='strip' x='{left}' y='{strip - 12.0}' width='{right - left}' height='24' rx='3'/>
     {right_aligned("over {top_ratio}×", strip_label)}
-    {ratio_grid()}{@volume_grid()}<line class='even' x1='{left}' x2='{right}' y1='{y(1.0)}' y2='{y(1.0)}'/>
+    {ratio_grid}{@volume_grid()}<line class='even' x1='{left}' x2='{right}' y1='{y(1.0)}' y2='{y(1.0)}'/>
     <text class='middle' x='{volume_title.middle.x}' y='{baseline(volume_title)}'>Expected returns, which grow with the number of orders</text>
     <text class='middle' transform='rotate(-90)' x='{-ratio_title.middle.y}' y='{ratio_title.middle.x + to_baseline}'>Actual returns ÷ expected returns</text>
 
     """
 }
 
-fn ratio_grid() -> List<Html> {
+// This is the same in every picture, so it's drawn just once.
+const ratio_grid = draw_ratio_grid()
+
+fn draw_ratio_grid() -> List<Html> {
   var lines = List<Html>()
   for ratio in grid_ratios {
     lines.push("""
